@@ -1,0 +1,132 @@
+// The geometry of a fence and the wall behind it. Both are measured from where the wall starts.
+import ./strips { FrameCount, columns, frame_after, frame_of, frames_are_in_order, frames_repeat }
+import ./units { Distance, Eye, Speed, km_per_hour, meter, millimeter }
+
+// A fence is built to show this many frames a second, at its film's own speed.
+pub const film_rate = 9
+
+// A wall's setback is a whole number of these parts of the seat's distance. That keeps every other
+// length whole too.
+const parts = 250
+
+// What a fence can be ordered for. A seat is the distance from which the picture resolves.
+pub type Seat = Distance where it % millimeter == 0
+pub type Pace = Speed where 4 * km_per_hour <= it <= 14 * km_per_hour
+
+pub type Fence {
+  pub readonly frames: FrameCount,
+  pub readonly seat: Distance,  // The type says that the seat is on the lane.
+  pub readonly gap: Int,        // This is the opening between two pickets.
+  pub readonly strip: Int,      // This is the width of one strip on the wall.
+  pub readonly setback: Int,    // The wall stands this far behind the fence.
+}
+  claim 0 < @gap < @strip < meter and 0 < @setback < @seat
+  // Seen from the seat, a gap is exactly as wide as one strip.
+  claim @gap * (@seat + @setback) == @strip * @seat
+
+// Sizes a fence whose picture resolves from `seat`, and plays at the film rate at `pace`.
+pub fn Fence.new(frames: FrameCount, seat: Seat, pace: Pace) -> Fence {
+  claim result.frames == frames and result.seat == seat
+
+  // Pickets are spaced at 1.5% of the seat's distance, so all pictures look about the same size.
+  grain = seat * 15 / 1000 / parts / frames
+  gap = grain * parts
+
+  // By similar triangles, the rider passes gap * (seat + setback) / setback in each frame.
+  stride = pace * meter / 3600 / film_rate
+  depth = rounded_quotient(gap * parts, stride - gap)
+  Fence { frames, seat, gap, strip: grain * (parts + depth), setback: seat / parts * depth }
+}
+
+fn rounded_quotient(amount: Int, divisor: Int) -> Int { (amount + divisor / 2) / divisor }
+
+// The length from the start of one gap to the start of the next.
+pub fn Fence.pitch(self) -> Int { @frames * @gap }
+
+pub fn Fence.picket(self) -> Int { @pitch() - @gap }
+
+pub fn Fence.picture_width(self) -> Int { columns * @frames * @strip }
+
+// Where a line of sight meets the wall, if it crosses the fence at `point`. It's multiplied by the
+// eye's distance, which keeps it whole.
+fn Fence.landing(self, point: Int, eye: Eye) -> Int {
+  point * (eye.distance + @setback) - eye.along * @setback
+}
+
+fn Fence.strip_behind(self, point: Int, eye: Eye) -> Int {
+  @landing(point, eye).floor_div(eye.distance * @strip)
+}
+
+fn Fence.frame_behind(self, point: Int, eye: Eye) -> Int {
+  frame_of(@strip_behind(point, eye), @frames)
+}
+
+// The frame that shows in the middle of the gap with this number.
+pub fn Fence.frame_through(self, gap_number: Int, eye: Eye) -> Int {
+  @frame_behind(gap_number * @pitch() + @gap / 2, eye)
+}
+
+// How many frames go by in a second.
+pub fn Fence.frame_rate(self, speed: Speed, distance: Distance) -> F64 {
+  F64(speed * meter) / 3600.0 * F64(@setback) / F64(distance * @strip)
+}
+
+// These limits keep the arithmetic inside an Int, and are far beyond the ends of any fence.
+spec fn is_in_range(eye: Eye, gap_number: Int) -> Bool {
+  -1000 * meter <= eye.along <= 1000 * meter and -10_000 <= gap_number <= 10_000
+}
+
+// From the seat, every gap shows the same frame, wherever along the lane the rider is.
+pub proof fn picture_resolves(fence: Fence, eye: Eye, gap_number: Int) {
+  require eye.distance == fence.seat and is_in_range(eye, gap_number)
+  claim fence.frame_through(gap_number, eye) == fence.frame_through(0, eye)
+
+  first = fence.gap / 2
+  other = gap_number * fence.pitch() + first
+  strips_apart = gap_number * fence.frames
+  scale = eye.distance * fence.strip
+  prove fence.landing(other, eye) == fence.landing(first, eye) + strips_apart * scale
+  quotient_shifts(fence.landing(first, eye), strips_apart, scale)
+  frames_repeat(
+    fence.strip_behind(first, eye),
+    fence.strip_behind(other, eye),
+    gap_number,
+    fence.frames,
+  )
+}
+
+// From the seat, a picket is exactly wide enough to hide the strips of all the other frames.
+pub proof fn pickets_hide_the_rest(fence: Fence) {
+  claim fence.picket() * (fence.seat + fence.setback)
+    == (fence.frames - 1) * fence.strip * fence.seat
+}
+
+// A short way farther on, a gap shows the same frame or the next one, so no film runs backward.
+pub proof fn film_runs_forward(fence: Fence, eye: Eye, later: Eye, gap_number: Int) {
+  require is_in_range(eye, gap_number) and is_in_range(later, gap_number)
+  require later.distance == eye.distance and later.along >= eye.along
+  require (later.along - eye.along) * fence.setback <= eye.distance * fence.strip
+
+  spec before = fence.frame_through(gap_number, eye)
+  spec after = fence.frame_through(gap_number, later)
+  claim after == before or after == frame_after(before, fence.frames)
+
+  point = gap_number * fence.pitch() + fence.gap / 2
+  quotients_are_close(
+    fence.landing(point, later),
+    fence.landing(point, eye),
+    eye.distance * fence.strip,
+  )
+  (strip, next) = (fence.strip_behind(point, eye), fence.strip_behind(point, later))
+  if next != strip { frames_are_in_order(strip, next, fence.frames) }
+}
+
+proof fn quotient_shifts(amount: Int, times: Int, divisor: Int) {
+  require divisor > 0
+  claim (amount + times * divisor).floor_div(divisor) == amount.floor_div(divisor) + times
+}
+
+proof fn quotients_are_close(low: Int, high: Int, divisor: Int) {
+  require divisor > 0 and low <= high <= low + divisor
+  claim 0 <= high.floor_div(divisor) - low.floor_div(divisor) <= 1
+}
