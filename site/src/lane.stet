@@ -1,0 +1,62 @@
+// What stands where. The lane is a ring of equal plots, each with one wall and its fence.
+import json { Json }
+import ./fence { Fence, Pace, Seat }
+import ./strips { FrameCount, columns }
+import ./units { Eye, meter }
+
+pub const plot_length = 80 * meter
+
+// Each plot begins with a garden, where the film's sign stands.
+pub const garden_length = 9 * meter
+
+// The films, in the order that the rider meets them.
+pub table Film | title: Str {
+  horse        | "The Gallop"
+  dancer       | "Pirouette"
+  gull         | "Gull over the Bay"
+  juggler      | "The Juggler"
+  dolphins     | "Dolphins"
+  windmill     | "The Old Mill"
+  own          | "Your loop"
+}
+
+Film is Json
+
+pub fn Film.number(self) -> Int { Int(self) + 1 }
+
+pub fn film_on(plot: Int) -> Film { Film.all[plot.floor_mod(Film.all.size)] }
+
+pub fn plot_at(along: Int) -> Int { along.floor_div(plot_length) }
+
+pub fn wall_start(plot: Int) -> Int { plot * plot_length + garden_length }
+
+// The same eye, measured from the start of this plot's wall.
+pub fn from_wall(eye: Eye, plot: Int) -> Eye { Eye { ..eye, along: eye.along - wall_start(plot) } }
+
+// A wall with its fence. The wall repeats its picture as often as the plot has room for.
+pub data Screen { fence: Fence, pace: Pace }
+
+pub fn Screen.new(frames: FrameCount, seat: Seat, pace: Pace) -> Screen {
+  Screen { fence: Fence(frames, seat, pace), pace }
+}
+
+pub fn Screen.pictures(self) -> Int { (plot_length - garden_length) / @fence.picture_width() }
+
+pub fn Screen.length(self) -> Int { @pictures() * @fence.picture_width() }
+
+// The fence starts after the first picture, so that the rider sees the bare stripes.
+pub fn Screen.first_gap(self) -> Int { @fence.picture_width() / @fence.pitch() }
+
+pub fn Screen.last_gap(self) -> Int { @length() / @fence.pitch() }
+
+// Here and below, the eye is measured from the start of the wall.
+pub fn Screen.is_fenced_at(self, eye: Eye) -> Bool {
+  @fence.picture_width() <= eye.along <= @length()
+}
+
+// The frames that show through a picture's worth of the gaps that are nearest to the rider.
+pub fn Screen.frames_in_view(self, eye: Eye) -> List<Int> {
+  centered = eye.along.floor_div(@fence.pitch()) - columns / 2
+  first = centered.clamp(@first_gap(), @last_gap() - columns)
+  List.filled_by(columns, i => @fence.frame_through(first + i, eye))
+}
