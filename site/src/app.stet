@@ -1,11 +1,15 @@
-import ./films/horse
+import ./lane { Film }
 import ./picture { tint_of }
+import ./program { frames_of }
 import ./still { Still }
 
 view Page() {
-  <main class="columns">
-    for frame in 0..6 {
-      <Still marks={horse.frame(F64(frame) / 6.0)} tint={tint_of(frame, 6)}/>
+  <main>
+    for film in Film.all {
+      frames = frames_of(film)
+      <div style.display="flex" style.height="128px">
+        for i, frame in frames key i { <Still marks={frame} tint={tint_of(i, frames.size)}/> }
+      </div>
     }
   </main>
 }

@@ -1,0 +1,38 @@
+// What's showing: each film's frames, and the seat and the pace that its fence is built for.
+import ./films/dancer
+import ./films/dolphins
+import ./films/gull
+import ./films/horse
+import ./films/juggler
+import ./films/windmill
+import ./lane { Film, Screen }
+import ./picture { Picture }
+import ./units { millimeter }
+
+pub fn screen_of(film: Film) -> Screen {
+  match film {
+    :horse => Screen(6, 8500 * millimeter, 11_000)
+    :dancer => Screen(8, 6000 * millimeter, 6000)
+    :gull => Screen(6, 9500 * millimeter, 8000)
+    :juggler => Screen(5, 5400 * millimeter, 4500)
+    :dolphins => Screen(7, 7700 * millimeter, 9500)
+    :windmill => Screen(5, 6700 * millimeter, 5500)
+    :own => Screen(4, 7500 * millimeter, 7000)
+  }
+}
+
+pub fn frames_of(film: Film) -> List<Picture> {
+  count = screen_of(film).fence.frames
+  List.filled_by(count, frame => {
+    phase = F64(frame) / F64(count)
+    match film {
+      :horse => horse.frame(phase)
+      :dancer => dancer.frame(phase)
+      :gull => gull.frame(phase)
+      :juggler => juggler.frame(phase)
+      :dolphins => dolphins.frame(phase)
+      :windmill => windmill.frame(phase)
+      :own => []
+    }
+  })
+}
