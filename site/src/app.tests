@@ -1,5 +1,7 @@
-import test_tabs { css, open_tab }
+import test_tabs { css, open_tab, wait }
 
-test "the page shows each frame of each film" with test_tabs {
-  expect open_tab("/").count(css("svg")) == 6 + 8 + 6 + 5 + 7 + 5 + 4
+test "the page opens on the lane" with test_tabs {
+  tab = open_tab("/")
+  wait(1s)
+  expect tab.is_visible(css("#lane"))
 }

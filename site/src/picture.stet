@@ -67,9 +67,9 @@ pub fn tint_of(frame: Int, frames: Int) -> Tint {
   phase = F64(frame) / F64(frames)
   (warmth, pallor) = (wave(phase + 0.25), wave(phase))
   Tint {
-    red: (240 + 15 * warmth).round(),
-    green: (216 - 14 * warmth - 3 * pallor).round(),
-    blue: (150 + 45 * pallor).round(),
+    red: (246 + 9 * warmth).round(),
+    green: (198 - 12 * warmth - 7 * pallor).round(),
+    blue: (150 + 66 * pallor).round(),
   }
 }
 

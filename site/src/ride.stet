@@ -1,0 +1,27 @@
+// The state of the ride.
+import ./bicycle { Bicycle, longest_tick }
+import ./lane { wall_start }
+import ./program { screen_of }
+import ./units { Eye, meter }
+
+// The ride opens with the first film already playing, to show what there is to look for.
+fn opening() -> Bicycle {
+  screen = screen_of(:horse)
+  moving =
+    Bicycle(Eye { along: wall_start(0) + 9 * meter, distance: screen.fence.seat }, screen.pace)
+  if not Window.matches_media("(prefers-reduced-motion: reduce)") { return moving }
+  Bicycle { ..moving, speed: 0, is_braking: true }
+}
+
+pub var bicycle = opening()
+
+task roll {
+  var last_frame = (await Window.next_frame()).round()
+  loop {
+    now = (await Window.next_frame()).round()
+
+    // A hidden tab gets no frames, and the rider shouldn't leap ahead when it's shown again.
+    @bicycle.roll((now - last_frame).to_int_clamped(0, longest_tick))
+    last_frame = now
+  }
+}

@@ -1,0 +1,29 @@
+// Paints all that the rider sees, from the back to the front.
+import browser
+import ../lane { Screen, film_on, plot_at, wall_start }
+import ../units { in_meters }
+import ./camera { Camera }
+import ./glare { paint_glare }
+import ./screen { paint_fence, paint_wall }
+
+// There's one of these for each film, in the films' order.
+pub data Venue { screen: Screen, mural: HTMLCanvasElement }
+
+pub fn paint_scene(
+  pen: CanvasRenderingContext2D,
+  scratch: CanvasRenderingContext2D,
+  camera: Camera,
+  venues: [Venue],
+) {
+  pen.fill_style = "#41356b"
+  pen.fill_rect(0, 0, camera.width, camera.height)
+  here = plot_at(camera.eye.along)
+  for plot in here - 1..=here + 1 {
+    venue = venues[Int(film_on(plot))]
+    wall = camera.flat(in_meters(venue.screen.fence.setback), origin: wall_start(plot))
+    fence = camera.flat(0, origin: wall_start(plot))
+    paint_wall(pen, wall, venue.screen, venue.mural)
+    paint_fence(pen, fence, venue.screen)
+    paint_glare(pen, scratch, fence, wall, venue.screen)
+  }
+}

@@ -1,0 +1,62 @@
+// The canvas, which is painted again only when something that it shows has changed.
+import browser
+import ./lane { Film }
+import ./program { frames_of, screen_of }
+import ./ride
+import ./scene/camera { Camera }
+import ./scene/mural { blank_canvas, paint_mural }
+import ./scene/scene { Venue, paint_scene }
+
+// This much of the window's height is left for the controls.
+const dashboard_height = 210
+const widest_canvas = 3200.0
+
+var window_size = Window.size()
+
+task follow_window {
+  loop {
+    await Window.wait_for(["resize"])
+    @window_size = Window.size()
+  }
+}
+
+// A strip is barely a pixel wide on an ordinary screen, so the canvas has more pixels than that.
+fn canvas_size(window_width: Int, window_height: Int) -> (Int, Int) {
+  width = F64(max(window_width, 1))
+  height = min(F64(max(window_height - dashboard_height, 280)), width * 1.1)
+  density = min(if width < 700 { 3.0 } else { 2.0 }, widest_canvas / width)
+  ((width * density).to_int_clamped(), (height * density).to_int_clamped())
+}
+
+expect canvas_size(1280, 800) == (2560, 1180)
+expect canvas_size(400, 800) == (1200, 1320)
+
+live size = canvas_size(@window_size.0, @window_size.1)
+live camera = Camera { eye: ride.bicycle.eye, width: F64(@size.0), height: F64(@size.1) }
+
+fn keep_painted(canvas: HTMLCanvasElement) {
+  pen = canvas.get_context("2d", alpha: false) else return
+  scratch = blank_canvas(1, 256)
+  venues =
+    Film.all.map(film => Venue { screen: screen_of(film), mural: paint_mural(frames_of(film)) })
+  loop {
+    painted = @camera
+    if scratch.canvas.width != @size.0 { scratch.canvas.width = @size.0 }
+    if (canvas.width, canvas.height) != @size {
+      canvas.width = @size.0
+      canvas.height = @size.1
+    }
+
+    paint_scene(pen, scratch, painted, venues)
+    await until @camera != painted
+  }
+}
+
+pub view Stage() {
+  <canvas
+    id="lane"
+    role="img"
+    aria-label="The view from the bicycle"
+    on.mount={await keep_painted(element)}
+  ></canvas>
+}

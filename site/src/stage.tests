@@ -1,0 +1,53 @@
+// These read the canvas back. The figures are worked out by hand for the first fence, whose gaps
+// are 21.25 mm, whose strips are 22.695 mm, and whose wall is 0.578 m behind it.
+import test_tabs { BrowserTab, css, open_blank_tab, wait }
+
+with test_tabs
+
+const along = 9.0
+const distance = 8.5
+const setback = 0.578
+const gap = 0.02125
+const strip = 0.022695
+const focal_length = 578.2
+
+// The green and the blue of each of the six frames' tints.
+const tints = [(186, 150), (186, 207), (198, 207), (210, 150), (210, 93), (198, 93)]
+
+// This row of pixels passes above the jockey, where there's only the tint.
+const clear_row = 100.0
+
+fn open_standing() -> BrowserTab {
+  tab = open_blank_tab()
+  tab.set_reduced_motion(true)
+  tab.visit("/")
+  tab.set_frame_rate(10)
+  wait(200ms)
+  tab
+}
+
+fn screen_x(place: F64, depth: F64) -> F64 { 640 + (place - along) * focal_length / depth }
+
+fn frame_at(tab: BrowserTab, x: F64) -> Int? {
+  color = tab.color_at(css("#lane"), x, clear_row)
+  tints.find_where(((green, blue)) => (color.g - green).abs() <= 4 and (color.b - blue).abs() <= 20)
+}
+
+test "the bare wall has one frame in each strip, repeating in order" {
+  tab = open_standing()
+  seen =
+    List.filled_by(13, i => frame_at(tab, screen_x((F64(i) + 120.5) * strip, distance + setback)))
+  expect seen.filter_map(it => it) == [5, 4, 3, 2, 1, 0, 5, 4, 3, 2, 1, 0, 5]
+}
+
+test "from the seat, the gaps right across the canvas show the same frame" {
+  tab = open_standing()
+
+  // The middle of gap 0 is in line with strip 0.5 - 9 * 0.068 / 0.022695 = -26.47, of frame 2.
+  // The fence starts at gap 59, after the bare picture.
+  for number in 61..144 by 3 {
+    expect frame_at(tab, screen_x((F64(number) * 6 + 0.5) * gap, distance)) == 2
+    picket = tab.color_at(css("#lane"), screen_x((F64(number) * 6 + 3) * gap, distance), clear_row)
+    expect picket.r < 140
+  }
+}
