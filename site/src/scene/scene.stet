@@ -1,7 +1,11 @@
 // Paints all that the rider sees, from the back to the front.
 import browser
-import ../lane { Screen, film_on, plot_at, wall_start }
+import ../lane { Screen, film_on, garden_length, plot_at, wall_start }
 import ../units { in_meters }
+import ./backdrop { paint_backdrop }
+import ./road { paint_road }
+import ./shadow { paint_shadow }
+import ./sign { paint_sign }
 import ./camera { Camera }
 import ./glare { paint_glare }
 import ./screen { paint_fence, paint_wall }
@@ -15,8 +19,7 @@ pub fn paint_scene(
   camera: Camera,
   venues: [Venue],
 ) {
-  pen.fill_style = "#41356b"
-  pen.fill_rect(0, 0, camera.width, camera.height)
+  paint_backdrop(pen, camera)
   here = plot_at(camera.eye.along)
   for plot in here - 1..=here + 1 {
     venue = venues[Int(film_on(plot))]
@@ -25,5 +28,9 @@ pub fn paint_scene(
     paint_wall(pen, wall, venue.screen, venue.mural)
     paint_fence(pen, fence, venue.screen)
     paint_glare(pen, scratch, fence, wall, venue.screen)
+    paint_sign(pen, camera.flat(0, origin: wall_start(plot) - garden_length / 3), film_on(plot))
   }
+
+  paint_road(pen, camera)
+  paint_shadow(pen, camera)
 }
