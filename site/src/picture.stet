@@ -85,6 +85,9 @@ pub fn Mark.stroke_width(self) -> F64? {
 pub fn Mark.path(self) -> Text {
   first = @points.first() else return ""
   last = @points[@points.size - 1]
+
+  // A canvas draws nothing for a line that has no length, so a dot is given a very short one.
+  if @points.all(point => point == first) { return "M{text_of(first)}h0.1" }
   match @form {
     :polygon | :line(_) => "M{text_of(first)}" + @points.map(it => "L{text_of(it)}").join("")
     :curve(_) => "M{text_of(first)}{bends(@points)}L{text_of(last)}"
@@ -105,7 +108,7 @@ fn halfway(a: Point, b: Point) -> Point { ((a.0 + b.0) / 2.0, (a.1 + b.1) / 2.0)
 
 fn text_of(point: Point) -> Text { "{point.0.round_to(1)} {point.1.round_to(1)}" }
 
-expect dot(:ink, 4, (1, 2)).path() == "M1 2L1 2"
+expect dot(:ink, 4, (1, 2)).path() == "M1 2h0.1"
 expect curve(:ink, 4, [(0, 0), (4, 2)]).path() == "M0 0Q0 0 2 1L4 2"
 expect blob(:ink, [(0, 0), (4, 0), (0, 4)]).path() == "M0 2Q0 0 2 0Q4 0 2 2Q0 4 0 2"
 expect placed([dot(:ink, 4, (10, 0))], (5, 5), degrees: 90)[0].path() == "M5 15L5 15"

@@ -51,3 +51,11 @@ test "from the seat, the gaps right across the canvas show the same frame" {
     expect picket.r < 140
   }
 }
+
+test "a dot, such as the jockey's head, is painted on the wall" {
+  tab = open_standing()
+
+  // In frame 0 his head is at (157, 46) of the picture's 280 by 200, which strip 191 crosses.
+  color = tab.color_at(css("#lane"), screen_x(191.5 * strip, distance + setback), 177)
+  expect color.r < 50 and color.g < 50
+}
