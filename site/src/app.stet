@@ -1,5 +1,31 @@
+import icons { Icon }
+import widgets/shortcuts
+import ./handlebars { Handlebars }
+import ./keys { commands, make_move }
+import ./ride
 import ./stage { Stage }
 
+var listener = shortcuts.Listener()
+
 view Page() {
-  <main class="dark"><Stage/></main>
+  <main
+    class="dark"
+    on.keydown={if @listener.press(event, commands) is some(move) { make_move(move) }}
+  >
+    <Marquee/>
+    <Stage/>
+    <div class="dashboard">
+      <Handlebars/>
+    </div>
+  </main>
+}
+
+view Marquee() {
+  <header class="marquee">
+    <h1>"The Picket Fence Cinema"</h1>
+    <button on.click={ride.toggle_fences()}>
+      <Icon name={icons.fence}/>
+      if ride.has_fences { "Hide fences" } else { "Show fences" }
+    </button>
+  </header>
 }

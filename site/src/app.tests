@@ -1,7 +1,53 @@
-import test_tabs { css, open_tab, wait }
+import test_tabs { BrowserTab, css, wait }
+import ./helpers { open_lane }
 
-test "the page opens on the lane" with test_tabs {
-  tab = open_tab("/")
-  wait(1s)
-  expect tab.is_visible(css("#lane"))
+with test_tabs
+
+fn readings(tab: BrowserTab) -> List<Text> { tab.texts(css(".handlebars b")) }
+
+test "the arrow keys pedal and steer, as far as the lane's edge" {
+  tab = open_lane()
+  expect readings(tab) == ["11.0 km/h", "8.5 m"]
+  for key in ["right", "right", "left", "up", "up", "up", "down"] { tab.press(key) }
+  expect readings(tab) == ["11.5 km/h", "8.3 m"]
+  for _ in 0..20 { tab.press("down") }
+  expect readings(tab) == ["11.5 km/h", "10.0 m"]
+}
+
+test "a slider that has the focus moves one step, and leaves the other alone" {
+  tab = open_lane()
+  tab.press_in("Distance", "right")
+  expect readings(tab) == ["11.0 km/h", "8.6 m"]
+}
+
+test "riding on goes back to the speed before the stop, or to a walk if there was none" {
+  tab = open_lane()
+  tab.click("Stop")
+  expect readings(tab)[0] == "0.0 km/h"
+  tab.press("s")
+  expect readings(tab)[0] == "11.0 km/h"
+  tab.type("Speed", "0")
+  tab.click("Ride on")
+  expect readings(tab)[0] == "5.0 km/h"
+}
+
+test "dragging the view pedals and steers, until the pointer is let go" {
+  tab = open_lane()
+  tab.point_at(css("#lane"), 300, 200)
+  tab.pointer_down()
+  tab.point_at(css("#lane"), 240, 160)
+  expect readings(tab) == ["8.5 km/h", "7.7 m"]
+  tab.pointer_up()
+  tab.point_at(css("#lane"), 400, 250)
+  expect readings(tab) == ["8.5 km/h", "7.7 m"]
+}
+
+test "a second finger doesn't take over a drag" {
+  tab = open_lane()
+  tab.finger_down(css("#lane"), 300, 200)
+  tab.finger_down(css("#lane"), 100, 150, finger: 2)
+  tab.finger_move(css("#lane"), 600, 250, finger: 2)
+  tab.finger_up(finger: 2)
+  tab.finger_move(css("#lane"), 348, 200)
+  expect readings(tab) == ["13.0 km/h", "8.5 m"]
 }

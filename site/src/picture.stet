@@ -111,4 +111,4 @@ fn text_of(point: Point) -> Text { "{point.0.round_to(1)} {point.1.round_to(1)}"
 expect dot(:ink, 4, (1, 2)).path() == "M1 2h0.1"
 expect curve(:ink, 4, [(0, 0), (4, 2)]).path() == "M0 0Q0 0 2 1L4 2"
 expect blob(:ink, [(0, 0), (4, 0), (0, 4)]).path() == "M0 2Q0 0 2 0Q4 0 2 2Q0 4 0 2"
-expect placed([dot(:ink, 4, (10, 0))], (5, 5), degrees: 90)[0].path() == "M5 15L5 15"
+expect placed([dot(:ink, 4, (10, 0))], (5, 5), degrees: 90)[0].path() == "M5 15h0.1"

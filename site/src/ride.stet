@@ -2,7 +2,9 @@
 import ./bicycle { Bicycle, longest_tick }
 import ./lane { wall_start }
 import ./program { screen_of }
-import ./units { Eye, meter }
+import ./units { Eye, km_per_hour, meter }
+
+const walking_pace = 5 * km_per_hour
 
 // The ride opens with the first film already playing, to show what there is to look for.
 fn opening() -> Bicycle {
@@ -14,6 +16,9 @@ fn opening() -> Bicycle {
 }
 
 pub var bicycle = opening()
+pub var has_fences = true
+
+pub live is_stopped = @bicycle.target_speed() == 0
 
 task roll {
   var last_frame = (await Window.next_frame()).round()
@@ -25,3 +30,17 @@ task roll {
     last_frame = now
   }
 }
+
+pub fn pedal(speed: Int) { @bicycle.pedal(speed) }
+
+pub fn steer(distance: Int) { @bicycle.steer(distance) }
+
+pub fn stop_or_go() {
+  if not @is_stopped {
+    @bicycle.is_braking = true
+  } else {
+    pedal(if @bicycle.wanted_speed == 0 { walking_pace } else { @bicycle.wanted_speed })
+  }
+}
+
+pub fn toggle_fences() { @has_fences = not @has_fences }

@@ -6,6 +6,7 @@ import ./ride
 import ./scene/camera { Camera }
 import ./scene/mural { blank_canvas, paint_mural }
 import ./scene/scene { Venue, paint_scene }
+import ./units { distance_step, speed_step }
 
 // This much of the window's height is left for the controls.
 const dashboard_height = 210
@@ -40,16 +41,43 @@ fn keep_painted(canvas: HTMLCanvasElement) {
   venues =
     Film.all.map(film => Venue { screen: screen_of(film), mural: paint_mural(frames_of(film)) })
   loop {
-    painted = @camera
+    (painted, had_fences) = (@camera, ride.has_fences)
     if scratch.canvas.width != @size.0 { scratch.canvas.width = @size.0 }
     if (canvas.width, canvas.height) != @size {
       canvas.width = @size.0
       canvas.height = @size.1
     }
 
-    paint_scene(pen, scratch, painted, venues)
-    await until @camera != painted
+    paint_scene(pen, scratch, painted, venues, had_fences)
+    await until @camera != painted or ride.has_fences != had_fences
   }
+}
+
+// A drag on the view: which pointer it is, where it began, and what the controls were set to then.
+data Grip { pointer: Int, x: F64, y: F64, speed: Int, distance: Int }
+
+const pixels_per_speed_step = 12.0
+const pixels_per_distance_step = 5.0
+
+var grip: Grip? = none
+
+fn take_hold(event: PointerEvent) {
+  if event.button != 0 or @grip is not none { return }
+  (speed, distance) = (ride.bicycle.target_speed(), ride.bicycle.wanted_distance)
+  @grip = Grip { pointer: event.id, x: event.x, y: event.y, speed, distance }
+}
+
+fn drag(event: PointerEvent) {
+  held = @grip else return
+  if held.pointer != event.id { return }
+  across = ((event.x - held.x) / pixels_per_speed_step).round().to_int_clamped()
+  down = ((event.y - held.y) / pixels_per_distance_step).round().to_int_clamped()
+  ride.pedal(held.speed + across * speed_step)
+  ride.steer(held.distance + down * distance_step)
+}
+
+fn let_go(event: PointerEvent) {
+  if @grip?.pointer == event.id { @grip = none }
 }
 
 pub view Stage() {
@@ -57,6 +85,10 @@ pub view Stage() {
     id="lane"
     role="img"
     aria-label="The view from the bicycle"
+    on.pointerdown={take_hold(event)}
+    on.pointermove={drag(event)}
+    on.pointerup={let_go(event)}
+    on.pointercancel={let_go(event)}
     on.mount={await keep_painted(element)}
   ></canvas>
 }

@@ -1,6 +1,6 @@
 // These read the canvas back. The figures are worked out by hand for the first fence, whose gaps
 // are 21.25 mm, whose strips are 22.695 mm, and whose wall is 0.578 m behind it.
-import test_tabs { BrowserTab, css, open_blank_tab, wait }
+import test_tabs { BrowserTab, TestColor, css, open_blank_tab, wait }
 
 with test_tabs
 
@@ -58,4 +58,36 @@ test "a dot, such as the jockey's head, is painted on the wall" {
   // In frame 0 his head is at (157, 46) of the picture's 280 by 200, which strip 191 crosses.
   color = tab.color_at(css("#lane"), screen_x(191.5 * strip, distance + setback), 177)
   expect color.r < 50 and color.g < 50
+}
+
+// Pixels from the sky, the picture, the verge, the lane and the shadow.
+fn samples(tab: BrowserTab) -> List<TestColor> {
+  List.filled_by(48, i => tab.color_at(css("#lane"), F64(600 + i * 37 % 90), F64(10 + i * 12)))
+}
+
+test "stopping the bicycle freezes the view, even while she's steering" {
+  tab = open_standing()
+  at_first = samples(tab)
+  tab.click("Ride on")
+  tab.type("Distance", "5000000")
+  wait(1s)
+  tab.click("Stop")
+  wait(500ms)
+  stopped = samples(tab)
+  expect stopped != at_first
+  wait(3s)
+
+  // Hiding the fences and showing them again makes sure that the view is painted afresh.
+  tab.click("Hide fences")
+  expect samples(tab) != stopped
+  tab.click("Show fences")
+  expect samples(tab) == stopped
+}
+
+test "behind the fence, the wall has the same strips as where it's bare" {
+  tab = open_standing()
+  tab.click("Hide fences")
+  for i in 0..6 {
+    expect frame_at(tab, screen_x((F64(i) + 750.5) * strip, distance + setback)) == 5 - i
+  }
 }

@@ -10,6 +10,10 @@ pub const nearest = 5 * meter
 pub const farthest = 10 * meter
 pub const top_speed = 20 * km_per_hour
 
+// The controls move in these steps.
+pub const distance_step = meter / 10
+pub const speed_step = km_per_hour / 2
+
 pub type Distance = Int where nearest <= it <= farthest
 pub type Speed = Int where 0 <= it <= top_speed
 

@@ -18,7 +18,13 @@ pub fn paint_scene(
   scratch: CanvasRenderingContext2D,
   camera: Camera,
   venues: [Venue],
+  has_fences: Bool,
 ) {
+  // It can't read a clock or draw a random number, so only the camera can make anything move.
+  claim never uses Clock
+  claim never uses Random
+  claim never uses Window
+
   paint_backdrop(pen, camera)
   here = plot_at(camera.eye.along)
   for plot in here - 1..=here + 1 {
@@ -26,8 +32,11 @@ pub fn paint_scene(
     wall = camera.flat(in_meters(venue.screen.fence.setback), origin: wall_start(plot))
     fence = camera.flat(0, origin: wall_start(plot))
     paint_wall(pen, wall, venue.screen, venue.mural)
-    paint_fence(pen, fence, venue.screen)
-    paint_glare(pen, scratch, fence, wall, venue.screen)
+    if has_fences {
+      paint_fence(pen, fence, venue.screen)
+      paint_glare(pen, scratch, fence, wall, venue.screen)
+    }
+
     paint_sign(pen, camera.flat(0, origin: wall_start(plot) - garden_length / 3), film_on(plot))
   }
 
