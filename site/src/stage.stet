@@ -21,18 +21,37 @@ task follow_window {
   }
 }
 
+// A device that can't keep up, such as one with no GPU, gets a canvas with fewer pixels.
+const slow_frame_ms = 40.0
+const slow_frames_allowed = 20
+
+var is_coarse = false
+
+task watch_frame_rate {
+  run while ride.bicycle.speed > 0 and not @is_coarse
+
+  var last_frame = await Window.next_frame(), slow_frames = 0
+  while slow_frames <= slow_frames_allowed {
+    now = await Window.next_frame()
+    slow_frames = if now - last_frame > slow_frame_ms { slow_frames + 1 } else { 0 }
+    last_frame = now
+  }
+
+  @is_coarse = true
+}
+
 // A strip is barely a pixel wide on an ordinary screen, so the canvas has more pixels than that.
-fn canvas_size(window_width: Int, window_height: Int) -> (Int, Int) {
+fn canvas_size(window_width: Int, window_height: Int, sharpness: F64) -> (Int, Int) {
   width = F64(max(window_width, 1))
   height = min(F64(max(window_height - dashboard_height, 280)), width * 1.1)
-  density = min(if width < 700 { 3.0 } else { 2.0 }, widest_canvas / width)
+  density = sharpness * min(if width < 700 { 3.0 } else { 2.0 }, widest_canvas / width)
   ((width * density).to_int_clamped(), (height * density).to_int_clamped())
 }
 
-expect canvas_size(1280, 800) == (2560, 1180)
-expect canvas_size(400, 800) == (1200, 1320)
+expect canvas_size(1280, 800, 1) == (2560, 1180)
+expect canvas_size(400, 800, 1) == (1200, 1320)
 
-live size = canvas_size(@window_size.0, @window_size.1)
+live size = canvas_size(@window_size.0, @window_size.1, if @is_coarse { 0.5 } else { 1.0 })
 live camera = Camera { eye: ride.bicycle.eye, width: F64(@size.0), height: F64(@size.1) }
 
 fn keep_painted(canvas: HTMLCanvasElement) {

@@ -91,3 +91,13 @@ test "behind the fence, the wall has the same strips as where it's bare" {
     expect frame_at(tab, screen_x((F64(i) + 750.5) * strip, distance + setback)) == 5 - i
   }
 }
+
+test "the canvas follows the window, and gets coarser only if riding is slow" {
+  tab = open_standing()
+  tab.resize(800, 500)
+  wait(3s)
+  expect tab.attribute(css("#lane"), "width") == "1600"
+  tab.click("Ride on")
+  wait(3s)
+  expect tab.attribute(css("#lane"), "width") == "800"
+}
