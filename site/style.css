@@ -55,3 +55,13 @@ button.primary { background: var(--gold); border-color: var(--gold); color: var(
 .slider span { color: var(--faded) }
 .slider b { font-variant-numeric: tabular-nums; white-space: nowrap }
 .slider input { grid-column: 1 / -1; width: 100%; min-width: 0; accent-color: var(--gold) }
+
+.usher { display: flex; align-items: center; gap: 1rem }
+.usher > div { flex: 1; min-width: 0 }
+.usher > button { flex: none; height: 3rem }
+.usher p { margin: 0 0 0.3rem; font: italic 1.15rem var(--font-heading) }
+.usher p.playing { color: var(--gold) }
+
+.gauge { display: flex; align-items: center; gap: 0.6rem; margin: 0 }
+.gauge svg { flex: 1; min-width: 0; height: 2.1rem; padding: 3px; border-radius: 4px; background: #0e0915 }
+.gauge figcaption { margin: 0; color: var(--faded); font-size: 0.75rem; line-height: 1.25 }

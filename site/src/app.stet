@@ -4,6 +4,7 @@ import ./handlebars { Handlebars }
 import ./keys { commands, make_move }
 import ./ride
 import ./stage { Stage }
+import ./usher { Usher }
 
 var listener = shortcuts.Listener()
 
@@ -16,6 +17,7 @@ view Page() {
     <Stage/>
     <div class="dashboard">
       <Handlebars/>
+      <Usher/>
     </div>
   </main>
 }

@@ -10,7 +10,8 @@ test "the arrow keys pedal and steer, as far as the lane's edge" {
   expect readings(tab) == ["11.0 km/h", "8.5 m"]
   for key in ["right", "right", "left", "up", "up", "up", "down"] { tab.press(key) }
   expect readings(tab) == ["11.5 km/h", "8.3 m"]
-  for _ in 0..20 { tab.press("down") }
+  tab.type("Distance", "9800000")
+  for _ in 0..3 { tab.press("down") }
   expect readings(tab) == ["11.5 km/h", "10.0 m"]
 }
 

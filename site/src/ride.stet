@@ -1,16 +1,19 @@
 // The state of the ride.
 import ./bicycle { Bicycle, longest_tick }
-import ./lane { wall_start }
+import ./lane { Film, film_on, from_wall, plot_at, wall_start }
 import ./program { screen_of }
 import ./units { Eye, km_per_hour, meter }
+import ./viewing { Viewing, judge }
 
 const walking_pace = 5 * km_per_hour
 
+// This much wall is enough to cross the whole lane, and then watch for a while.
+const room_to_watch = 25 * meter
+
 // The ride opens with the first film already playing, to show what there is to look for.
 fn opening() -> Bicycle {
-  screen = screen_of(:horse)
-  moving =
-    Bicycle(Eye { along: wall_start(0) + 9 * meter, distance: screen.fence.seat }, screen.pace)
+  first = screen_of(:horse)
+  moving = Bicycle(Eye { along: wall_start(0) + 9 * meter, distance: first.fence.seat }, first.pace)
   if not Window.matches_media("(prefers-reduced-motion: reduce)") { return moving }
   Bicycle { ..moving, speed: 0, is_braking: true }
 }
@@ -19,6 +22,17 @@ pub var bicycle = opening()
 pub var has_fences = true
 
 pub live is_stopped = @bicycle.target_speed() == 0
+
+live plot = plot_at(@bicycle.eye.along)
+pub live film = film_on(@plot)
+pub live screen = screen_of(@film)
+pub live eye_at_wall = from_wall(@bicycle.eye, @plot)
+
+pub live viewing: Viewing = if @has_fences {
+  judge(@screen, @eye_at_wall, @bicycle.speed)
+} else {
+  :unfenced
+}
 
 task roll {
   var last_frame = (await Window.next_frame()).round()
@@ -44,3 +58,16 @@ pub fn stop_or_go() {
 }
 
 pub fn toggle_fences() { @has_fences = not @has_fences }
+
+// Heads for the seat and the pace of the film that she's passing.
+pub fn take_seat() {
+  if @eye_at_wall.along > @screen.length() - room_to_watch { go_to(@film) }
+  @has_fences = true
+  steer(@screen.fence.seat)
+  pedal(@screen.pace)
+}
+
+// Puts the rider where this film's fence begins.
+pub fn go_to(film: Film) {
+  @bicycle.eye.along = wall_start(Int(film)) + screen_of(film).fence.picture_width()
+}

@@ -50,6 +50,8 @@ test "from the seat, the gaps right across the canvas show the same frame" {
     picket = tab.color_at(css("#lane"), screen_x((F64(number) * 6 + 3) * gap, distance), clear_row)
     expect picket.r < 140
   }
+
+  expect tab.count(css(".gauge rect[y='2']")) == 56
 }
 
 test "a dot, such as the jockey's head, is painted on the wall" {

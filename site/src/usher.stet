@@ -1,0 +1,37 @@
+// Tells the rider how to find the film that she's passing.
+import icons { Icon }
+import ./picture { tint_of }
+import ./ride
+import ./strips { columns }
+
+pub view Usher() {
+  <div class="usher">
+    <div>
+      <p role="status" class.playing={ride.viewing == :playing}>{ride.viewing.advice}</p>
+      <Gauge/>
+    </div>
+    <button on.click={ride.take_seat()}><Icon name={icons.flashlight}/>"Show me"</button>
+  </div>
+}
+
+// Each gap has a mark at the height of the frame that it shows. They're level when it's in focus.
+view Gauge() {
+  live frames = ride.screen.fence.frames
+  live seen = ride.screen.frames_in_view(ride.eye_at_wall)
+
+  <figure class="gauge">
+    <svg viewBox="0 0 {columns} {@frames}" preserveAspectRatio="none" aria-hidden="true">
+      for gap, frame in @seen key gap {
+        tint = tint_of(frame, @frames)
+        <rect
+          x={gap}
+          y={frame}
+          width="0.7"
+          height="1"
+          fill="rgb({tint.red} {tint.green} {tint.blue})"
+        />
+      }
+    </svg>
+    <figcaption>"The frame in each gap." <br/> "Get them level."</figcaption>
+  </figure>
+}

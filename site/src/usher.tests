@@ -1,0 +1,38 @@
+import test_tabs { BrowserTab, css, wait }
+import ./helpers { open_lane }
+
+with test_tabs
+
+fn advice(tab: BrowserTab) -> Text { tab.texts(css(".usher p"))[0] }
+
+fn rows_in_gauge(tab: BrowserTab) -> Int {
+  [0, 1, 2, 3, 4, 5].count(row => tab.count(css(".gauge rect[y='{row}']")) > 0)
+}
+
+test "the advice and the gauge follow the rider away from the seat and back" {
+  set_time_limit(120s)
+  tab = open_lane()
+  expect advice(tab) == "That's it. Enjoy the show!" and rows_in_gauge(tab) == 1
+  tab.type("Distance", "6000000")
+  wait(2s)
+  expect advice(tab) == "The picture is scrambled. Drift farther out." and rows_in_gauge(tab) == 6
+  tab.click("Stop")
+  wait(1s)
+  expect advice(tab) == "Frozen. Ride on to roll the film, or to steer."
+  tab.click("Hide fences")
+  expect advice(tab) == "Without the pickets you see every frame at once."
+  tab.click("Show me")
+  wait(3s)
+  expect advice(tab) == "That's it. Enjoy the show!" and rows_in_gauge(tab) == 1
+}
+
+test "Show me goes back along a wall that's about to end" {
+  set_time_limit(120s)
+  tab = open_lane()
+  tab.type("Speed", "20000")
+  wait(10s)
+  expect advice(tab) == "It's in focus, but racing. Slow down."
+  tab.click("Show me")
+  wait(4s)
+  expect advice(tab) == "That's it. Enjoy the show!"
+}
