@@ -12,29 +12,25 @@
   --gold: #ffc857;
 }
 
-body { background: var(--night); color: var(--cream) }
-main { position: relative }
+body, main { background: var(--night); color: var(--cream) }
 svg { stroke-linecap: round; stroke-linejoin: round }
 
-button { background: var(--dusk); border-color: var(--edge); color: var(--cream) }
+button { background: var(--dusk); border: 1px solid var(--edge); color: var(--cream) }
 button:hover:enabled { border-color: var(--gold) }
 button.primary { background: var(--gold); border-color: var(--gold); color: var(--night) }
 
-/* The view, with the title in its sky. */
+/* The title and the view. */
 
 #lane { display: block; width: 100%; cursor: move; touch-action: none }
 
 .marquee {
-  position: absolute;
-  inset: 0 0 auto;
   display: flex;
   flex-wrap: wrap;
   align-items: center;
   gap: 0.5rem;
-  padding: 0.6rem 1.25rem 1rem;
-  background: linear-gradient(rgb(27 18 38 / 0.85), rgb(27 18 38 / 0.55) 60%, transparent);
+  padding: 0.5rem 1.25rem;
 }
-.marquee h1 { margin: 0 auto 0 0; font-size: 1.6rem; font-style: italic; letter-spacing: 0 }
+.marquee h1 { margin: 0; font-size: 1.6rem; font-style: italic; letter-spacing: 0 }
 
 /* The controls. */
 
@@ -42,10 +38,10 @@ button.primary { background: var(--gold); border-color: var(--gold); color: var(
   display: grid;
   grid-template-columns: minmax(0, 1fr) minmax(0, 1fr);
   align-items: center;
-  gap: 1rem 2.5rem;
+  gap: 0.8rem 2.5rem;
   max-width: 90rem;
   margin: 0 auto;
-  padding: 1rem 1.25rem;
+  padding: 0.75rem 1.25rem;
 }
 
 .handlebars { display: flex; align-items: center; gap: 1.25rem }
@@ -65,3 +61,22 @@ button.primary { background: var(--gold); border-color: var(--gold); color: var(
 .gauge { display: flex; align-items: center; gap: 0.6rem; margin: 0 }
 .gauge svg { flex: 1; min-width: 0; height: 2.1rem; padding: 3px; border-radius: 4px; background: #0e0915 }
 .gauge figcaption { margin: 0; color: var(--faded); font-size: 0.75rem; line-height: 1.25 }
+
+/* The tickets. */
+
+.tally { margin: 0 auto 0 0.5rem; color: var(--gold) }
+
+.tickets { grid-column: 1 / -1; display: grid; grid-template-columns: repeat(auto-fit, minmax(10.4rem, 1fr)); gap: 0.5rem }
+.ticket { justify-content: start; gap: 0.45rem; height: 3.75rem; padding: 0.4rem; border-style: dashed; text-align: start }
+.ticket b { display: block; font: bold 0.9rem var(--font-heading) }
+.ticket small { display: block; color: inherit; opacity: 0.8; font-size: 0.7rem; font-weight: normal; white-space: nowrap }
+.ticket.seen { border-style: solid; background: var(--cream); color: var(--night) }
+.ticket[aria-current="true"] { box-shadow: 0 0 0 2px var(--night), 0 0 0 4px var(--gold) }
+.ticket .still { flex: none; width: 3.15rem; height: 2.25rem; border-radius: 3px }
+
+.mystery {
+  display: grid;
+  place-items: center;
+  background: repeating-linear-gradient(90deg, var(--night) 0 3px, var(--edge) 3px 5px);
+  font: bold 1.3rem var(--font-heading);
+}

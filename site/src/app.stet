@@ -4,6 +4,7 @@ import ./handlebars { Handlebars }
 import ./keys { commands, make_move }
 import ./ride
 import ./stage { Stage }
+import ./tickets { Tally, Tickets }
 import ./usher { Usher }
 
 var listener = shortcuts.Listener()
@@ -18,6 +19,7 @@ view Page() {
     <div class="dashboard">
       <Handlebars/>
       <Usher/>
+      <Tickets/>
     </div>
   </main>
 }
@@ -25,6 +27,7 @@ view Page() {
 view Marquee() {
   <header class="marquee">
     <h1>"The Picket Fence Cinema"</h1>
+    <Tally/>
     <button on.click={ride.toggle_fences()}>
       <Icon name={icons.fence}/>
       if ride.has_fences { "Hide fences" } else { "Show fences" }

@@ -13,7 +13,7 @@ pub const garden_length = 9 * meter
 pub table Film | title: Str {
   horse        | "The Gallop"
   dancer       | "Pirouette"
-  gull         | "Gull over the Bay"
+  gull         | "The Gull"
   juggler      | "The Juggler"
   dolphins     | "Dolphins"
   windmill     | "The Old Mill"

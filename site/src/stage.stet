@@ -8,7 +8,7 @@ import ./scene/mural { blank_canvas, paint_mural }
 import ./scene/scene { Venue, paint_scene }
 import ./units { distance_step, speed_step }
 
-// This much of the window's height is left for the controls.
+// This much of the window's height is left for the title and the controls.
 const dashboard_height = 210
 const widest_canvas = 3200.0
 

@@ -1,0 +1,70 @@
+// A ticket for each film, which is a mystery until the rider has watched that film play.
+import json { Json }
+import storage
+import ./lane { Film }
+import ./picture { tint_of }
+import ./program { frames_of, screen_of }
+import ./ride
+import ./still { Still }
+import ./units { meters_text, speed_text }
+
+const time_to_watch = 1500ms
+
+data Stubs { seen: List<Film> = [] }
+Stubs is Json
+
+live stubs = storage.slot("tickets", Stubs {})
+live seen = @stubs.value.seen
+live unseen = Film.all.count(film => film != :own and not @seen.has(film))
+
+task punch_ticket {
+  run while ride.viewing == :playing and not @seen.has(ride.film)
+  restart on ride.film
+
+  film = ride.film
+  await sleep(time_to_watch)
+  @stubs.change(it => if not it.seen.has(film) { it.seen.push(film) })
+}
+
+fn use_ticket(film: Film) {
+  ride.go_to(film)
+  if @seen.has(film) { ride.take_seat() }
+}
+
+pub view Tally() {
+  <p class="tally">
+    if @unseen == 0 {
+      "You've seen them all"
+    } else {
+      "{@unseen.with_noun("film", "films")} to find"
+    }
+  </p>
+}
+
+pub view Tickets() {
+  <nav class="tickets" aria-label="Screens">
+    for film in Film.all { <Ticket film={film} is_seen={@seen.has(film)}/> }
+  </nav>
+}
+
+view Ticket(film: Film, is_seen: Bool) {
+  live screen = screen_of(film)
+
+  <button
+    class="ticket"
+    class.seen={is_seen}
+    aria-current={film == ride.film}
+    on.click={use_ticket(film)}
+  >
+    if is_seen {
+      <Still marks={frames_of(film)[0]} tint={tint_of(0, @screen.fence.frames)}/>
+      <span>
+        <b>{film.title}</b>
+        <small>"{meters_text(@screen.fence.seat)} · {speed_text(@screen.pace)}"</small>
+      </span>
+    } else {
+      <span class="still mystery" aria-hidden="true">"?"</span>
+      <span><b>"Screen {film.number()}"</b><small>"Not seen yet"</small></span>
+    }
+  </button>
+}

@@ -1,0 +1,51 @@
+import test_tabs { BrowserTab, css, wait }
+import ./helpers { open_lane }
+
+with test_tabs
+
+fn punched(tab: BrowserTab) -> List<Text> { tab.texts(css(".ticket.seen :is(b, small)")) }
+
+test "a ticket is punched by watching its film, and is kept after a reload" {
+  set_time_limit(120s)
+  tab = open_lane()
+  tab.click(css(".ticket:nth-child(2)"))
+  wait(2s)
+  expect tab.texts(css(".ticket[aria-current=true] b")) == ["Screen 2"]
+  expect punched(tab).is_empty() and tab.is_visible("6 films to find")
+  tab.type("Distance", "6000000")
+  tab.type("Speed", "6000")
+  wait(5s)
+  tab.reload()
+  expect punched(tab) == ["Pirouette", "6.0 m · 6.0 km/h"] and tab.is_visible("5 films to find")
+  tab.click(css(".ticket.seen"))
+  expect tab.texts(css(".handlebars b")) == ["6.0 km/h", "6.0 m"]
+}
+
+test "a glimpse doesn't count, and nor does a ride with the fences hidden" {
+  set_time_limit(120s)
+  tab = open_lane()
+  wait(500ms)
+  tab.click("Hide fences")
+  wait(2s)
+  expect punched(tab).is_empty()
+  tab.click("Show fences")
+  wait(2s)
+  expect punched(tab) == ["The Gallop", "8.5 m · 11.0 km/h"]
+}
+
+test "the last film completes the set" {
+  tab = open_lane()
+  tab.store(:local, "tickets", `{"seen":["dancer","gull","juggler","dolphins","windmill"]}`)
+  expect tab.is_visible("1 film to find")
+  wait(2s)
+  expect tab.is_visible("You've seen them all")
+}
+
+test "the lane comes round to the first wall again" {
+  set_time_limit(120s)
+  tab = open_lane()
+  tab.click(css(".ticket:nth-child(6)"))
+  tab.type("Speed", "20000")
+  wait(27s)
+  expect tab.texts(css(".ticket[aria-current=true] b")) == ["Screen 1"]
+}
