@@ -1,0 +1,113 @@
+// The rider's own loop, as it's drawn and saved.
+import json { Json }
+import ./fence { Pace, Seat }
+import ./picture { Paint, Picture, Point, curve }
+import ./strips { fewest_frames, most_frames }
+import ./units { km_per_hour, meter }
+
+// A column of the picture is 5 wide, so a thinner line could hide behind a picket.
+pub table Brush | label: Str | width: F64 {
+  thin          | "Thin"     | 6
+  medium        | "Medium"   | 14
+  thick         | "Thick"    | 36
+}
+
+Brush is Json
+
+// Strokes are kept in whole units of the picture, which keeps a saved loop small.
+pub data Spot { x: i16, y: i16 }
+pub data Stroke { paint: Paint, brush: Brush, spots: List<Spot> }
+pub data Cel { strokes: List<Stroke> = [] }
+
+Spot is Json
+Stroke is Json
+Cel is Json
+
+pub type Sketch { pub readonly cels: List<Cel>, pub seat: Seat, pub pace: Pace }
+  // However it's edited, a loop has a number of frames that a fence can be built for.
+  claim fewest_frames <= @cels.size <= most_frames
+
+Sketch is Json
+
+// Until she draws something, her wall has a bouncing ball.
+pub fn Sketch.new() -> Sketch {
+  cels = [ball(40, 0), ball(56, 0), ball(102, 0), ball(162, 12), ball(102, 0), ball(56, 0)]
+  Sketch { cels, seat: 7 * meter, pace: 7 * km_per_hour }
+}
+
+fn ball(y: i16, squash: i16) -> Cel {
+  floor = Stroke {
+    paint: :ink,
+    brush: :medium,
+    spots: [Spot { x: 70, y: 186 }, Spot { x: 210, y: 186 }],
+  }
+
+  spots: List<Spot> = [Spot { x: 140 - squash, y }, Spot { x: 140 + squash, y }]
+  Cel { strokes: [floor, Stroke { paint: :red, brush: :thick, spots }] }
+}
+
+pub fn Sketch.is_blank(self) -> Bool { @cels.all(cel => cel.strokes.is_empty()) }
+
+pub fn Sketch.can_grow(self) -> Bool { @cels.size < most_frames }
+
+pub fn Sketch.can_shrink(self) -> Bool { @cels.size > fewest_frames }
+
+pub fn Sketch.wipe(edit self) { @cels = List.filled(4, Cel {}) }
+
+pub fn Sketch.redraw(edit self, at: Int, cel: Cel) { @cels[at] = cel }
+
+pub fn Sketch.insert(edit self, at: Int, cel: Cel) {
+  if @can_grow() { @cels.insert(at, cel) }
+}
+
+pub fn Sketch.remove(edit self, at: Int) {
+  if @can_shrink() { _ = @cels.remove(at) }
+}
+
+pub fn Sketch.move(edit self, from: Int, to: Int) {
+  // Putting the frames in another order never loses a drawing.
+  claim is_permutation(@cels, old @cels)
+
+  cel = @cels.remove(from)
+  @cels.insert(to, cel)
+}
+
+pub fn Cel.picture(self) -> Picture {
+  @strokes.map(stroke => curve(stroke.paint, stroke.brush.width, stroke.spots.map(point_of)))
+}
+
+fn point_of(spot: Spot) -> Point { (F64(spot.x), F64(spot.y)) }
+
+const eraser_radius = 4.0
+
+// Removes each stroke that the eraser touches on its way between two spots.
+pub fn Cel.erase(edit self, from: Spot, to: Spot) {
+  steps = length_between(point_of(from), point_of(to)).to_int_clamped() + 1
+  for step in 0..=steps {
+    point = part_way(point_of(from), point_of(to), F64(step) / F64(steps))
+    @strokes.retain(stroke => not stroke.is_near(point))
+  }
+}
+
+fn Stroke.is_near(self, point: Point) -> Bool {
+  for i, spot in @spots {
+    nearest = nearest_on_line(point_of(@spots[max(i - 1, 0)]), point_of(spot), point)
+    if length_between(nearest, point) <= @brush.width / 2 + eraser_radius { return true }
+  }
+
+  false
+}
+
+fn nearest_on_line(from: Point, to: Point, point: Point) -> Point {
+  if from == to { return from }
+  (across, down) = (to.0 - from.0, to.1 - from.1)
+  share =
+    ((point.0 - from.0) * across + (point.1 - from.1) * down) / (across * across + down * down)
+  part_way(from, to, share.clamp(0, 1))
+}
+
+fn part_way(from: Point, to: Point, share: F64) -> Point {
+  (from.0 + (to.0 - from.0) * share, from.1 + (to.1 - from.1) * share)
+}
+
+fn length_between(a: Point, b: Point) -> F64 { (a.0 - b.0).hypot(a.1 - b.1) }

@@ -1,0 +1,27 @@
+fn ball_heights(sketch: Sketch) -> List<i16> { sketch.cels.map(cel => cel.strokes[1].spots[0].y) }
+
+test "frames are added, moved and removed where she says, within the limits" {
+  var sketch = Sketch()
+  for y in [1, 2, 3] { sketch.insert(1, ball(i16(y), 0)) }
+  expect ball_heights(sketch) == [40, 2, 1, 56, 102, 162, 102, 56]
+  sketch.move(0, 2)
+  expect ball_heights(sketch) == [2, 1, 40, 56, 102, 162, 102, 56]
+  for _ in 0..8 { sketch.remove(1) }
+  expect ball_heights(sketch) == [2, 102, 56]
+}
+
+test "the eraser takes a stroke that it crosses, however fast, and leaves the rest" {
+  var cel = ball(40, 0)
+  cel.erase(Spot { x: 100, y: 100 }, Spot { x: 100, y: 174 })
+  expect cel == ball(40, 0)
+  cel.erase(Spot { x: 100, y: 100 }, Spot { x: 100, y: 260 })
+  expect cel.strokes.map(stroke => stroke.paint) == [Paint.red]
+}
+
+test "a saved loop is read back, unless no fence could be built for it" {
+  saved = json.encode(Sketch())
+  expect json.try_decode<Sketch>(saved) == Sketch()
+  expect json.try_decode<Sketch>(saved.replace(`"seat":7000000`, `"seat":1000`)) is none
+  expect json.try_decode<Sketch>(saved.replace(`"pace":7000`, `"pace":0`)) is none
+  expect json.try_decode<Sketch>(`{"cels":[],"seat":7000000,"pace":7000}`) is none
+}
