@@ -80,3 +80,31 @@ button.primary { background: var(--gold); border-color: var(--gold); color: var(
   background: repeating-linear-gradient(90deg, var(--night) 0 3px, var(--edge) 3px 5px);
   font: bold 1.3rem var(--font-heading);
 }
+
+/* The dialogs. */
+
+dialog { border: 1px solid var(--edge); background: var(--night); color: var(--cream) }
+dialog::backdrop { background: rgb(14 9 21 / 0.75) }
+dialog header { display: flex; align-items: center; justify-content: space-between; gap: 1rem }
+dialog h2 { margin: 0; font-size: 1.5rem; font-style: italic }
+dialog p { color: var(--faded) }
+
+.studio { width: 62rem; max-width: calc(100vw - 1rem) }
+.studio > p { margin: 0 0 0.75rem }
+.workbench { display: grid; grid-template-columns: minmax(0, 1fr) 19rem; align-items: start; gap: 1rem 1.25rem }
+
+#pad { display: block; width: 100%; height: auto; border-radius: 6px; cursor: crosshair; touch-action: none }
+#pad .previous { opacity: 0.2 }
+
+.tools { align-self: stretch; display: flex; flex-direction: column; gap: 0.7rem }
+.tools > .primary { height: 3rem; margin-top: auto }
+.paints, .buttons { display: flex; justify-content: space-between; gap: 0.4rem }
+.paints button { width: 2.2rem; height: 2.2rem; min-height: 0; padding: 0; border-radius: 50% }
+.buttons button { flex: auto; padding-inline: 0.4rem }
+.buttons [aria-pressed="true"] { background: var(--cream); color: var(--night) }
+.paints [aria-pressed="true"], .thumbnail[aria-current="true"] { box-shadow: 0 0 0 2px var(--night), 0 0 0 4px var(--gold) }
+
+.reel { grid-column: 1 / -1; display: flex; flex-wrap: wrap; gap: 0.5rem }
+.thumbnail { position: relative; height: auto; padding: 0; overflow: hidden }
+.thumbnail .still { width: 4.9rem; height: 3.5rem }
+.thumbnail span { position: absolute; top: 1px; left: 4px; color: var(--night); font-size: 0.75rem; font-weight: bold }

@@ -1,9 +1,11 @@
 import icons { Icon }
 import widgets/shortcuts
+import ./easel
 import ./handlebars { Handlebars }
 import ./keys { commands, make_move }
 import ./ride
 import ./stage { Stage }
+import ./studio { Studio, enter_studio }
 import ./tickets { Tally, Tickets }
 import ./usher { Usher }
 
@@ -21,6 +23,7 @@ view Page() {
       <Usher/>
       <Tickets/>
     </div>
+    if easel.is_open { <Studio/> }
   </main>
 }
 
@@ -32,5 +35,6 @@ view Marquee() {
       <Icon name={icons.fence}/>
       if ride.has_fences { "Hide fences" } else { "Show fences" }
     </button>
+    <button on.click={enter_studio()}><Icon name={icons.brush}/>"Draw a loop"</button>
   </header>
 }

@@ -1,4 +1,4 @@
-import test_tabs { BrowserTab, open_blank_tab }
+import test_tabs { BrowserTab, css, open_blank_tab }
 
 // A small window and few frames keep a long ride quick to test.
 pub fn open_lane() -> BrowserTab {
@@ -8,3 +8,19 @@ pub fn open_lane() -> BrowserTab {
   tab.set_frame_rate(10)
   tab
 }
+
+pub fn open_studio() -> BrowserTab {
+  tab = open_lane()
+  tab.click("Draw a loop")
+  tab
+}
+
+// Draws a line across the pad at this height.
+pub fn draw_across(tab: BrowserTab, y: F64) {
+  tab.point_at(css("#pad"), 20, y)
+  tab.pointer_down()
+  tab.point_at(css("#pad"), 260, y)
+  tab.pointer_up()
+}
+
+pub fn strokes_on_pad(tab: BrowserTab) -> Int { tab.count(css("#pad .current path")) }

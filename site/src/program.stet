@@ -7,9 +7,10 @@ import ./films/juggler
 import ./films/windmill
 import ./lane { Film, Screen }
 import ./picture { Picture }
+import ./sketch { Sketch }
 import ./units { millimeter }
 
-pub fn screen_of(film: Film) -> Screen {
+pub fn screen_of(film: Film, own: Sketch) -> Screen {
   match film {
     :horse => Screen(6, 8500 * millimeter, 11_000)
     :dancer => Screen(8, 6000 * millimeter, 6000)
@@ -17,12 +18,12 @@ pub fn screen_of(film: Film) -> Screen {
     :juggler => Screen(5, 5400 * millimeter, 4500)
     :dolphins => Screen(7, 7700 * millimeter, 9500)
     :windmill => Screen(5, 6700 * millimeter, 5500)
-    :own => Screen(4, 7500 * millimeter, 7000)
+    :own => Screen(own.cels.size, own.seat, own.pace)
   }
 }
 
-pub fn frames_of(film: Film) -> List<Picture> {
-  count = screen_of(film).fence.frames
+pub fn frames_of(film: Film, own: Sketch) -> List<Picture> {
+  count = screen_of(film, own).fence.frames
   List.filled_by(count, frame => {
     phase = F64(frame) / F64(count)
     match film {
@@ -32,7 +33,7 @@ pub fn frames_of(film: Film) -> List<Picture> {
       :juggler => juggler.frame(phase)
       :dolphins => dolphins.frame(phase)
       :windmill => windmill.frame(phase)
-      :own => []
+      :own => own.cels[frame].picture()
     }
   })
 }

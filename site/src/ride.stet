@@ -1,5 +1,6 @@
 // The state of the ride.
 import ./bicycle { Bicycle, longest_tick }
+import ./easel
 import ./lane { Film, film_on, from_wall, plot_at, wall_start }
 import ./program { screen_of }
 import ./units { Eye, km_per_hour, meter }
@@ -12,7 +13,7 @@ const room_to_watch = 25 * meter
 
 // The ride opens with the first film already playing, to show what there is to look for.
 fn opening() -> Bicycle {
-  first = screen_of(:horse)
+  first = screen_of(:horse, easel.drawing)
   moving = Bicycle(Eye { along: wall_start(0) + 9 * meter, distance: first.fence.seat }, first.pace)
   if not Window.matches_media("(prefers-reduced-motion: reduce)") { return moving }
   Bicycle { ..moving, speed: 0, is_braking: true }
@@ -25,7 +26,7 @@ pub live is_stopped = @bicycle.target_speed() == 0
 
 live plot = plot_at(@bicycle.eye.along)
 pub live film = film_on(@plot)
-pub live screen = screen_of(@film)
+pub live screen = screen_of(@film, easel.drawing)
 pub live eye_at_wall = from_wall(@bicycle.eye, @plot)
 
 pub live viewing: Viewing = if @has_fences {
@@ -49,9 +50,11 @@ pub fn pedal(speed: Int) { @bicycle.pedal(speed) }
 
 pub fn steer(distance: Int) { @bicycle.steer(distance) }
 
+pub fn brake() { @bicycle.is_braking = true }
+
 pub fn stop_or_go() {
   if not @is_stopped {
-    @bicycle.is_braking = true
+    brake()
   } else {
     pedal(if @bicycle.wanted_speed == 0 { walking_pace } else { @bicycle.wanted_speed })
   }
@@ -69,5 +72,5 @@ pub fn take_seat() {
 
 // Puts the rider where this film's fence begins.
 pub fn go_to(film: Film) {
-  @bicycle.eye.along = wall_start(Int(film)) + screen_of(film).fence.picture_width()
+  @bicycle.eye.along = wall_start(Int(film)) + screen_of(film, easel.drawing).fence.picture_width()
 }

@@ -27,7 +27,7 @@ pub type Sketch { pub readonly cels: List<Cel>, pub seat: Seat, pub pace: Pace }
   // However it's edited, a loop has a number of frames that a fence can be built for.
   claim fewest_frames <= @cels.size <= most_frames
 
-Sketch is Json
+pub Sketch is Json
 
 // Until she draws something, her wall has a bouncing ball.
 pub fn Sketch.new() -> Sketch {

@@ -1,16 +1,21 @@
 // The canvas, which is painted again only when something that it shows has changed.
 import browser
+import ./easel
 import ./lane { Film }
 import ./program { frames_of, screen_of }
 import ./ride
 import ./scene/camera { Camera }
 import ./scene/mural { blank_canvas, paint_mural }
 import ./scene/scene { Venue, paint_scene }
+import ./sketch { Sketch }
 import ./units { distance_step, speed_step }
 
 // This much of the window's height is left for the title and the controls.
 const dashboard_height = 210
 const widest_canvas = 3200.0
+
+// Glare is soft, so it can be worked out in fewer rows than the canvas has.
+const glare_rows = 256
 
 var window_size = Window.size()
 
@@ -53,23 +58,36 @@ expect canvas_size(400, 800, 1) == (1200, 1320)
 
 live size = canvas_size(@window_size.0, @window_size.1, if @is_coarse { 0.5 } else { 1.0 })
 live camera = Camera { eye: ride.bicycle.eye, width: F64(@size.0), height: F64(@size.1) }
+live showing = (@camera, ride.has_fences)
+
+fn build_venue(film: Film, own: Sketch) -> Venue {
+  Venue { screen: screen_of(film, own), mural: paint_mural(frames_of(film, own)) }
+}
 
 fn keep_painted(canvas: HTMLCanvasElement) {
   pen = canvas.get_context("2d", alpha: false) else return
-  scratch = blank_canvas(1, 256)
-  venues =
-    Film.all.map(film => Venue { screen: screen_of(film), mural: paint_mural(frames_of(film)) })
+  scratch = blank_canvas(1, 1)
+  var on_wall = easel.drawing
+  var venues = Film.all.map(film => build_venue(film, on_wall))
   loop {
-    (painted, had_fences) = (@camera, ride.has_fences)
-    if scratch.canvas.width != @size.0 { scratch.canvas.width = @size.0 }
-    if (canvas.width, canvas.height) != @size {
-      canvas.width = @size.0
-      canvas.height = @size.1
+    // Her wall is painted when she leaves the studio, and not after every stroke.
+    if not easel.is_open and on_wall != easel.drawing {
+      on_wall = easel.drawing
+      venues[Int(Film.own)] = build_venue(:own, on_wall)
     }
 
-    paint_scene(pen, scratch, painted, venues, had_fences)
-    await until @camera != painted or ride.has_fences != had_fences
+    resize(canvas, @size.0, @size.1)
+    resize(scratch.canvas, @size.0, glare_rows)
+    painted = @showing
+    paint_scene(pen, scratch, @camera, venues, ride.has_fences)
+    await until @showing != painted or (not easel.is_open and on_wall != easel.drawing)
   }
+}
+
+// Setting a canvas's size is slow, even if it's the size that it has.
+fn resize(canvas: HTMLCanvasElement, width: Int, height: Int) {
+  if canvas.width != width { canvas.width = width }
+  if canvas.height != height { canvas.height = height }
 }
 
 // A drag on the view: which pointer it is, where it began, and what the controls were set to then.

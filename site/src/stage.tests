@@ -1,6 +1,7 @@
 // These read the canvas back. The figures are worked out by hand for the first fence, whose gaps
 // are 21.25 mm, whose strips are 22.695 mm, and whose wall is 0.578 m behind it.
 import test_tabs { BrowserTab, TestColor, css, open_blank_tab, wait }
+import ./helpers { draw_across }
 
 with test_tabs
 
@@ -102,4 +103,20 @@ test "the canvas follows the window, and gets coarser only if riding is slow" {
   tab.click("Ride on")
   wait(3s)
   expect tab.attribute(css("#lane"), "width") == "800"
+}
+
+test "what she draws is painted on her wall, in its own frame's strips alone" {
+  set_time_limit(120s)
+  tab = open_standing()
+  for button in ["Draw a loop", "Start afresh", "Frame 2", "Thick"] { tab.click(button) }
+  draw_across(tab, 100)
+  for button in ["Close", css(".ticket:last-child"), "Stop"] { tab.click(button) }
+
+  // She's level with the end of the bare picture. Its strips are 29.925 mm wide and 9.48 m away,
+  // and going back from there, they hold frames 1, 2, 3, 4, 1 and so on.
+  is_inked = List.filled_by(8, i => {
+    tab.color_at(css("#lane"), 640 - (F64(i) + 40.5) * 0.029925 * focal_length / 9.48, 290).r < 128
+  })
+
+  expect is_inked == [false, true, false, false, false, true, false, false]
 }

@@ -1,6 +1,7 @@
 // A ticket for each film, which is a mystery until the rider has watched that film play.
 import json { Json }
 import storage
+import ./easel
 import ./lane { Film }
 import ./picture { tint_of }
 import ./program { frames_of, screen_of }
@@ -14,8 +15,10 @@ data Stubs { seen: List<Film> = [] }
 Stubs is Json
 
 live stubs = storage.slot("tickets", Stubs {})
-live seen = @stubs.value.seen
-live unseen = Film.all.count(film => film != :own and not @seen.has(film))
+
+// Her own loop is never a mystery.
+live seen = @stubs.value.seen + [Film.own]
+live unseen = Film.all.count(film => not @seen.has(film))
 
 task punch_ticket {
   run while ride.viewing == :playing and not @seen.has(ride.film)
@@ -48,7 +51,7 @@ pub view Tickets() {
 }
 
 view Ticket(film: Film, is_seen: Bool) {
-  live screen = screen_of(film)
+  live screen = screen_of(film, easel.drawing)
 
   <button
     class="ticket"
@@ -57,7 +60,7 @@ view Ticket(film: Film, is_seen: Bool) {
     on.click={use_ticket(film)}
   >
     if is_seen {
-      <Still marks={frames_of(film)[0]} tint={tint_of(0, @screen.fence.frames)}/>
+      <Still marks={frames_of(film, easel.drawing)[0]} tint={tint_of(0, @screen.fence.frames)}/>
       <span>
         <b>{film.title}</b>
         <small>"{meters_text(@screen.fence.seat)} · {speed_text(@screen.pace)}"</small>

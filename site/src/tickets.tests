@@ -3,7 +3,10 @@ import ./helpers { open_lane }
 
 with test_tabs
 
-fn punched(tab: BrowserTab) -> List<Text> { tab.texts(css(".ticket.seen :is(b, small)")) }
+// This leaves out the last ticket, which is for her own loop.
+fn punched(tab: BrowserTab) -> List<Text> {
+  tab.texts(css(".ticket.seen:not(:last-child) :is(b, small)"))
+}
 
 test "a ticket is punched by watching its film, and is kept after a reload" {
   set_time_limit(120s)
@@ -17,7 +20,7 @@ test "a ticket is punched by watching its film, and is kept after a reload" {
   wait(5s)
   tab.reload()
   expect punched(tab) == ["Pirouette", "6.0 m · 6.0 km/h"] and tab.is_visible("5 films to find")
-  tab.click(css(".ticket.seen"))
+  tab.click(css(".ticket:nth-child(2)"))
   expect tab.texts(css(".handlebars b")) == ["6.0 km/h", "6.0 m"]
 }
 

@@ -1,0 +1,132 @@
+// The state of the rider's drawing. Every finished change is saved at once.
+import storage
+import extra/undo
+import ./picture { Paint }
+import ./sketch { Brush, Cel, Sketch, Spot, Stroke }
+
+// A press of the pointer that hasn't ended yet, and what it has made of the frame so far.
+data Gesture { pointer: Int, last: Spot, cel: Cel, is_erasing: Bool }
+
+var history = undo.History<Sketch>.new(max_steps: 100)
+var gesture: Gesture? = none
+var chosen_frame = 0
+
+pub var is_open = false
+pub var paint = Paint.ink
+pub var brush = Brush.medium
+pub var is_erasing = false
+
+live saved = storage.slot("sketch", Sketch(), on.outside_change: forget_edits())
+
+pub live drawing = @saved.value
+pub live frame = min(@chosen_frame, @drawing.cels.size - 1)
+pub live on_pad = @gesture?.cel else @drawing.cels[@frame]
+pub live can_undo = @history.can_undo()
+pub live can_redo = @history.can_redo()
+
+// Undoing or finishing an edit from before another tab's change would erase that tab's work.
+fn forget_edits() {
+  @history.clear()
+  @gesture = none
+}
+
+pub fn open() { @is_open = true }
+
+pub fn close() {
+  finish_gesture()
+  @is_open = false
+}
+
+pub fn choose_frame(at: Int) {
+  finish_gesture()
+  @chosen_frame = at
+}
+
+pub fn choose_paint(choice: Paint) {
+  @paint = choice
+  @is_erasing = false
+}
+
+pub fn choose_brush(choice: Brush) {
+  @brush = choice
+  @is_erasing = false
+}
+
+pub fn choose_eraser() { @is_erasing = true }
+
+pub fn press(pointer: Int, spot: Spot) {
+  if @gesture is not none { return }
+  var cel = @on_pad
+  if @is_erasing {
+    cel.erase(spot, spot)
+  } else {
+    cel.strokes.push(Stroke { paint: @paint, brush: @brush, spots: [spot] })
+  }
+
+  @gesture = Gesture { pointer, last: spot, cel, is_erasing: @is_erasing }
+}
+
+pub fn drag(pointer: Int, spot: Spot) {
+  if edit @gesture is some(held) {
+    if held.pointer != pointer or held.last == spot { return }
+    if held.is_erasing {
+      held.cel.erase(held.last, spot)
+    } else {
+      held.cel.strokes[held.cel.strokes.size - 1].spots.push(spot)
+    }
+
+    held.last = spot
+  }
+}
+
+pub fn release(pointer: Int) {
+  if @gesture?.pointer == pointer { finish_gesture() }
+}
+
+// Whatever else changes the loop calls this first, so a stroke stays on the frame where it began.
+fn finish_gesture() {
+  held = @gesture.take() else return
+  var next = copy @drawing
+  next.redraw(@frame, held.cel)
+  save(next)
+}
+
+fn save(next: Sketch) {
+  if next == @drawing { return }
+  @history.record(@drawing)
+  @saved.set(next)
+}
+
+fn change(make_change: fn(edit Sketch)) {
+  finish_gesture()
+  var next = copy @drawing
+  make_change(edit next)
+  save(next)
+}
+
+pub fn start_afresh() {
+  change(it => it.wipe())
+  @chosen_frame = 0
+  @is_erasing = false
+}
+
+pub fn step_back() {
+  finish_gesture()
+  var earlier = copy @drawing
+  if @history.undo(edit earlier) { restore(earlier) }
+}
+
+pub fn step_forward() {
+  finish_gesture()
+  var later = copy @drawing
+  if @history.redo(edit later) { restore(later) }
+}
+
+// Turns to the first frame that differs, so that she can see what was undone.
+fn restore(version: Sketch) {
+  for at, cel in reverse version.cels {
+    if @drawing.cels.get(at) != cel { @chosen_frame = at }
+  }
+
+  @saved.set(version)
+}

@@ -1,0 +1,85 @@
+import test_tabs { css, wait }
+import ./helpers { draw_across, open_studio, strokes_on_pad }
+
+with test_tabs
+
+test "a stroke is drawn where the pointer went, with the chosen paint and brush" {
+  tab = open_studio()
+  for button in ["Start afresh", "Blue", "Thick"] { tab.click(button) }
+  expect tab.is_disabled("Draw something first")
+  draw_across(tab, 50)
+  stroke = css("#pad .current path")
+  expect tab.attribute(stroke, "d") == "M20 50Q20 50 140 50L260 50"
+  expect tab.attribute(stroke, "stroke") == "#1a62c9"
+    and tab.attribute(stroke, "stroke-width") == "36"
+  tab.click("Frame 2")
+  expect strokes_on_pad(tab) == 0 and tab.count(css("#pad .previous path")) == 1
+}
+
+test "her loop is kept after a reload, and plays when she rides past it" {
+  set_time_limit(120s)
+  tab = open_studio()
+  draw_across(tab, 100)
+  tab.reload()
+  tab.click("Draw a loop")
+  expect strokes_on_pad(tab) == 3
+  tab.click("Ride past it")
+  wait(4s)
+  expect tab.is_visible("That's it. Enjoy the show!")
+  expect tab.texts(css(".ticket[aria-current=true] :is(b, small)"))
+    == ["Your loop", "7.0 m · 7.0 km/h"]
+}
+
+test "erasing and starting afresh can be undone, and Undo turns to the frame that changed" {
+  tab = open_studio()
+  for button in ["Frame 3", "Eraser"] { tab.click(button) }
+  draw_across(tab, 100)
+  expect strokes_on_pad(tab) == 1
+  for button in ["Start afresh", "Undo", "Undo"] { tab.click(button) }
+  expect tab.attribute("Frame 3", "aria-current") == "true"
+  expect strokes_on_pad(tab) == 2 and tab.is_disabled("Undo")
+  tab.click("Redo")
+  expect strokes_on_pad(tab) == 1
+}
+
+test "a stroke that Escape interrupts is kept, and doesn't go on afterward" {
+  tab = open_studio()
+  tab.point_at(css("#pad"), 20, 20)
+  tab.pointer_down()
+  tab.press("escape")
+  tab.pointer_up()
+  tab.click("Draw a loop")
+  tab.point_at(css("#pad"), 90, 90)
+  expect tab.attribute(css("#pad .current path:last-child"), "d") == "M20 20h0.1"
+}
+
+test "a second finger doesn't join in a stroke" {
+  tab = open_studio()
+  tab.finger_down(css("#pad"), 20, 20)
+  tab.finger_down(css("#pad"), 200, 20, finger: 2)
+  tab.finger_move(css("#pad"), 200, 90, finger: 2)
+  tab.finger_up(finger: 2)
+  tab.finger_up()
+  expect strokes_on_pad(tab) == 3
+  expect tab.attribute(css("#pad .current path:last-child"), "d") == "M20 20h0.1"
+}
+
+test "two tabs draw on the same loop, and one can't undo the other's work" {
+  set_time_limit(120s)
+  (first, second) = (open_studio(), open_studio())
+  draw_across(first, 80)
+  draw_across(second, 120)
+  expect strokes_on_pad(first) == 4 and first.is_disabled("Undo")
+}
+
+test "a saved loop that can't be read gives way to the bouncing ball" {
+  tab = open_studio()
+  tab.click("Start afresh")
+  tab.store(:local, "sketch", `{"cels":[],"seat":1,"pace":0}`)
+
+  // An open page keeps the last loop that it could read.
+  expect strokes_on_pad(tab) == 0
+  tab.reload()
+  tab.click("Draw a loop")
+  expect strokes_on_pad(tab) == 2
+}
