@@ -12,10 +12,10 @@
   --gold: #ffc857;
 }
 
-body, main { background: var(--night); color: var(--cream) }
+html, body, main { background: var(--night); color: var(--cream) }
 svg { stroke-linecap: round; stroke-linejoin: round }
 
-button { background: var(--dusk); border: 1px solid var(--edge); color: var(--cream) }
+button { background-color: var(--dusk); border: 1px solid var(--edge); color: var(--cream) }
 button:hover:enabled { border-color: var(--gold) }
 button.primary { background: var(--gold); border-color: var(--gold); color: var(--night) }
 
@@ -86,7 +86,7 @@ button.primary { background: var(--gold); border-color: var(--gold); color: var(
 dialog { border: 1px solid var(--edge); background: var(--night); color: var(--cream) }
 dialog::backdrop { background: rgb(14 9 21 / 0.75) }
 dialog header { display: flex; align-items: center; justify-content: space-between; gap: 1rem }
-dialog h2 { margin: 0; font-size: 1.5rem; font-style: italic }
+dialog h2 { margin: 0; font: italic bold 1.6rem var(--font-heading) }
 dialog p { color: var(--faded) }
 
 .studio { width: 62rem; max-width: calc(100vw - 1rem) }
@@ -104,7 +104,13 @@ dialog p { color: var(--faded) }
 .buttons [aria-pressed="true"] { background: var(--cream); color: var(--night) }
 .paints [aria-pressed="true"], .thumbnail[aria-current="true"] { box-shadow: 0 0 0 2px var(--night), 0 0 0 4px var(--gold) }
 
+.fence-order { display: grid; gap: 0.5rem; padding-top: 0.7rem; border-top: 1px solid var(--edge) }
+.fence-order p { margin: 0 }
+.fence-order p b { color: var(--cream); white-space: nowrap }
+
 .reel { grid-column: 1 / -1; display: flex; flex-wrap: wrap; gap: 0.5rem }
+.reel li { gap: 0; padding: 0; border: 0; background: var(--dusk) }
+.reel li button:not(.thumbnail) { width: 1.5rem; min-width: 0; border: 0 }
 .thumbnail { position: relative; height: auto; padding: 0; overflow: hidden }
 .thumbnail .still { width: 4.9rem; height: 3.5rem }
 .thumbnail span { position: absolute; top: 1px; left: 4px; color: var(--night); font-size: 0.75rem; font-weight: bold }

@@ -1,6 +1,7 @@
 // The state of the rider's drawing. Every finished change is saved at once.
 import storage
 import extra/undo
+import ./fence { Pace, Seat }
 import ./picture { Paint }
 import ./sketch { Brush, Cel, Sketch, Spot, Stroke }
 
@@ -110,6 +111,32 @@ pub fn start_afresh() {
   @is_erasing = false
 }
 
+// Puts a frame after the chosen one, and turns to it.
+pub fn add_frame(take cel: Cel) {
+  after = @frame + 1
+  change(it => it.insert(after, cel))
+  @chosen_frame = after
+}
+
+pub fn delete_frame() {
+  at = @frame
+  change(it => it.remove(at))
+}
+
+pub fn move_frame(from: Int, to: Int) {
+  change(it => it.move(from, to))
+  @chosen_frame = to
+}
+
+// The seat and the pace are settings, which Undo leaves alone.
+pub fn order_fence(seat: Seat, pace: Pace) { save_with(@drawing, seat, pace) }
+
+fn save_with(take version: Sketch, seat: Seat, pace: Pace) {
+  version.seat = seat
+  version.pace = pace
+  @saved.set(version)
+}
+
 pub fn step_back() {
   finish_gesture()
   var earlier = copy @drawing
@@ -128,5 +155,5 @@ fn restore(version: Sketch) {
     if @drawing.cels.get(at) != cel { @chosen_frame = at }
   }
 
-  @saved.set(version)
+  save_with(version, @drawing.seat, @drawing.pace)
 }

@@ -9,9 +9,12 @@ pub const film_rate = 9
 // length whole too.
 const parts = 250
 
+pub const slowest_pace = 4 * km_per_hour
+pub const fastest_pace = 14 * km_per_hour
+
 // What a fence can be ordered for. A seat is the distance from which the picture resolves.
 pub type Seat = Distance where it % millimeter == 0
-pub type Pace = Speed where 4 * km_per_hour <= it <= 14 * km_per_hour
+pub type Pace = Speed where slowest_pace <= it <= fastest_pace
 
 pub type Fence {
   pub readonly frames: FrameCount,

@@ -1,11 +1,47 @@
 // The row of frames under the pad.
+import extra/sortable { Sortable }
 import ./easel
 import ./picture { tint_of }
+import ./sketch { Cel }
 import ./still { Still }
+import ./strips { most_frames }
+
+// Frames have no ids of their own, so these follow them through a drag.
+var ids = List.filled_by(most_frames, i => i)
+
+fn reorder(move: sortable.Move<Int>) {
+  id = @ids.remove(move.from.index)
+  @ids.insert(move.to.index, id)
+  easel.move_frame(move.from.index, move.to.index)
+}
 
 pub view Reel() {
-  <div class="reel">
-    for at in 0..easel.drawing.cels.size { <Thumbnail at={at}/> }
+  live rows = List.filled_by(easel.drawing.cels.size, at => (@ids[at], at))
+
+  <Sortable
+    class="reel"
+    items={@rows}
+    id={row => row.0}
+    name={row => "frame {row.1 + 1}"}
+    label="Frames"
+    flow={:across}
+    on.move={reorder(value)}
+  >
+    view row(frame) { <Thumbnail at={frame.1}/> }
+  </Sortable>
+}
+
+pub view FrameButtons() {
+  <div class="buttons" role="group" aria-label="This frame">
+    <button disabled={not easel.drawing.can_grow()} on.click={easel.add_frame(Cel {})}>
+      "Add frame"
+    </button>
+    <button disabled={not easel.drawing.can_grow()} on.click={easel.add_frame(easel.on_pad)}>
+      "Duplicate"
+    </button>
+    <button disabled={not easel.drawing.can_shrink()} on.click={easel.delete_frame()}>
+      "Delete"
+    </button>
   </div>
 }
 

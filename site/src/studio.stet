@@ -1,10 +1,34 @@
 // The dialog in which the rider draws her own loop.
 import icons { Icon }
 import widgets/dialog
+import widgets/shortcuts
 import ./easel
+import ./fence { fastest_pace, slowest_pace }
+import ./handlebars { Slider }
 import ./pad { Pad, Tools }
-import ./reel { Reel }
+import ./program { screen_of }
+import ./reel { FrameButtons, Reel }
 import ./ride
+import ./units {
+  centimeters_text, distance_step, farthest, meters_text, nearest, speed_step, speed_text,
+}
+
+type Step = back | forward
+
+const commands: List<shortcuts.Command<Step>> = [
+  shortcuts.Command { id: :back, label: "Undo", keys: "mod+z" },
+  shortcuts.Command { id: :forward, label: "Redo", keys: "mod+shift+z" },
+]
+
+var listener = shortcuts.Listener()
+
+fn press_key(event: KeyEvent) {
+  step = @listener.press(event, commands) else return
+  match step {
+    :back => easel.step_back()
+    :forward => easel.step_forward()
+  }
+}
 
 pub fn enter_studio() {
   ride.brake()
@@ -23,6 +47,7 @@ pub view Studio() {
     role="dialog"
     aria-label="Draw a loop"
     on.close={easel.close()}
+    on.keydown={press_key(event)}
   >
     <header>
       <h2>"Paint your own wall"</h2>
@@ -35,6 +60,8 @@ pub view Studio() {
       <Pad/>
       <div class="tools">
         <Tools/>
+        <FrameButtons/>
+        <FenceOrder/>
         <button class="primary" disabled={easel.drawing.is_blank()} on.click={ride_past()}>
           <Icon name={icons.bike}/>
           if easel.drawing.is_blank() { "Draw something first" } else { "Ride past it" }
@@ -43,4 +70,37 @@ pub view Studio() {
       <Reel/>
     </div>
   </dialog.AlertDialog>
+}
+
+// She says where and how fast the loop should play, and sees the fence that's sized for that.
+view FenceOrder() {
+  live seat = easel.drawing.seat
+  live pace = easel.drawing.pace
+  live sized = screen_of(:own, easel.drawing).fence
+
+  <div class="fence-order">
+    <Slider
+      label="Seen from"
+      reading={meters_text(@seat)}
+      amount={@seat}
+      low={nearest}
+      high={farthest}
+      step={distance_step}
+      on.slide={easel.order_fence(value, @pace)}
+    />
+    <Slider
+      label="Ridden at"
+      reading={speed_text(@pace)}
+      amount={@pace}
+      low={slowest_pace}
+      high={fastest_pace}
+      step={speed_step}
+      on.slide={easel.order_fence(@seat, value)}
+    />
+    <p>
+      "Your fence will have pickets " <b>{centimeters_text(@sized.picket())}</b>
+      " wide and " <b>{centimeters_text(@sized.gap)}</b>
+      " apart, standing " <b>{centimeters_text(@sized.setback)}</b> " from the wall."
+    </p>
+  </div>
 }

@@ -83,3 +83,24 @@ test "a saved loop that can't be read gives way to the bouncing ball" {
   tab.click("Draw a loop")
   expect strokes_on_pad(tab) == 2
 }
+
+test "the fence is sized for the seat and the pace that she asks for, which Undo leaves alone" {
+  tab = open_studio()
+  tab.click("Start afresh")
+  tab.type("Seen from", "8000000")
+  tab.type("Ridden at", "12000")
+  tab.press("ctrl+z")
+  expect tab.texts(css(".fence-order p b")) == ["10.0 cm", "2.0 cm", "44.8 cm"]
+  tab.click("Ride past it")
+  expect tab.texts(css(".handlebars b")) == ["12.0 km/h", "8.0 m"]
+}
+
+test "Ctrl+Z undoes a stroke, even after the button that had the focus is disabled" {
+  tab = open_studio()
+  tab.click("Start afresh")
+  draw_across(tab, 50)
+  tab.press("ctrl+z")
+  expect strokes_on_pad(tab) == 0
+  tab.press("ctrl+shift+z")
+  expect strokes_on_pad(tab) == 1
+}

@@ -24,6 +24,8 @@ pub fn in_meters(length: Int) -> F64 { F64(length) / F64(meter) }
 
 pub fn meters_text(length: Int) -> Text { "{in_meters(length).to_fixed(1)} m" }
 
+pub fn centimeters_text(length: Int) -> Text { "{(in_meters(length) * 100).to_fixed(1)} cm" }
+
 pub fn speed_text(speed: Int) -> Text { "{(F64(speed) / F64(km_per_hour)).to_fixed(1)} km/h" }
 
 expect meters_text(7_460_000) == "7.5 m"
