@@ -114,3 +114,11 @@ dialog p { color: var(--faded) }
 .thumbnail { position: relative; height: auto; padding: 0; overflow: hidden }
 .thumbnail .still { width: 4.9rem; height: 3.5rem }
 .thumbnail span { position: absolute; top: 1px; left: 4px; color: var(--night); font-size: 0.75rem; font-weight: bold }
+
+.help { width: 56rem; max-width: calc(100vw - 1rem) }
+.toy svg { width: 100%; height: auto }
+.toy text { fill: var(--night); font-size: 12px; font-weight: bold; text-anchor: middle }
+.toy line { stroke: var(--gold); stroke-width: 1.5 }
+.toy circle { fill: var(--gold) }
+.toy .picket { fill: var(--faded) }
+.toy p { color: var(--gold); text-align: center }

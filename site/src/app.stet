@@ -2,6 +2,7 @@ import icons { Icon }
 import widgets/shortcuts
 import ./easel
 import ./handlebars { Handlebars }
+import ./help { Help }
 import ./keys { commands, make_move }
 import ./ride
 import ./stage { Stage }
@@ -10,6 +11,12 @@ import ./tickets { Tally, Tickets }
 import ./usher { Usher }
 
 var listener = shortcuts.Listener()
+var shows_help = false
+
+fn open_help() {
+  ride.brake()
+  @shows_help = true
+}
 
 view Page() {
   <main
@@ -24,6 +31,7 @@ view Page() {
       <Tickets/>
     </div>
     if easel.is_open { <Studio/> }
+    if @shows_help { <Help on.close={@shows_help = false}/> }
   </main>
 }
 
@@ -36,5 +44,6 @@ view Marquee() {
       if ride.has_fences { "Hide fences" } else { "Show fences" }
     </button>
     <button on.click={enter_studio()}><Icon name={icons.brush}/>"Draw a loop"</button>
+    <button on.click={open_help()}><Icon name={icons.lightbulb}/>"How it works"</button>
   </header>
 }

@@ -41,16 +41,16 @@ pub view Handlebars() {
 // While a slider has the focus, it keeps Left and Right from the page's shortcuts.
 pub view Slider(
   label: Str,
-  reading: Str,
   amount: Int,
   low: Int,
   high: Int,
   step: Int,
+  reading: Str? = none,
   on.slide: Int,
 ) {
   <div class="slider">
     <span>{label}</span>
-    <b>{reading}</b>
+    <b>{reading else ""}</b>
     <input
       type="range"
       aria-label={label}
