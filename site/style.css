@@ -122,3 +122,29 @@ dialog p { color: var(--faded) }
 .toy circle { fill: var(--gold) }
 .toy .picket { fill: var(--faded) }
 .toy p { color: var(--gold); text-align: center }
+
+/* Phones and small windows. */
+
+@media (max-height: 45rem) and (min-width: 42rem) {
+  .studio { width: 58rem; padding-block: 0.75rem }
+  .tools { gap: 0.5rem }
+  .thumbnail .still { width: 4.2rem; height: 3rem }
+}
+
+@media (max-width: 60rem) {
+  .dashboard { grid-template-columns: minmax(0, 1fr) }
+}
+
+@media (max-width: 42rem) {
+  .marquee, .dashboard { padding-inline: 0.75rem }
+  .marquee { gap: 0.4rem }
+  .marquee h1 { font-size: 1.25rem }
+  .marquee button { flex: 1 1 30%; padding-inline: 0.2rem; font-size: 0.8rem; white-space: nowrap }
+  .tally { margin: 0 0 0 auto; font-size: 0.8rem }
+  .handlebars { gap: 0.75rem; font-size: 0.8rem }
+  .brake { width: 5.6rem; padding-inline: 0.3rem }
+  .usher p { min-height: 2.4em; font-size: 1rem }
+  .workbench { grid-template-columns: minmax(0, 1fr) }
+  .tools { order: 1 }
+  .thumbnail .still { width: 4.2rem; height: 3rem }
+}

@@ -52,3 +52,14 @@ test "a second finger doesn't take over a drag" {
   tab.finger_move(css("#lane"), 348, 200)
   expect readings(tab) == ["13.0 km/h", "8.5 m"]
 }
+
+test "the lane and both dialogs fit a phone" {
+  tab = open_lane()
+  tab.resize(360, 740)
+  expect not tab.overflows_horizontally(css("html"))
+  for button in ["Draw a loop", "How it works"] {
+    tab.click(button)
+    expect not tab.overflows_horizontally(css("dialog"))
+    tab.click("Close")
+  }
+}
