@@ -21,7 +21,14 @@ button.primary { background: var(--gold); border-color: var(--gold); color: var(
 
 /* The title and the view. */
 
-#lane { display: block; width: 100%; cursor: move; touch-action: none }
+#lane {
+  display: block;
+  width: 100%;
+  cursor: move;
+  touch-action: none;
+  /* No glare comes from beyond the canvas, so its sides fade out before that shows. */
+  mask-image: linear-gradient(90deg, transparent 0.2%, #000 2%, #000 98%, transparent 99.8%);
+}
 
 .marquee {
   display: flex;

@@ -47,7 +47,8 @@ pub fn Screen.length(self) -> Int { @pictures() * @fence.picture_width() }
 // The fence starts after the first picture, so that the rider sees the bare stripes.
 pub fn Screen.first_gap(self) -> Int { @fence.picture_width() / @fence.pitch() }
 
-pub fn Screen.last_gap(self) -> Int { @length() / @fence.pitch() }
+// It runs on past the wall's end, which would otherwise show to a rider who has gone by.
+pub fn Screen.last_gap(self) -> Int { (@length() + meter) / @fence.pitch() }
 
 // Here and below, the eye is measured from the start of the wall.
 pub fn Screen.is_fenced_at(self, eye: Eye) -> Bool {

@@ -49,7 +49,7 @@ test "from the seat, the gaps right across the canvas show the same frame" {
   for number in 61..144 by 3 {
     expect frame_at(tab, screen_x((F64(number) * 6 + 0.5) * gap, distance)) == 2
     picket = tab.color_at(css("#lane"), screen_x((F64(number) * 6 + 3) * gap, distance), clear_row)
-    expect picket.r < 140
+    expect picket.g < 140
   }
 
   expect tab.count(css(".gauge rect[y='2']")) == 56

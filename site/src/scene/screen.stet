@@ -9,6 +9,8 @@ import ./camera { Flat, eye_height }
 pub const plinth = 0.25
 const rail = 0.12
 
+pub const picket_color = "#1d0d16"
+
 pub fn mural_top(screen: Screen) -> F64 {
   plinth + in_meters(screen.fence.picture_width()) * picture_height / picture_width
 }
@@ -47,7 +49,7 @@ pub fn paint_wall(
 
 pub fn paint_fence(pen: CanvasRenderingContext2D, flat: Flat, screen: Screen) {
   (pitch, top) = (in_meters(screen.fence.pitch()), in_line_with(screen, mural_top(screen)))
-  pen.fill_style = "#1d0d16"
+  pen.fill_style = picket_color
   (first, last) = flat.in_view(pitch)
   for gap in max(first, screen.first_gap())..min(last, screen.last_gap()) + 1 {
     paint_picket(
