@@ -38,6 +38,7 @@ button.primary { background: var(--gold); border-color: var(--gold); color: var(
   padding: 0.5rem 1.25rem;
 }
 .marquee h1 { margin: 0; font-size: 1.6rem; font-style: italic; letter-spacing: 0 }
+.tagline { margin: 0 0 0 0.75rem; color: var(--faded) }
 
 /* The controls. */
 
@@ -136,6 +137,10 @@ dialog p { color: var(--faded) }
   .studio { width: 58rem; padding-block: 0.75rem }
   .tools { gap: 0.5rem }
   .thumbnail .still { width: 4.2rem; height: 3rem }
+}
+
+@media (max-width: 76rem) {
+  .tagline { display: none }
 }
 
 @media (max-width: 60rem) {

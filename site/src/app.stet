@@ -38,6 +38,7 @@ view Page() {
 view Marquee() {
   <header class="marquee">
     <h1>"The Picket Fence Cinema"</h1>
+    <p class="tagline">"Every wall plays at its own distance and speed."</p>
     <Tally/>
     <button on.click={ride.toggle_fences()}>
       <Icon name={icons.fence}/>

@@ -63,3 +63,20 @@ test "the lane and both dialogs fit a phone" {
     tab.click("Close")
   }
 }
+
+test "steering by a drag while she's stopped keeps the speed for riding on" {
+  tab = open_lane()
+  tab.click("Stop")
+  tab.finger_down(css("#lane"), 300, 200)
+  tab.finger_move(css("#lane"), 302, 150)
+  tab.finger_up()
+  tab.click("Ride on")
+  expect readings(tab) == ["11.0 km/h", "7.5 m"]
+}
+
+test "random use doesn't break the lane or the studio" {
+  set_time_limit(120s)
+  tab = open_lane()
+  if each(false, true) { tab.click("Draw a loop") }
+  tab.run_random_steps(25)
+}

@@ -109,7 +109,10 @@ fn drag(event: PointerEvent) {
   if held.pointer != event.id { return }
   across = ((event.x - held.x) / pixels_per_speed_step).round().to_int_clamped()
   down = ((event.y - held.y) / pixels_per_distance_step).round().to_int_clamped()
-  ride.pedal(held.speed + across * speed_step)
+  speed = max(held.speed + across * speed_step, 0)
+
+  // Steering alone mustn't let go of the brake.
+  if speed != ride.bicycle.target_speed() { ride.pedal(speed) }
   ride.steer(held.distance + down * distance_step)
 }
 
