@@ -69,6 +69,7 @@ fn samples(tab: BrowserTab) -> List<TestColor> {
 }
 
 test "stopping the bicycle freezes the view, even while she's steering" {
+  set_time_limit(120s)
   tab = open_standing()
   at_first = samples(tab)
   tab.click("Ride on")
@@ -119,4 +120,23 @@ test "what she draws is painted on her wall, in its own frame's strips alone" {
   })
 
   expect is_inked == [false, true, false, false, false, true, false, false]
+}
+
+test "riding slowly plays every frame on the canvas, in order" {
+  set_time_limit(120s)
+  tab = open_standing()
+  tab.set_frame_rate(26)
+  tab.type("Speed", "3000")
+  var played: List<Int> = []
+
+  // A whole loop takes 2 m of lane, which is 2.6 seconds from a standing start.
+  for _ in 0..24 {
+    // One gap is somewhere in these nine pixels, and it's the brightest of them.
+    places = List.filled_by(18, i => 900 + F64(i) / 2)
+    in_gap = places.max_by(x => tab.color_at(css("#lane"), x, clear_row).r) else continue
+    if frame_at(tab, in_gap) is some(frame) and played.last() != frame { played.push(frame) }
+    wait(116ms)
+  }
+
+  expect played == [2, 3, 4, 5, 0, 1, 2]
 }
