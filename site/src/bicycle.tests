@@ -37,3 +37,13 @@ test "pedaling lets go of the brake, and has a top speed" {
   ride(edit bicycle, 1)
   expect bicycle.speed == 20_000
 }
+
+test "a speed of 0 stops her for good, with the brake off" {
+  var bicycle = cruising()
+  bicycle.pedal(0)
+  ride(edit bicycle, 2)
+  stopped = bicycle.eye
+  bicycle.steer(nearest)
+  ride(edit bicycle, 60)
+  expect bicycle.speed == 0 and bicycle.eye == stopped and not bicycle.is_braking
+}

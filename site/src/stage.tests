@@ -68,15 +68,21 @@ fn samples(tab: BrowserTab) -> List<TestColor> {
   List.filled_by(48, i => tab.color_at(css("#lane"), F64(600 + i * 37 % 90), F64(10 + i * 12)))
 }
 
-test "stopping the bicycle freezes the view, even while she's steering" {
+test "the brake or a speed of 0 freezes the view, even while she's steering" {
   set_time_limit(120s)
   tab = open_standing()
   at_first = samples(tab)
   tab.click("Ride on")
   tab.type("Distance", "5000000")
   wait(1s)
-  tab.click("Stop")
-  wait(500ms)
+  if each(true, false) {
+    tab.click("Stop")
+    wait(500ms)
+  } else {
+    tab.type("Speed", "0")
+    wait(1200ms)
+  }
+
   stopped = samples(tab)
   expect stopped != at_first
   wait(3s)
