@@ -29,7 +29,11 @@ pub type Fence {
 
 // Sizes a fence whose picture resolves from `seat`, and plays at the film rate at `pace`.
 pub fn Fence.new(frames: FrameCount, seat: Seat, pace: Pace) -> Fence {
+  // These hold for any order that can be saved, and not just for the sliders' steps.
+  claim never panics
   claim result.frames == frames and result.seat == seat
+  claim result.is_built_for(pace)
+  claim 4 * meter <= result.picture_width() <= 14_200 * millimeter
 
   // Pickets are spaced at 1.5% of the seat's distance, so all pictures look about the same size.
   grain = seat * 15 / 1000 / parts / frames
@@ -38,7 +42,16 @@ pub fn Fence.new(frames: FrameCount, seat: Seat, pace: Pace) -> Fence {
   // By similar triangles, the rider passes gap * (seat + setback) / setback in each frame.
   stride = pace * meter / 3600 / film_rate
   depth = rounded_quotient(gap * parts, stride - gap)
+  proof rounding_keeps_the_rate(gap, pace, stride, depth)
+  prove seat == seat / parts * parts
   Fence { frames, seat, gap, strip: grain * (parts + depth), setback: seat / parts * depth }
+}
+
+// From the seat and at this pace, between 8.1 and 9.8 frames go by in a second.
+pub spec fn Fence.is_built_for(self, pace: Int) -> Bool {
+  tenths = 10 * pace * meter * @setback
+  scale = 3600 * @seat * @strip
+  81 * scale <= tenths <= 98 * scale
 }
 
 fn rounded_quotient(amount: Int, divisor: Int) -> Int { (amount + divisor / 2) / divisor }
@@ -122,6 +135,19 @@ pub proof fn film_runs_forward(fence: Fence, eye: Eye, later: Eye, gap_number: I
   )
   (strip, next) = (fence.strip_behind(point, eye), fence.strip_behind(point, later))
   if next != strip { frames_are_in_order(strip, next, fence.frames) }
+}
+
+// Rounding matters most to the shallowest fence, which has the narrowest gap and the fastest pace.
+proof fn rounding_keeps_the_rate(gap: Int, pace: Pace, stride: Int, depth: Int) {
+  require 9250 <= gap <= 50_000 and stride == pace * meter / 3600 / film_rate
+  require depth == (gap * parts + (stride - gap) / 2) / (stride - gap)
+
+  spec scale = 3600 * gap * (parts + depth)
+  claim 81 * scale <= 10 * pace * meter * depth <= 98 * scale
+
+  spec error = depth * (stride - gap) - gap * parts
+  prove 2 * error.abs() <= stride - gap
+  if depth <= 5 { prove error <= 0 } else { prove 11 * error <= gap * parts }
 }
 
 proof fn quotient_shifts(amount: Int, times: Int, divisor: Int) {

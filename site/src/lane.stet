@@ -34,9 +34,15 @@ pub fn wall_start(plot: Int) -> Int { plot * plot_length + garden_length }
 pub fn from_wall(eye: Eye, plot: Int) -> Eye { Eye { ..eye, along: eye.along - wall_start(plot) } }
 
 // A wall with its fence. The wall repeats its picture as often as the plot has room for.
-pub data Screen { fence: Fence, pace: Pace }
+pub type Screen { pub readonly fence: Fence, pub readonly pace: Pace }
+  claim @fence.is_built_for(@pace)
+  // The wall stays in its plot, and has at least four pictures behind its fence.
+  claim garden_length + @length() <= plot_length and @pictures() >= 5
 
 pub fn Screen.new(frames: FrameCount, seat: Seat, pace: Pace) -> Screen {
+  claim never panics
+  claim result.fence.frames == frames and result.fence.seat == seat and result.pace == pace
+
   Screen { fence: Fence(frames, seat, pace), pace }
 }
 

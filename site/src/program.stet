@@ -11,6 +11,14 @@ import ./sketch { Sketch }
 import ./units { millimeter }
 
 pub fn screen_of(film: Film, own: Sketch) -> Screen {
+  // Any loop that can be saved gets a fence, and it's the one that she ordered.
+  claim never panics
+  claim if film == :own {
+    result.fence.frames == own.cels.size
+      and result.fence.seat == own.seat
+      and result.pace == own.pace
+  }
+
   match film {
     :horse => Screen(6, 8500 * millimeter, 11_000)
     :dancer => Screen(8, 6000 * millimeter, 6000)

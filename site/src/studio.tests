@@ -104,3 +104,14 @@ test "Ctrl+Z undoes a stroke, even after the button that had the focus is disabl
   tab.press("ctrl+shift+z")
   expect strokes_on_pad(tab) == 1
 }
+
+test "a saved loop whose seat and pace are between the sliders' steps plays too" {
+  set_time_limit(120s)
+  tab = open_studio()
+  cel = `{"strokes":[{"paint":"red","brush":"thin","spots":[{"x":9,"y":9}]}]}`
+  tab.store(:local, "sketch", `{"seat":7951000,"pace":13923,"cels":` + "[{cel},{cel},{cel}]}")
+  tab.click("Ride past it")
+  wait(2s)
+  expect tab.texts(css(".handlebars b")) == ["13.9 km/h", "8.0 m"]
+  expect tab.is_visible("That's it. Enjoy the show!")
+}
