@@ -24,6 +24,7 @@ pub type Fence {
   pub readonly setback: Int,    // The wall stands this far behind the fence.
 }
   claim 0 < @gap < @strip < meter and 0 < @setback < @seat
+  claim 1000 * @pitch() <= 15 * @seat
   // Seen from the seat, a gap is exactly as wide as one strip.
   claim @gap * (@seat + @setback) == @strip * @seat
 
@@ -82,9 +83,9 @@ pub fn Fence.frame_through(self, gap_number: Int, eye: Eye) -> Int {
   @frame_behind(gap_number * @pitch() + @gap / 2, eye)
 }
 
-// How many frames go by in a second.
-pub fn Fence.frame_rate(self, speed: Speed, distance: Distance) -> F64 {
-  F64(speed * meter) / 3600.0 * F64(@setback) / F64(distance * @strip)
+// How many whole frames would go by in an hour.
+pub fn Fence.frames_an_hour(self, speed: Speed, distance: Distance) -> Int {
+  speed * meter * @setback / (distance * @strip)
 }
 
 // These limits keep the arithmetic inside an Int, and are far beyond the ends of any fence.
@@ -135,6 +136,17 @@ pub proof fn film_runs_forward(fence: Fence, eye: Eye, later: Eye, gap_number: I
   )
   (strip, next) = (fence.strip_behind(point, eye), fence.strip_behind(point, later))
   if next != strip { frames_are_in_order(strip, next, fence.frames) }
+}
+
+// Nor does a film stick. Over any ride, the strips that pass a gap are in proportion to the ground
+// covered, give or take one. The claims about frames a second rest on this.
+pub proof fn film_keeps_pace(fence: Fence, eye: Eye, later: Eye, point: Int) {
+  require is_in_range(eye, 0) and is_in_range(later, 0) and 0 <= point <= 1000 * meter
+  require later.distance == eye.distance
+
+  spec passed = fence.strip_behind(point, eye) - fence.strip_behind(point, later)
+  spec scale = eye.distance * fence.strip
+  claim (passed - 1) * scale < (later.along - eye.along) * fence.setback < (passed + 1) * scale
 }
 
 // Rounding matters most to the shallowest fence, which has the narrowest gap and the fastest pace.

@@ -1,5 +1,9 @@
 import ./units { in_meters }
 
+fn frame_rate(fence: Fence, speed: Speed, distance: Distance) -> F64 {
+  F64(fence.frames_an_hour(speed, distance)) / 3600
+}
+
 test "a fence has the sizes that were worked out by hand" {
   fence = Fence(6, 8 * meter, 12 * km_per_hour)
   expect (fence.gap, fence.picket()) == (20 * millimeter, 100 * millimeter)
@@ -10,7 +14,7 @@ test "every fence plays within a tenth of the film rate at its own pace" {
   for frames in 3..=8 {
     for seat in 5 * meter..=10 * meter by 100_000 {
       for pace in 4000..=14_000 by 500 {
-        expect 8.1 <= Fence(frames, seat, pace).frame_rate(pace, seat) <= 9.9
+        expect 8.1 <= frame_rate(Fence(frames, seat, pace), pace, seat) <= 9.9
       }
     }
   }
@@ -27,7 +31,7 @@ test "the frame rate is the number of changes that the rider sees" {
     if seen[i] != seen[i - 1] { changes += 1 }
   }
 
-  expect (F64(changes) - 100.0 * fence.frame_rate(3600, distance)).abs() <= 1.0
+  expect (F64(changes) - 100.0 * frame_rate(fence, 3600, distance)).abs() <= 1.0
 }
 
 test "far from the seat, one picture's gaps show every frame at once" {
