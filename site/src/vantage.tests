@@ -1,0 +1,168 @@
+// Puts the rider at a known place before any wall, and traces by hand what she should see there.
+// It takes a fence's sizes from the rules, and shares none of the code that paints the scene.
+import json
+import test_tabs { BrowserTab, TestColor, css, open_blank_tab, wait }
+import ./fence { Fence, Pace, Seat }
+import ./lane { Film }
+import ./picture { tint_of }
+import ./program { screen_of }
+import ./sketch { Cel, Sketch, Spot, Stroke }
+import ./units { Distance, in_meters }
+
+// The six films, and a drawn loop of each length.
+pub type Wall =
+  | horse
+  | dancer
+  | gull
+  | juggler
+  | dolphins
+  | windmill
+  | loop_of_3
+  | loop_of_4
+  | loop_of_5
+  | loop_of_6
+  | loop_of_7
+  | loop_of_8
+
+pub fn Wall.film(self) -> Film { Film.from_name(@name) else :own }
+
+// These take in the four corners of what can be ordered.
+pub table sketch_for(wall: Wall) -> Sketch {
+  :loop_of_3 => falling_bar(3, 10_000_000, 4000)
+  :loop_of_4 => falling_bar(4, 5_000_000, 4000)
+  :loop_of_5 => falling_bar(5, 10_000_000, 14_000)
+  :loop_of_7 => falling_bar(7, 8_200_000, 6789)
+  :loop_of_8 => falling_bar(8, 5_000_000, 14_000)
+  else       => Sketch()
+}
+
+fn falling_bar(frames: Int, seat: Seat, pace: Pace) -> Sketch {
+  var sketch = Sketch()
+  while sketch.cels.size > frames { sketch.remove(0) }
+  while sketch.cels.size < frames { sketch.insert(0, Cel {}) }
+  for frame in 0..frames {
+    y = i16(20 + 20 * frame)
+    spots: List<Spot> = [Spot { x: 20, y }, Spot { x: 180, y }]
+    sketch.redraw(frame, Cel { strokes: [Stroke { paint: :blue, brush: :medium, spots }] })
+  }
+
+  sketch.seat = seat
+  sketch.pace = pace
+  sketch
+}
+
+// Opens the page, and stops the bicycle at this distance. The window is tiny, to make that quick.
+pub fn ride_out(wall: Wall, distance: Distance) -> BrowserTab {
+  tab = open_blank_tab()
+  tab.set_reduced_motion(true)
+  tab.resize(120, 500)
+  tab.store(:local, "sketch", json.encode(sketch_for(wall)))
+  tab.visit("/")
+  tab.set_frame_rate(26)
+  tab.type("Distance", "{distance}")
+  tab.type("Speed", "20000")
+
+  // This is eight meters of lane, which is enough to drift to either edge.
+  wait(2300ms)
+  tab.click("Stop")
+  wait(600ms)
+  tab
+}
+
+pub fn Wall.fence(self) -> Fence { screen_of(@film(), sketch_for(self)).fence }
+
+// She stands level with the end of the wall's first picture. Sizes are in the canvas's own pixels,
+// and `density` is how many of those there are to one of the page's.
+pub data Vantage {
+  tab: BrowserTab,
+  fence: Fence,
+  distance: F64,
+  width: F64,
+  height: F64,
+  density: F64,
+}
+
+// Takes a standing rider to the wall, in a window of this size.
+pub fn stand_before(tab: BrowserTab, wall: Wall, window: (Int, Int)) -> Vantage {
+  distance = in_meters(tab.value("Distance").to_int() else panic("the slider has no value"))
+  tab.click(css(".ticket:nth-child({wall.film().number()})"))
+
+  // A punched ticket sets her going, but no time has passed yet.
+  if tab.is_visible("Stop") { tab.click("Stop") }
+  tab.resize(window.0, window.1)
+  wait(100ms)
+  (width, height) = (canvas_size(tab, "width"), canvas_size(tab, "height"))
+  density = width / tab.bounding_box(css("#lane")).width
+  Vantage { tab, fence: wall.fence(), distance, width, height, density }
+}
+
+fn canvas_size(tab: BrowserTab, side: Str) -> F64 {
+  tab.attribute(css("#lane"), side)?.to_float() else panic("the canvas has no size")
+}
+
+pub fn Vantage.pixel(self, x: F64, y: F64) -> TestColor {
+  @tab.color_at(css("#lane"), (x.floor() + 0.5) / @density, (y.floor() + 0.5) / @density)
+}
+
+fn Vantage.focal_length(self) -> F64 { min(0.98 * @height, 1.1 * @width) }
+
+fn Vantage.wall_depth(self) -> F64 { @distance + in_meters(@fence.setback) }
+
+fn Vantage.x(self, place: F64, depth: F64) -> F64 {
+  @width / 2 + (place - in_meters(@fence.picture_width())) * @focal_length() / depth
+}
+
+// The place that's this many strips from the start of the wall.
+pub fn Vantage.strip_x(self, strips: F64) -> F64 {
+  @x(strips * in_meters(@fence.strip), @wall_depth())
+}
+
+// The row that shows this height of a picture, from 0 at its top to 200 at its foot.
+pub fn Vantage.row(self, down: F64) -> F64 {
+  height = 0.25 + (200 - down) / 280 * in_meters(@fence.picture_width())
+  @height / 2 + @focal_length() * (0.23 - 1 / @distance + (1.5 - height) / @wall_depth())
+}
+
+// A gap's two edges on the canvas. Its middle is in line with the place that's `landing` strips
+// along the wall.
+pub data Gap { left: F64, right: F64, landing: F64 }
+
+pub fn Gap.middle(self) -> F64 { (@left + @right) / 2 }
+
+// The gaps from just past her to just short of the canvas's edge.
+pub fn Vantage.gaps(self) -> List<Gap> {
+  (along, width) = (in_meters(@fence.picture_width()), in_meters(@fence.gap))
+  pitch = width * F64(@fence.frames)
+  var gaps = List<Gap>(), start = ((along / pitch).floor() + 2) * pitch
+  while @x(start + 2 * pitch, @distance) < @width {
+    landing = along + (start + width / 2 - along) * @wall_depth() / @distance
+    gaps.push(Gap {
+      left: @x(start, @distance),
+      right: @x(start + width, @distance),
+      landing: landing / in_meters(@fence.strip),
+    })
+
+    start += pitch
+  }
+
+  gaps
+}
+
+// The frame that belongs this many strips along the wall.
+pub fn Vantage.frame_at(self, strips: F64) -> Int {
+  (-1 - strips.floor().to_int_clamped()).floor_mod(@fence.frames)
+}
+
+pub fn Vantage.tint(self, frame: Int) -> TestColor {
+  tint = tint_of(frame, @fence.frames)
+  TestColor {
+    r: tint.red.to_int_clamped(),
+    g: tint.green.to_int_clamped(),
+    b: tint.blue.to_int_clamped(),
+  }
+}
+
+// The most that two colors differ by in red, green or blue.
+pub fn difference(a: TestColor, b: TestColor) -> Int {
+  max((a.r - b.r).abs(), max((a.g - b.g).abs(), (a.b - b.b).abs()))
+}
