@@ -26,7 +26,7 @@ button.primary { background: var(--gold); border-color: var(--gold); color: var(
   width: 100%;
   cursor: move;
   touch-action: none;
-  /* No glare comes from beyond the canvas, so its sides fade out before that shows. */
+  /* The view fades out at its sides. */
   mask-image: linear-gradient(90deg, transparent 0.2%, #000 2%, #000 98%, transparent 99.8%);
 }
 

@@ -6,7 +6,7 @@ import ./program { frames_of, screen_of }
 import ./ride
 import ./scene/camera { Camera }
 import ./scene/mural { blank_canvas, paint_mural }
-import ./scene/scene { Venue, paint_scene }
+import ./scene/scene { Scratch, Venue, paint_scene }
 import ./sketch { Sketch }
 import ./units { distance_step, speed_step }
 
@@ -66,7 +66,7 @@ fn build_venue(film: Film, own: Sketch) -> Venue {
 
 fn keep_painted(canvas: HTMLCanvasElement) {
   pen = canvas.get_context("2d", alpha: false) else return
-  scratch = blank_canvas(1, 1)
+  scratch = Scratch { light: blank_canvas(1, 1), glare: blank_canvas(1, 1) }
   var on_wall = easel.drawing
   var venues = Film.all.map(film => build_venue(film, on_wall))
   loop {
@@ -77,7 +77,8 @@ fn keep_painted(canvas: HTMLCanvasElement) {
     }
 
     resize(canvas, @size.0, @size.1)
-    resize(scratch.canvas, @size.0, glare_rows)
+    resize(scratch.light.canvas, scratch.light.canvas.width, @size.1)
+    resize(scratch.glare.canvas, @size.0, glare_rows)
     painted = @showing
     paint_scene(pen, scratch, @camera, venues, ride.has_fences)
     await until @showing != painted or (not easel.is_open and on_wall != easel.drawing)

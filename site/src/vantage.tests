@@ -69,6 +69,16 @@ pub fn ride_out(wall: Wall, distance: Distance) -> BrowserTab {
   tab
 }
 
+// Rides on at so few frames a second that the page gives up on a sharp canvas, and stops again.
+pub fn make_coarse(tab: BrowserTab) {
+  tab.resize(120, 500)
+  tab.set_frame_rate(10)
+  tab.type("Speed", "500")
+  wait(2500ms)
+  tab.click("Stop")
+  wait(200ms)
+}
+
 pub fn Wall.fence(self) -> Fence { screen_of(@film(), sketch_for(self)).fence }
 
 // She stands level with the end of the wall's first picture. Sizes are in the canvas's own pixels,
@@ -148,6 +158,22 @@ pub fn Vantage.gaps(self) -> List<Gap> {
   gaps
 }
 
+// The average color from the middle of the picket before this gap to the middle of the next.
+pub fn Vantage.blur_around(self, gap: Gap, y: F64) -> TestColor {
+  pitch = (gap.right - gap.left) * F64(@fence.frames)
+  (from, to) = (gap.middle() - pitch / 2, gap.middle() + pitch / 2)
+  var red = 0.0, green = 0.0, blue = 0.0, x = from.floor()
+  while x < to {
+    (color, share) = (@pixel(x, y), (min(x + 1, to) - max(x, from)) / pitch)
+    red += F64(color.r) * share
+    green += F64(color.g) * share
+    blue += F64(color.b) * share
+    x += 1
+  }
+
+  nearest_color(red, green, blue)
+}
+
 // The frame that belongs this many strips along the wall.
 pub fn Vantage.frame_at(self, strips: F64) -> Int {
   (-1 - strips.floor().to_int_clamped()).floor_mod(@fence.frames)
@@ -155,10 +181,22 @@ pub fn Vantage.frame_at(self, strips: F64) -> Int {
 
 pub fn Vantage.tint(self, frame: Int) -> TestColor {
   tint = tint_of(frame, @fence.frames)
+  nearest_color(tint.red, tint.green, tint.blue)
+}
+
+pub fn mixed(a: TestColor, b: TestColor, share_of_b: F64) -> TestColor {
+  nearest_color(
+    F64(a.r) + F64(b.r - a.r) * share_of_b,
+    F64(a.g) + F64(b.g - a.g) * share_of_b,
+    F64(a.b) + F64(b.b - a.b) * share_of_b,
+  )
+}
+
+fn nearest_color(red: F64, green: F64, blue: F64) -> TestColor {
   TestColor {
-    r: tint.red.to_int_clamped(),
-    g: tint.green.to_int_clamped(),
-    b: tint.blue.to_int_clamped(),
+    r: red.round().to_int_clamped(),
+    g: green.round().to_int_clamped(),
+    b: blue.round().to_int_clamped(),
   }
 }
 

@@ -2,13 +2,13 @@
 // so this takes whatever light has come through the gaps and smears it over the pickets.
 import browser
 import ../lane { Screen }
-import ../units { in_meters }
 import ./camera { Flat }
-import ./screen { fence_ends, mural_top, picket_color, plinth }
+import ./light { Light }
+import ./screen { fence_ends, gap_edges, mural_top, picket_color, plinth }
 
-// A picket ends up this bright, beside the gaps on either side of it.
-const strength = 0.8
-const copies = 8.0
+// A picket gets this much of the light in the gaps on either side of it. The light is warmed too,
+// since a yellow that's only dimmed looks green.
+const strength = "rgb(172 146 118)"
 
 // `scratch` is a canvas to work in, which is as wide as the pen's.
 pub fn paint_glare(
@@ -17,6 +17,7 @@ pub fn paint_glare(
   fence: Flat,
   wall: Flat,
   screen: Screen,
+  light: Light,
 ) {
   (from, to) = fence_ends(screen)
   (left, top) = (max(fence.x(from), 0).ceil(), max(wall.y(mural_top(screen)), 0).ceil())
@@ -24,36 +25,34 @@ pub fn paint_glare(
   height = wall.y(plinth).floor() - top
   if width <= 0 or height <= 0 { return }
 
+  // Stretching the columns smears each gap's light as far as the next gap.
   rows = scratch.canvas.height
-  scratch.clear_rect(0, 0, scratch.canvas.width, rows)
-  scratch.draw_image(pen.canvas, left, top, width, height, 0, 0, width, rows)
-  keep_light(scratch, width, strength * F64(screen.fence.frames) / copies)
-  smear(scratch, in_meters(screen.fence.pitch()) * fence.scale)
+  scratch.fill_style = picket_color
+  scratch.fill_rect(left, 0, width, rows)
+  scratch.draw_image(light.columns, 0, top, light.count, height, light.left, 0, light.width, rows)
+  dim(scratch, left, width)
+
+  // The gaps get none. So a pixel gets as much as it has of a picket, wherever the gap falls in it.
+  scratch.fill_style = "black"
+  for gap in light.first..light.first + light.count {
+    (start, end) = gap_edges(fence, screen, gap)
+    scratch.fill_rect(start, 0, end - start, rows)
+  }
 
   pen.save()
-  pen.global_composite_operation = :lighten
-  pen.draw_image(scratch.canvas, 0, 0, width, rows, left, top, width, height)
+  pen.global_composite_operation = :lighter
+  pen.draw_image(scratch.canvas, left, 0, width, rows, left, top, width, height)
   pen.restore()
 }
 
-// Turns the pickets black, so that they add no light of their own, and dims the gaps to `share`.
-fn keep_light(scratch: CanvasRenderingContext2D, width: F64, share: F64) {
+// What's as dark as a picket adds no light, and the rest is cut to the glare's strength.
+fn dim(scratch: CanvasRenderingContext2D, left: F64, width: F64) {
   scratch.save()
   scratch.global_composite_operation = :difference
   scratch.fill_style = picket_color
-  scratch.fill_rect(0, 0, width, scratch.canvas.height)
-
-  // The light is warmed too, since a yellow that's only dimmed looks green.
+  scratch.fill_rect(left, 0, width, scratch.canvas.height)
   scratch.global_composite_operation = :multiply
-  scratch.fill_style = "rgb({255 * share} {202 * share} {190 * share})"
-  scratch.fill_rect(0, 0, width, scratch.canvas.height)
-  scratch.restore()
-}
-
-// Each pass doubles the light, which ends as eight copies spread from one gap to the next.
-fn smear(scratch: CanvasRenderingContext2D, pitch: F64) {
-  scratch.save()
-  scratch.global_composite_operation = :lighter
-  for shift in [0.125, 0.25, -0.5] { scratch.draw_image(scratch.canvas, shift * pitch, 0) }
+  scratch.fill_style = strength
+  scratch.fill_rect(left, 0, width, scratch.canvas.height)
   scratch.restore()
 }

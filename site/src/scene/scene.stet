@@ -8,14 +8,18 @@ import ./shadow { paint_shadow }
 import ./sign { paint_sign }
 import ./camera { Camera }
 import ./glare { paint_glare }
+import ./light { gather_light, paint_light }
 import ./screen { paint_fence, paint_wall }
 
 // There's one of these for each film, in the films' order.
 pub data Venue { screen: Screen, mural: HTMLCanvasElement }
 
+// Canvases to work in, which are kept only because making one is slow.
+pub data Scratch { light: CanvasRenderingContext2D, glare: CanvasRenderingContext2D }
+
 pub fn paint_scene(
   pen: CanvasRenderingContext2D,
-  scratch: CanvasRenderingContext2D,
+  scratch: Scratch,
   camera: Camera,
   venues: [Venue],
   has_fences: Bool,
@@ -32,9 +36,11 @@ pub fn paint_scene(
     wall = camera.flat(in_meters(venue.screen.fence.setback), origin: wall_start(plot))
     fence = camera.flat(0, origin: wall_start(plot))
     paint_wall(pen, wall, venue.screen, venue.mural)
-    if has_fences {
+    if has_fences
+        and gather_light(scratch.light, fence, wall, venue.screen, venue.mural) is some(light) {
+      paint_light(pen, wall, venue.screen, light)
       paint_fence(pen, fence, venue.screen)
-      paint_glare(pen, scratch, fence, wall, venue.screen)
+      paint_glare(pen, scratch.glare, fence, wall, venue.screen, light)
     }
 
     paint_sign(pen, camera.flat(0, origin: wall_start(plot) - garden_length / 3), film_on(plot))

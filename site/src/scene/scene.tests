@@ -3,11 +3,16 @@ import test_tabs { TestColor }
 import ../picture { Picture }
 import ../program { frames_of }
 import ../tracing { traced_color }
-import ../vantage { Vantage, Wall, difference, ride_out, sketch_for, stand_before }
+import ../vantage {
+  Vantage, Wall, difference, make_coarse, mixed, ride_out, sketch_for, stand_before,
+}
 
 with test_tabs
 
 const laptop = (1280, 800)
+const phone = (390, 800)
+const sideways_phone = (844, 390)
+const small_window = (900, 620)
 
 // These are heights in a picture, which is 200 high.
 const heights = List.filled_by(10, i => F64(i) * 20 + 3)
@@ -55,21 +60,19 @@ fn expect_picture(at: Vantage, frames: [Picture]) {
   var compared = 0
   for i, gap in gaps {
     for down in [heights[i % 5], heights[i % 5 + 5]] {
-      // A gap may be part way between two strips.
-      before = wall_color(at, frames, gap.landing - 0.499, down) else continue
-      after = wall_color(at, frames, gap.landing + 0.499, down) else continue
+      (before, after) = colors_behind(at, frames, gap.landing, down) else continue
 
-      // The next gap's glare lightens a dark one a little.
-      seen = at.pixel(gap.middle(), at.row(down))
-      expect is_between(seen.b, before.b, after.b) or (before.b < 50 and seen.b < 50)
+      // The two strips are mixed by their shares of the gap, to the nearest quarter. That takes
+      // three blends, and the canvas may round each of them down by 1.
+      wanted = mixed(before, after, (gap.landing + 0.5).floor_mod(1.0))
+      expect difference(at.pixel(gap.middle(), at.row(down)), wanted)
+        <= 3 + difference(before, after) / 8
       compared += 1
     }
   }
 
   expect compared >= 100
 }
-
-fn is_between(level: Int, a: Int, b: Int) -> Bool { min(a, b) - 2 <= level <= max(a, b) + 2 }
 
 // There's no glare above the wall. So there, a pixel is as much darker as a picket covers of it.
 fn expect_pickets(at: Vantage) {
@@ -85,4 +88,67 @@ fn expect_pickets(at: Vantage) {
     open = gaps.map(gap => max(min(gap.right, x + 1) - max(gap.left, x), 0)).sum()
     expect seen.is_near(open, 0.05)
   }
+}
+
+// What an eye makes of a gap and the pickets on either side, and what's behind them.
+data Patch { behind: (TestColor, TestColor), blur: TestColor }
+
+test "from its seat, every wall looks the same on a phone and on a coarse canvas, with no bands" {
+  set_time_limit(300s)
+  wall = Wall.all[each(0..Wall.all.size)]
+  frames = frames_of(wall.film(), sketch_for(wall))
+  tab = ride_out(wall, wall.fence().seat)
+  var known = List<Patch>()
+  for window in [laptop, phone, sideways_phone] {
+    expect_alike(edit known, patches(stand_before(tab, wall, window), frames))
+  }
+
+  make_coarse(tab)
+  for window in [small_window, phone, sideways_phone] {
+    at = stand_before(tab, wall, window)
+    expect at.density <= 1.5
+    expect_alike(edit known, patches(at, frames))
+  }
+}
+
+// Two patches with the same colors behind them look the same, on one canvas or on two.
+fn expect_alike(edit known: List<Patch>, found: [Patch]) {
+  expect found.size >= 20
+  for patch in found {
+    if known.first_where(other => other.behind == patch.behind) is some(other) {
+      expect difference(patch.blur, other.blur) <= 2
+    } else {
+      known.push(patch)
+    }
+  }
+}
+
+// These are taken where the picture is plain for a column to either side, as far as glare reaches.
+fn patches(at: Vantage, frames: [Picture]) -> List<Patch> {
+  var found = List<Patch>()
+  for i, gap in at.gaps() {
+    for turn in 0..heights.size {
+      down = heights[(i + turn) % heights.size]
+      behind = colors_behind(at, frames, gap.landing, down) else continue
+      beside = [gap.landing - F64(frames.size), gap.landing + F64(frames.size)]
+      if beside.any(landing => colors_behind(at, frames, landing, down) != behind) { continue }
+      found.push(Patch { behind, blur: at.blur_around(gap, at.row(down)) })
+      break
+    }
+  }
+
+  found
+}
+
+// A gap is one strip wide, so it shows part of one strip and part of the next.
+fn colors_behind(
+  at: Vantage,
+  frames: [Picture],
+  landing: F64,
+  down: F64,
+) -> (TestColor, TestColor)? {
+  (
+    try wall_color(at, frames, landing - 0.499, down),
+    try wall_color(at, frames, landing + 0.499, down),
+  )
 }

@@ -38,8 +38,16 @@ pub fn paint_wall(
   fill_board(pen, flat, -0.2, length + 0.2, 0, top)
   pen.fill_style = "#a5685a"
   fill_board(pen, flat, -0.3, length + 0.3, top, top + rail)
+  paint_pictures(pen, flat, screen, mural)
+}
 
-  width = in_meters(screen.fence.picture_width())
+pub fn paint_pictures(
+  pen: CanvasRenderingContext2D,
+  flat: Flat,
+  screen: Screen,
+  mural: HTMLCanvasElement,
+) {
+  (width, top) = (in_meters(screen.fence.picture_width()), mural_top(screen))
   (first, last) = flat.in_view(width)
   for i in max(first, 0)..min(last + 1, screen.pictures()) {
     left = flat.x(F64(i) * width)
@@ -52,13 +60,8 @@ pub fn paint_fence(pen: CanvasRenderingContext2D, flat: Flat, screen: Screen) {
   pen.fill_style = picket_color
   (first, last) = flat.in_view(pitch)
   for gap in max(first, screen.first_gap())..min(last, screen.last_gap()) + 1 {
-    paint_picket(
-      pen,
-      flat,
-      F64(gap) * pitch + in_meters(screen.fence.gap),
-      F64(gap + 1) * pitch,
-      top + 3 * rail,
-    )
+    (left, right) = (gap_edges(flat, screen, gap).1, gap_edges(flat, screen, gap + 1).0)
+    paint_picket(pen, left, right, flat.y(top + 3 * rail), flat.ground)
   }
 
   (from, to) = fence_ends(screen)
@@ -81,11 +84,22 @@ pub fn fence_ends(screen: Screen) -> (F64, F64) {
   )
 }
 
-fn paint_picket(pen: CanvasRenderingContext2D, flat: Flat, from: F64, to: F64, height: F64) {
-  fill_board(pen, flat, from, to, 0, height)
+// Where the gap with this number begins and ends, in pixels.
+pub fn gap_edges(flat: Flat, screen: Screen, gap: Int) -> (F64, F64) {
+  left = flat.x(in_meters(gap * screen.fence.pitch()))
+  width = in_meters(screen.fence.gap) * flat.scale
+
+  // Two pickets that each cover part of a pixel hide less than their sum. So a gap that's wholly
+  // inside one pixel is moved to its side, where there's only one of them.
+  if left + width < left.floor() + 1 { return (left.floor(), left.floor() + width) }
+  (left, left + width)
+}
+
+fn paint_picket(pen: CanvasRenderingContext2D, left: F64, right: F64, top: F64, ground: F64) {
+  pen.fill_rect(left, top, right - left, ground - top)
   pen.begin_path()
-  pen.move_to(flat.x(from), flat.y(height) + 1)
-  pen.line_to(flat.x((from + to) / 2), flat.y(height + to - from))
-  pen.line_to(flat.x(to), flat.y(height) + 1)
+  pen.move_to(left, top + 1)
+  pen.line_to((left + right) / 2, top - (right - left))
+  pen.line_to(right, top + 1)
   pen.fill()
 }
