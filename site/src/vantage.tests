@@ -127,10 +127,19 @@ pub fn Vantage.strip_x(self, strips: F64) -> F64 {
   @x(strips * in_meters(@fence.strip), @wall_depth())
 }
 
-// The row that shows this height of a picture, from 0 at its top to 200 at its foot.
+// How far above her eye this part of a picture is. `down` is 0 at its top, and 200 at its foot.
+fn Vantage.rise(self, down: F64) -> F64 {
+  0.25 + (200 - down) / 280 * in_meters(@fence.picture_width()) - 1.5
+}
+
 pub fn Vantage.row(self, down: F64) -> F64 {
-  height = 0.25 + (200 - down) / 280 * in_meters(@fence.picture_width())
-  @height / 2 + @focal_length() * (0.23 - 1 / @distance + (1.5 - height) / @wall_depth())
+  @height / 2 + @focal_length() * (0.23 - 1 / @distance - @rise(down) / @wall_depth())
+}
+
+// The rails frame the picture from the seat, so from farther out they hide its top and its foot.
+pub fn Vantage.is_between_rails(self, down: F64) -> Bool {
+  from_seat = F64(@fence.seat) / F64(@fence.seat + @fence.setback)
+  @rise(200) * from_seat < @rise(down) * @distance / @wall_depth() < @rise(0) * from_seat
 }
 
 // A gap's two edges on the canvas. Its middle is in line with the place that's `landing` strips
@@ -156,6 +165,12 @@ pub fn Vantage.gaps(self) -> List<Gap> {
   }
 
   gaps
+}
+
+// How much of a gap is filled by the later of the two strips behind it.
+pub fn Vantage.later_share(self, gap: Gap) -> F64 {
+  strips_wide = F64(@fence.gap) / F64(@fence.strip) * @wall_depth() / @distance
+  (0.5 + (gap.landing - gap.landing.round()) / strips_wide).clamp(0, 1)
 }
 
 // The average color from the middle of the picket before this gap to the middle of the next.

@@ -1,5 +1,5 @@
 // These read every wall back from the canvas, and compare it with what's traced by hand.
-import test_tabs { TestColor }
+import test_tabs { TestColor, wait }
 import ../picture { Picture }
 import ../program { frames_of }
 import ../tracing { traced_color }
@@ -49,22 +49,33 @@ test "from its seat, every wall shows one frame through gaps that are one strip 
   set_time_limit(300s)
   wall = Wall.all[each(0..Wall.all.size)]
   at = stand_before(ride_out(wall, wall.fence().seat), wall, laptop)
+  expect frames_in_sight(at) == 1
   expect_picture(at, frames_of(wall.film(), sketch_for(wall)))
   expect_pickets(at)
 }
 
-fn expect_picture(at: Vantage, frames: [Picture]) {
-  gaps = at.gaps()
-  expect Set.of(gaps.map(gap => at.frame_at(gap.landing))).size == 1
+test "far from its seat, a wall shows every frame at once, each where perspective puts it" {
+  set_time_limit(300s)
+  (wall, distance) = each((Wall.windmill, 5_500_000), (Wall.loop_of_4, 7_500_000))
+  at = stand_before(ride_out(wall, distance), wall, laptop)
+  expect frames_in_sight(at) == at.fence.frames
+  expect_picture(at, frames_of(wall.film(), sketch_for(wall)))
+}
 
+fn frames_in_sight(at: Vantage) -> Int {
+  Set.of(at.gaps().map(gap => at.frame_at(gap.landing))).size
+}
+
+fn expect_picture(at: Vantage, frames: [Picture]) {
   var compared = 0
-  for i, gap in gaps {
-    for down in [heights[i % 5], heights[i % 5 + 5]] {
+  for i, gap in at.gaps() {
+    for down in [0, 3, 6].map(offset => heights[(i + offset) % heights.size]) {
+      if not at.is_between_rails(down) { continue }
       (before, after) = colors_behind(at, frames, gap.landing, down) else continue
 
       // The two strips are mixed by their shares of the gap, to the nearest quarter. That takes
       // three blends, and the canvas may round each of them down by 1.
-      wanted = mixed(before, after, (gap.landing + 0.5).floor_mod(1.0))
+      wanted = mixed(before, after, at.later_share(gap))
       expect difference(at.pixel(gap.middle(), at.row(down)), wanted)
         <= 3 + difference(before, after) / 8
       compared += 1
@@ -140,7 +151,7 @@ fn patches(at: Vantage, frames: [Picture]) -> List<Patch> {
   found
 }
 
-// A gap is one strip wide, so it shows part of one strip and part of the next.
+// A gap is about one strip wide, so it shows part of one strip and part of the next.
 fn colors_behind(
   at: Vantage,
   frames: [Picture],
@@ -151,4 +162,25 @@ fn colors_behind(
     try wall_color(at, frames, landing - 0.499, down),
     try wall_color(at, frames, landing + 0.499, down),
   )
+}
+
+test "her loop plays in order on a canvas where a gap is half a pixel wide" {
+  set_time_limit(300s)
+  tab = ride_out(:loop_of_8, 5_000_000)
+  make_coarse(tab)
+  at = stand_before(tab, :loop_of_8, sideways_phone)
+  tab.type("Speed", "6000")
+
+  // Her bar falls by 20 in each frame. Wherever the pictures are, it crosses one of these places.
+  places = [600.0, 680.0, 760.0]
+  frames = List.filled_by(8, frame => frame)
+  var played = List<Int>()
+  for _ in 0..27 {
+    darkest = frames.min_by(frame => places.sum(x => at.pixel(x, at.row(F64(20 + 20 * frame))).r))
+    if darkest is some(frame) and played.last() != frame { played.push(frame) }
+    wait(100ms)
+  }
+
+  // At first, the middle of gap 0 is in line with strip 0.5 - 448 * 0.02 = -8.46, of frame 0.
+  expect played == [0, 1, 2, 3, 4, 5, 6, 7, 0]
 }
