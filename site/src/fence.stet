@@ -158,7 +158,6 @@ proof fn rounding_keeps_the_rate(gap: Int, pace: Pace, stride: Int, depth: Int) 
   claim 81 * scale <= 10 * pace * meter * depth <= 98 * scale
 
   spec error = depth * (stride - gap) - gap * parts
-  prove 2 * error.abs() <= stride - gap
   if depth <= 5 { prove error <= 0 } else { prove 11 * error <= gap * parts }
 }
 

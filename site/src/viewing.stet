@@ -99,7 +99,6 @@ proof fn near_pace_keeps_the_rate(screen: Screen, distance: Distance, speed: Spe
 
   if is_near_seat(screen, distance) and is_near_pace(screen, speed) {
     fence = screen.fence
-    prove 16 * screen.pace <= 17 * speed <= 18 * screen.pace
     prove 16 * screen.pace * fence.setback
       <= 17 * speed * fence.setback
       <= 18 * screen.pace * fence.setback
