@@ -15,42 +15,62 @@ starts out standing if your device asks for reduced motion.
 It's written in Stet, whose pages are experimental, and has only been tried in Chromium.
 
     stet run --watch    # serves the page, and needs Node 22.15 or later
-    stet test           # needs Chromium too
+    stet test           # needs Chromium too, and takes a few minutes
     stet prove
     stet release        # writes the site to site/dist
 
 ## The rules
 
-A fence's *seat* is the distance from which its picture resolves.
+A fence's *seat* is the distance from which its picture resolves, and its *pace* is the speed that it's
+built for. The proofs are about the geometry and the bicycle. None reaches the canvas or the controls.
+Where the tests read *every wall*, that's the six films and a drawn loop of each length, in Chromium.
 
 **Every strip belongs to exactly one frame, and frames repeat in order along the wall.**
 - Proved: each strip has one of the loop's frames, neighbors have consecutive frames, and the order repeats.
-- Only tested: that the strips are painted that way, by reading pixels from the first wall and from a drawn one.
+- Only tested: that every wall is painted that way, with its own film's drawings and tints; and that each
+  film's drawings run forward, so that the horse's hooves push back and the dolphins leap nose first.
 
 **Each fence is sized so that its picture resolves from somewhere on the lane.**
-- Proved, for every fence that's built, yours included: its seat is on the lane, and is the one that
-  was asked for. From there a gap is exactly one strip wide, a picket covers the other frames' strips,
-  and the middle of every gap shows the same frame, wherever along the wall you are.
-- Proved: a short move forward shows the same frame in a gap, or the next one.
-- Only tested: that a fence can be built for every choice that the studio offers, and plays at about
-  nine frames a second at its speed; that a picture is scrambled far from its seat; that following the
-  advice finds it; and that the canvas agrees with this geometry.
+- Proved: a fence can be built for each film and for any loop that can be saved, even between the
+  sliders' steps. Its wall fits its plot. At its seat and pace, 8.1 to 9.8 frames go by in a second.
+- Proved, for all those fences: the seat is on the lane, and is the one that was asked for. From there a
+  gap is exactly one strip wide, a picket covers the other frames' strips, and the middle of every gap
+  shows the same frame, wherever along the wall you are.
+- Proved: a short move forward shows the same frame in a gap, or the next one, and strips pass a gap in
+  proportion to the ground that you cover.
+- Proved: beside the fence, the usher says that a film is playing at its seat and pace, and at the
+  sliders' steps that are nearest to them. The advice never sends you away from the seat, nor from the
+  pace once you're at the seat. No film counts as playing while you stand.
+- Only tested: that a picture is scrambled far from its seat, that the usher says so, and that following
+  the advice a step at a time finds it.
+- Only tested, from the start of each fence: that on every wall, the canvas has gaps of the right width
+  that show what a traced ray meets; and that the picture looks the same, with no bands, on a phone held
+  either way and on a coarse canvas. That frames follow in order as you ride is read from the horse and
+  from one drawn loop. These tests read the canvas's own pixels, before the browser scales them.
 
 **All animation comes from perspective, so stopping the bicycle freezes it.**
-- Proved: time doesn't move a standing bicycle, however it's steered, and the brake always slows it.
+- Proved: with the brake on or the speed set to 0, the bicycle loses at least 8 km/h in each second until
+  it stands. From then on time changes nothing, however it's steered.
+- Proved: otherwise it heads for the speed that you set. It covers the ground that its speed says, and
+  drifts toward the distance that you set.
 - Checked by the compiler: the code that paints the scene uses none of Stet's clocks or random numbers.
-  It paints the whole wall and then the pickets, and never picks a frame.
-- Only tested: that the canvas's pixels stay the same once you've stopped.
+- Only tested: that the canvas's pixels stay the same once you've stopped, in either way.
 
 It's also proved that your loop always has three to eight frames, and that reordering loses none. The
 controls, the tickets, drawing, Undo and saving are only tested.
+
+Checked at run time: a saved loop's frame count, seat and pace, as it's read. One that's out of range
+gives way to the bouncing ball. Only building a fence is proved never to panic. The other proofs are
+about calls that return.
 
 ## Choices
 
 - Frames count up toward the start of a wall, because a line of sight through a gap swings backward as
   you ride forward.
-- While a gap slides from one strip to the next it shows part of both, as a real fence would, so each
-  frame dissolves into the next.
+- The canvas never picks a frame. It paints the whole wall, the light in each gap, and then the pickets.
+- A gap can be narrower than a pixel, which would let hidden strips leak through in bands. So its light
+  is the average of four lines of sight to the wall. While a gap slides from one strip to the next it
+  mixes the two, so each frame dissolves into the next.
 - Pickets hide most of the light. So whatever comes through the gaps is smeared over them, like glare.
 - A bicycle only drifts while it rolls, and opening a dialog brakes it.
 - A device that can't keep up gets a coarser canvas until the page is reloaded.
@@ -66,6 +86,7 @@ It's all in site/src.
 | The canvas | stage, scene/ |
 | The state | ride, easel |
 | The views | app, handlebars, keys, usher, tickets, help, studio, pad, reel, still |
+| What the tests expect of the canvas | vantage.tests, tracing.tests |
 
 It uses Stet's look, icons, dialog, shortcuts, sortable and undo. It leaves out toasts, which would
 cover the tickets that they'd announce, and tooltips, since the controls show what they are.
