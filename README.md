@@ -73,6 +73,7 @@ about calls that return.
   mixes the two, so each frame dissolves into the next.
 - Pickets hide most of the light. So whatever comes through the gaps is smeared over them, like glare.
 - A bicycle only drifts while it rolls, and opening a dialog brakes it.
+- The ride moves on by at most a tenth of a second at a time, so on a very slow device its seconds are longer.
 - A device that can't keep up gets a coarser canvas until the page is reloaded.
 
 ## The code
