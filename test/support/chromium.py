@@ -1,0 +1,98 @@
+"""Drives the built site in a real Chromium, for the few things that a page test can't do."""
+import functools
+import http.server
+import json
+import os
+import shutil
+import signal
+import subprocess
+import threading
+import time
+
+
+class QuietHandler(http.server.SimpleHTTPRequestHandler):
+    def log_message(self, *_):
+        pass
+
+
+def serve_site():
+    """Serves the site until the script ends, and returns its address."""
+    handler = functools.partial(QuietHandler, directory=os.environ["SITE"])
+    server = http.server.ThreadingHTTPServer(("127.0.0.1", 0), handler)
+    threading.Thread(target=server.serve_forever, daemon=True).start()
+    return f"http://127.0.0.1:{server.server_port}/"
+
+
+class Browser:
+    """A browser with one tab. It's killed without warning at the end of its `with`."""
+
+    def __init__(self, profile, *flags):
+        program = os.environ.get("CHROME_PATH") or shutil.which("chromium")
+        assert program, "put chromium on PATH, or set CHROME_PATH"
+        command = [program, "--headless", "--remote-debugging-pipe", "--window-size=800,700"]
+        command += [f"--user-data-dir={profile}", *flags]
+        if os.geteuid() == 0:
+            command.append("--no-sandbox")
+
+        # Chromium listens on descriptor 3, and answers on 4.
+        self.process = subprocess.Popen(
+            ["sh", "-c", 'exec "$@" 3<&0 4>&1 >/dev/null 2>&1', "sh", *command],
+            stdin=subprocess.PIPE,
+            stdout=subprocess.PIPE,
+            start_new_session=True,
+        )
+        self.calls = 0
+        self.tab = {}
+
+    def __enter__(self):
+        return self
+
+    def __exit__(self, *_):
+        os.killpg(self.process.pid, signal.SIGKILL)
+        self.process.wait()
+
+    def call(self, method, **params):
+        self.calls += 1
+        request = {"id": self.calls, "method": method, "params": params, **self.tab}
+        self.process.stdin.write(json.dumps(request).encode() + b"\0")
+        self.process.stdin.flush()
+        while (reply := self.next_message()).get("id") != self.calls:
+            pass
+        assert "result" in reply, reply
+        return reply["result"]
+
+    def next_message(self):
+        message = bytearray()
+        while (byte := self.process.stdout.read(1)) != b"\0":
+            assert byte, "Chromium has gone"
+            message += byte
+        return json.loads(message)
+
+    def open(self, address):
+        target = self.call("Target.createTarget", url="about:blank")
+        self.tab = self.call("Target.attachToTarget", flatten=True, **target)
+        self.call("Page.navigate", url=address)
+        self.expect_count("#lane", 1)
+
+    def evaluate(self, script):
+        reply = self.call("Runtime.evaluate", expression=script, returnByValue=True)
+        assert "exceptionDetails" not in reply, reply
+        return reply["result"].get("value")
+
+    def expect_count(self, selector, wanted):
+        """Waits for this many elements to match."""
+        deadline = time.monotonic() + 30
+        while (found := self.evaluate(f"document.querySelectorAll({selector!r}).length")) != wanted:
+            assert time.monotonic() < deadline, f"{found} match {selector}, and not {wanted}"
+            time.sleep(0.05)
+
+    def click(self, label):
+        buttons = "[...document.querySelectorAll('button')]"
+        self.evaluate(f"{buttons}.find(it => it.textContent.trim() == {label!r}).click()")
+
+    def draw_dot(self):
+        self.expect_count("dialog[open] #pad", 1)
+        pad = self.evaluate("document.querySelector('#pad').getBoundingClientRect().toJSON()")
+        place = {"x": pad["x"] + 50, "y": pad["y"] + 50}
+        for step in ["mousePressed", "mouseReleased"]:
+            self.call("Input.dispatchMouseEvent", type=step, button="left", clickCount=1, **place)
