@@ -17,7 +17,11 @@ pub var paint = Paint.ink
 pub var brush = Brush.medium
 pub var is_erasing = false
 
-live saved = storage.slot("sketch", Sketch(), on.outside_change: forget_edits())
+// Only :unsent outlasts a crash. A loop that an older page left in :local is still read.
+live from_older_page = storage.slot("sketch", Sketch())
+
+live saved =
+  storage.slot("sketch", @from_older_page.value, area: :unsent, on.outside_change: forget_edits())
 
 pub live drawing = @saved.value
 pub live frame = min(@chosen_frame, @drawing.cels.size - 1)

@@ -1,8 +1,13 @@
 // These look for ways in which her work could be lost. test/crash.py kills a real browser.
-import test_tabs { TabStorageArea, wait }
-import ./helpers { draw_across, open_lane }
+import test_tabs { TabStorageArea, css, wait }
+import ./helpers { draw_across, open_lane, strokes_on_pad }
 
 with test_tabs
+
+const green_dot = `{"strokes":[{"paint":"green","brush":"thin","spots":[{"x":9,"y":9}]}]}`
+
+const three_green_dots =
+  `{"seat":9000000,"pace":9000,"cels":` + "[{green_dot},{green_dot},{green_dot}]}"
 
 test "all that the page saves is in the one area of storage that outlasts a crash" {
   set_time_limit(120s)
@@ -13,4 +18,22 @@ test "all that the page saves is in the one area of storage that outlasts a cras
   tab.run_random_steps(15)
   expect TabStorageArea.all.filter(area => not tab.stored_keys(area).is_empty())
     == [TabStorageArea.unsent]
+}
+
+test "a loop and tickets that an older page saved are kept, and added to" {
+  set_time_limit(120s)
+  tab = open_lane()
+  tab.store(:local, "sketch", three_green_dots)
+  tab.store(:local, "tickets", `{"seen":["gull"]}`)
+  tab.reload()
+  wait(2s)
+  tab.click("Draw a loop")
+  draw_across(tab, 80)
+  tab.reload()
+  expect tab.texts(css(".ticket.seen b")) == ["The Gallop", "The Gull", "Your loop"]
+  tab.click("Draw a loop")
+  expect tab.count(css(".thumbnail")) == 3 and strokes_on_pad(tab) == 2
+
+  // The older page would still find what it left.
+  expect tab.stored(:local, "sketch") == three_green_dots
 }

@@ -75,7 +75,7 @@ test "two tabs draw on the same loop, and one can't undo the other's work" {
 test "a saved loop that can't be read gives way to the bouncing ball" {
   tab = open_studio()
   tab.click("Start afresh")
-  tab.store(:local, "sketch", `{"cels":[],"seat":1,"pace":0}`)
+  tab.store(:unsent, "sketch", `{"cels":[],"seat":1,"pace":0}`)
 
   // An open page keeps the last loop that it could read.
   expect strokes_on_pad(tab) == 0
@@ -109,7 +109,7 @@ test "a saved loop whose seat and pace are between the sliders' steps plays too"
   set_time_limit(120s)
   tab = open_studio()
   cel = `{"strokes":[{"paint":"red","brush":"thin","spots":[{"x":9,"y":9}]}]}`
-  tab.store(:local, "sketch", `{"seat":7951000,"pace":13923,"cels":` + "[{cel},{cel},{cel}]}")
+  tab.store(:unsent, "sketch", `{"seat":7951000,"pace":13923,"cels":` + "[{cel},{cel},{cel}]}")
   tab.click("Ride past it")
   wait(2s)
   expect tab.texts(css(".handlebars b")) == ["13.9 km/h", "8.0 m"]

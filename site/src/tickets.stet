@@ -14,7 +14,9 @@ const time_to_watch = 1500ms
 data Stubs { seen: List<Film> = [] }
 Stubs is Json
 
-live stubs = storage.slot("tickets", Stubs {})
+// Only :unsent outlasts a crash. Tickets that an older page left in :local are still read.
+live from_older_page = storage.slot("tickets", Stubs {})
+live stubs = storage.slot("tickets", @from_older_page.value, area: :unsent)
 
 // Her own loop is never a mystery.
 live seen = @stubs.value.seen + [Film.own]

@@ -38,7 +38,7 @@ test "a glimpse doesn't count, and nor does a ride with the fences hidden" {
 
 test "the last film completes the set" {
   tab = open_lane()
-  tab.store(:local, "tickets", `{"seen":["dancer","gull","juggler","dolphins","windmill"]}`)
+  tab.store(:unsent, "tickets", `{"seen":["dancer","gull","juggler","dolphins","windmill"]}`)
   expect tab.is_visible("1 film to find")
   wait(2s)
   expect tab.is_visible("You've seen them all")

@@ -56,7 +56,7 @@ pub fn ride_out(wall: Wall, distance: Distance) -> BrowserTab {
   tab = open_blank_tab()
   tab.set_reduced_motion(true)
   tab.resize(120, 500)
-  tab.store(:local, "sketch", json.encode(sketch_for(wall)))
+  tab.store(:unsent, "sketch", json.encode(sketch_for(wall)))
   tab.visit("/")
   tab.set_frame_rate(26)
   tab.type("Distance", "{distance}")
