@@ -1,6 +1,6 @@
 // These look for ways in which her work could be lost. test/crash.py kills a real browser.
 import test_tabs { TabStorageArea, css, wait }
-import ./helpers { draw_across, open_lane, strokes_on_pad }
+import ./helpers { draw_across, open_lane, open_studio, strokes_on_pad }
 
 with test_tabs
 
@@ -36,4 +36,15 @@ test "a loop and tickets that an older page saved are kept, and added to" {
 
   // The older page would still find what it left.
   expect tab.stored(:local, "sketch") == three_green_dots
+}
+
+test "a stroke that a reload interrupts is kept" {
+  tab = open_studio()
+  tab.point_at(css("#pad"), 20, 20)
+  tab.pointer_down()
+  tab.point_at(css("#pad"), 120, 20)
+  tab.reload()
+  tab.pointer_up()
+  tab.click("Draw a loop")
+  expect tab.attribute(css("#pad .current path:last-child"), "d") == "M20 20Q20 20 70 20L120 20"
 }
