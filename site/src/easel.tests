@@ -48,3 +48,26 @@ test "a stroke that a reload interrupts is kept" {
   tab.click("Draw a loop")
   expect tab.attribute(css("#pad .current path:last-child"), "d") == "M20 20Q20 20 70 20L120 20"
 }
+
+type Interruption = reload | closed_tab | phone_call | escape | other_frame | new_frame | ride
+
+test "however a stroke is interrupted, what she drew is there on her next visit" {
+  set_time_limit(120s)
+  tab = open_studio()
+  tab.finger_down(css("#pad"), 20, 20)
+  tab.finger_move(css("#pad"), 120, 20)
+  drawn = tab.attribute(css("#pad .current path:last-child"), "d")
+  match Interruption.all[each(0..Interruption.all.size)] {
+    :reload => tab.reload()
+    :closed_tab => tab.close()
+    :phone_call => tab.cancel_touch()
+    :escape => tab.press("escape")
+    :other_frame => tab.press_in("Frame 2", "enter")
+    :new_frame => tab.press_in("Add frame", "enter")
+    :ride => tab.press_in("Ride past it", "enter")
+  }
+
+  later = open_studio()
+  expect strokes_on_pad(later) == 3
+  expect later.attribute(css("#pad .current path:last-child"), "d") == drawn
+}
