@@ -88,6 +88,14 @@ pub fn release(pointer: Int) {
   if @gesture?.pointer == pointer { finish_gesture() }
 }
 
+// A page that's reloaded or closed never hears the stroke end.
+task save_on_leaving {
+  loop {
+    await Window.wait_for(["pagehide"])
+    finish_gesture()
+  }
+}
+
 // Whatever else changes the loop calls this first, so a stroke stays on the frame where it began.
 fn finish_gesture() {
   held = @gesture.take() else return
