@@ -1,0 +1,45 @@
+#!/usr/bin/env python3
+"""If her drawing can't be saved, a notice says so, and it stands out enough to be read."""
+import tempfile
+
+from support.chromium import Browser, serve_site
+
+FILL_STORAGE = """
+for (let size = 1 << 22, key = 0; size >= 1; ) {
+  try { localStorage.setItem(key++, 'x'.repeat(size)) } catch { size >>= 1 }
+}"""
+
+# Lists the texts whose contrast is under WCAG's 4.5 to 1.
+FAINT_TEXTS = """selector => {
+  const pen = document.createElement('canvas').getContext('2d')
+  const channels = color => {
+    pen.clearRect(0, 0, 1, 1)
+    pen.fillStyle = color
+    pen.fillRect(0, 0, 1, 1)
+    return [...pen.getImageData(0, 0, 1, 1).data].map(it => it / 255)
+  }
+  const linear = it => it <= 0.04045 ? it / 12.92 : ((it + 0.055) / 1.055) ** 2.4
+  const light = ([r, g, b]) => 0.05 + 0.2126 * linear(r) + 0.7152 * linear(g) + 0.0722 * linear(b)
+  const ground = element => {
+    const color = channels(getComputedStyle(element).backgroundColor)
+    return color[3] == 1 ? color : ground(element.parentElement)
+  }
+  const contrast = element => {
+    const ratio = light(channels(getComputedStyle(element).color)) / light(ground(element))
+    return Math.max(ratio, 1 / ratio)
+  }
+  const hasText = it => [...it.childNodes].some(node => node instanceof Text && node.data.trim())
+  return [...document.querySelectorAll(selector)]
+    .filter(it => hasText(it) && contrast(it) < 4.5)
+    .map(it => `${it.textContent} (${contrast(it).toFixed(1)} to 1)`)
+}"""
+
+with tempfile.TemporaryDirectory(ignore_cleanup_errors=True) as profile:
+    with Browser(profile, "--force-prefers-reduced-motion") as browser:
+        browser.open(serve_site())
+        browser.evaluate(FILL_STORAGE)
+        browser.click("Draw a loop")
+        browser.draw_dot()
+        browser.expect_count("dialog [role=alert] span", 1)
+        faint = browser.evaluate(f"({FAINT_TEXTS})('[role=alert] *')")
+        assert not faint, faint
