@@ -1,5 +1,5 @@
 #!/usr/bin/env python3
-"""If her drawing can't be saved, a notice says so, and it stands out enough to be read."""
+"""If her drawing can't be saved, a notice says so. It can be read, as can every other text."""
 import tempfile
 
 from support.chromium import Browser, serve_site
@@ -9,8 +9,8 @@ for (let size = 1 << 22, key = 0; size >= 1; ) {
   try { localStorage.setItem(key++, 'x'.repeat(size)) } catch { size >>= 1 }
 }"""
 
-# Lists the texts whose contrast is under WCAG's 4.5 to 1.
-FAINT_TEXTS = """selector => {
+# Lists the texts whose contrast is under WCAG's 4.5 to 1. It can't judge one that lies on a picture.
+FAINT_TEXTS = """() => {
   const pen = document.createElement('canvas').getContext('2d')
   const channels = color => {
     pen.clearRect(0, 0, 1, 1)
@@ -29,10 +29,16 @@ FAINT_TEXTS = """selector => {
     return Math.max(ratio, 1 / ratio)
   }
   const hasText = it => [...it.childNodes].some(node => node instanceof Text && node.data.trim())
-  return [...document.querySelectorAll(selector)]
+  return [...document.querySelectorAll('body :not(svg *, .thumbnail *)')]
     .filter(it => hasText(it) && contrast(it) < 4.5)
     .map(it => `${it.textContent} (${contrast(it).toFixed(1)} to 1)`)
 }"""
+
+
+def expect_legible(browser):
+    faint = browser.evaluate(f"({FAINT_TEXTS})()")
+    assert not faint, faint
+
 
 with tempfile.TemporaryDirectory(ignore_cleanup_errors=True) as profile:
     with Browser(profile, "--force-prefers-reduced-motion") as browser:
@@ -41,5 +47,8 @@ with tempfile.TemporaryDirectory(ignore_cleanup_errors=True) as profile:
         browser.click("Draw a loop")
         browser.draw_dot()
         browser.expect_count("dialog [role=alert] span", 1)
-        faint = browser.evaluate(f"({FAINT_TEXTS})('[role=alert] *')")
-        assert not faint, faint
+        expect_legible(browser)
+        browser.click("Close")
+        browser.click("How it works")
+        browser.expect_count("dialog.help", 1)
+        expect_legible(browser)
