@@ -95,7 +95,8 @@ dialog { border: 1px solid var(--edge); background: var(--night); color: var(--c
 dialog::backdrop { background: rgb(14 9 21 / 0.75) }
 dialog header { display: flex; align-items: center; justify-content: space-between; gap: 1rem }
 dialog h2 { margin: 0; font: italic bold 1.6rem var(--font-heading) }
-dialog p { color: var(--faded) }
+/* The notice of a failed save appears in here too, and has colors of its own. */
+dialog p:where(:not([role="alert"])) { color: var(--faded) }
 
 .studio { width: 62rem; max-width: calc(100vw - 1rem) }
 .studio > p { margin: 0 0 0.75rem }
