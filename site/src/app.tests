@@ -74,6 +74,13 @@ test "steering by a drag while she's stopped keeps the speed for riding on" {
   expect readings(tab) == ["11.0 km/h", "7.5 m"]
 }
 
+test "holding S down keeps her stopped" {
+  tab = open_lane()
+  tab.key_down("s")
+  tab.key_repeat("s")
+  expect readings(tab)[0] == "0.0 km/h"
+}
+
 test "random use doesn't break the lane or the studio" {
   set_time_limit(120s)
   tab = open_lane()
