@@ -21,7 +21,7 @@ fn open_help() {
 view Page() {
   <main
     class="dark"
-    on.keydown={if @listener.press(event, commands) is some(move) { make_move(move) }}
+    on.keydown={if @listener.press(event, commands) is some(move) { make_move(move, event.repeat) }}
   >
     <Marquee/>
     <Stage/>

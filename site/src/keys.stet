@@ -14,7 +14,9 @@ pub const commands: List<Command<Move>> = [
   Command { id: :toggle_fences, label: "Hide or show the fences", keys: "f" },
 ]
 
-pub fn make_move(move: Move) {
+pub fn make_move(move: Move, is_repeat: Bool) {
+  // A switch would flicker for as long as its key was held.
+  if is_repeat and move is :stop_or_go | :toggle_fences { return }
   (speed, distance) = (ride.bicycle.target_speed(), ride.bicycle.wanted_distance)
   match move {
     :faster => ride.pedal(speed + speed_step)
