@@ -74,6 +74,14 @@ test "steering by a drag while she's stopped keeps the speed for riding on" {
   expect readings(tab) == ["11.0 km/h", "7.5 m"]
 }
 
+test "a stop in the middle of a drag holds while she goes on steering" {
+  tab = open_lane()
+  tab.finger_down(css("#lane"), 300, 200)
+  tab.press("s")
+  tab.finger_move(css("#lane"), 300, 150)
+  expect readings(tab) == ["0.0 km/h", "7.5 m"]
+}
+
 test "holding S down keeps her stopped" {
   tab = open_lane()
   tab.key_down("s")
