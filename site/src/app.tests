@@ -82,6 +82,30 @@ test "a stop in the middle of a drag holds while she goes on steering" {
   expect readings(tab) == ["0.0 km/h", "7.5 m"]
 }
 
+test "any control does the same in the middle of a drag as it does between two drags" {
+  set_time_limit(120s)
+  (control, key) = each(
+    ("Stop", "enter"),
+    ("Stop", "left"),
+    ("Stop", "up"),
+    ("Speed", "end"),
+    ("Distance", "home"),
+    ("Show me", "enter"),
+  )
+  outcomes = [true, false].map(lets_go => {
+    tab = open_lane()
+    tab.finger_down(css("#lane"), 300, 100)
+    tab.finger_move(css("#lane"), 348, 120)
+    if lets_go { tab.finger_up() }
+    tab.press_in(control, key)
+    if lets_go { tab.finger_down(css("#lane"), 348, 120) }
+    tab.finger_move(css("#lane"), 324, 140)
+    readings(tab)
+  })
+
+  expect outcomes[1] == outcomes[0]
+}
+
 test "holding S down keeps her stopped" {
   tab = open_lane()
   tab.key_down("s")
