@@ -91,30 +91,42 @@ fn resize(canvas: HTMLCanvasElement, width: Int, height: Int) {
   if canvas.height != height { canvas.height = height }
 }
 
-// A drag on the view: which pointer it is, where it began, and what the controls were set to then.
-data Grip { pointer: Int, x: F64, y: F64, speed: Int, distance: Int }
+// Where the pointer is, and what the controls are set to.
+data Stance { x: F64, y: F64, speed: Int, distance: Int }
+
+// A drag on the view, which is measured from `start`.
+data Grip { pointer: Int, start: Stance, latest: Stance }
 
 const pixels_per_speed_step = 12.0
 const pixels_per_distance_step = 5.0
 
 var grip: Grip? = none
 
+fn stance_at(x: F64, y: F64) -> Stance {
+  Stance { x, y, speed: ride.bicycle.target_speed(), distance: ride.bicycle.wanted_distance }
+}
+
 fn take_hold(event: PointerEvent) {
   if event.button != 0 or @grip is not none { return }
-  (speed, distance) = (ride.bicycle.target_speed(), ride.bicycle.wanted_distance)
-  @grip = Grip { pointer: event.id, x: event.x, y: event.y, speed, distance }
+  start = stance_at(event.x, event.y)
+  @grip = Grip { pointer: event.id, start, latest: start }
 }
 
 fn drag(event: PointerEvent) {
   held = @grip else return
   if held.pointer != event.id { return }
-  across = ((event.x - held.x) / pixels_per_speed_step).round().to_int_clamped()
-  down = ((event.y - held.y) / pixels_per_distance_step).round().to_int_clamped()
-  speed = max(held.speed + across * speed_step, 0)
+
+  // If she has used another control since, such as the brake, the drag starts again from there.
+  now = stance_at(held.latest.x, held.latest.y)
+  start = if now == held.latest { held.start } else { now }
+  across = ((event.x - start.x) / pixels_per_speed_step).round().to_int_clamped()
+  down = ((event.y - start.y) / pixels_per_distance_step).round().to_int_clamped()
+  speed = max(start.speed + across * speed_step, 0)
 
   // Steering alone mustn't let go of the brake.
   if speed != ride.bicycle.target_speed() { ride.pedal(speed) }
-  ride.steer(held.distance + down * distance_step)
+  ride.steer(start.distance + down * distance_step)
+  @grip = Grip { pointer: event.id, start, latest: stance_at(event.x, event.y) }
 }
 
 fn let_go(event: PointerEvent) {
