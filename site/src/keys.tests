@@ -27,3 +27,9 @@ test "an arrow that's held goes on a step at a time" {
 
   expect tab.texts(css(".handlebars b")) == ["9.0 km/h", "8.9 m"]
 }
+
+test "slowing down while she's stopped keeps the speed for riding on" {
+  tab = open_lane()
+  for key in ["s", "left", "s"] { tab.press(key) }
+  expect tab.texts(css(".handlebars b")) == ["11.0 km/h", "8.5 m"]
+}
