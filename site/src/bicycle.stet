@@ -79,6 +79,9 @@ pub fn Bicycle.pedal(edit self, speed: Int) {
   claim if 0 <= speed <= top_speed { @wanted_speed == speed }
   claim identical(self, Bicycle { ..old self, wanted_speed: @wanted_speed, is_braking: false })
 
+  // What doesn't get her going can't cost her the speed that the brake is keeping.
+  claim if old @is_braking and @is_told_to_stop() { identical(self, old self) }
+
   @wanted_speed = speed.clamp(0, top_speed)
   @is_braking = false
 }
