@@ -73,15 +73,22 @@ fn step_toward(from: Int, to: Int, step: Int) -> Int {
   if from < to { min(from + step, to) } else { max(from - step, to) }
 }
 
-// Pedaling lets go of the brake.
+// Pedaling lets go of the brake, unless it's for a speed of 0.
 pub fn Bicycle.pedal(edit self, speed: Int) {
   claim @is_told_to_stop() == (speed <= 0)
-  claim if 0 <= speed <= top_speed { @wanted_speed == speed }
-  claim identical(self, Bicycle { ..old self, wanted_speed: @wanted_speed, is_braking: false })
+  claim if 0 < speed <= top_speed { @wanted_speed == speed }
+  claim identical(self, Bicycle {
+    ..old self,
+    wanted_speed: @wanted_speed,
+    is_braking: @is_braking,
+  })
+
+  claim @is_braking == (old @is_braking and speed <= 0)
 
   // What doesn't get her going can't cost her the speed that the brake is keeping.
   claim if old @is_braking and @is_told_to_stop() { identical(self, old self) }
 
+  if @is_braking and speed <= 0 { return }
   @wanted_speed = speed.clamp(0, top_speed)
   @is_braking = false
 }

@@ -121,10 +121,7 @@ fn drag(event: PointerEvent) {
   start = if now == held.latest { held.start } else { now }
   across = ((event.x - start.x) / pixels_per_speed_step).round().to_int_clamped()
   down = ((event.y - start.y) / pixels_per_distance_step).round().to_int_clamped()
-  speed = max(start.speed + across * speed_step, 0)
-
-  // Steering alone mustn't let go of the brake.
-  if speed != ride.bicycle.target_speed() { ride.pedal(speed) }
+  ride.pedal(start.speed + across * speed_step)
   ride.steer(start.distance + down * distance_step)
   @grip = Grip { pointer: event.id, start, latest: stance_at(event.x, event.y) }
 }
