@@ -52,3 +52,14 @@ test "the lane comes round to the first wall again" {
   wait(27s)
   expect tab.texts(css(".ticket[aria-current=true] b")) == ["Screen 1"]
 }
+
+test "a film isn't watched in a hidden tab" {
+  tab = open_lane()
+  tab.hide()
+  wait(1m)
+  tab.show()
+  wait(1s)
+  expect punched(tab).is_empty()
+  wait(1s)
+  expect punched(tab) == ["The Gallop", "8.5 m · 11.0 km/h"]
+}
