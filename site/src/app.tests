@@ -106,6 +106,22 @@ test "any control does the same in the middle of a drag as it does between two d
   expect outcomes[1] == outcomes[0]
 }
 
+test "whatever was under way, nothing happens while the tab is hidden" {
+  set_time_limit(120s)
+  tab = open_lane()
+  for button in ["Stop", "Ride on", css(".ticket:nth-child(5)"), "Show me", "Draw a loop"] {
+    tab.click(button)
+    for _ in 0..4 {
+      tab.hide()
+      before = tab.screen()
+      wait(10m)
+      expect tab.screen() == before
+      tab.show()
+      wait(500ms)
+    }
+  }
+}
+
 test "holding S down keeps her stopped" {
   tab = open_lane()
   tab.key_down("s")
