@@ -1,5 +1,5 @@
 // The state of the ride.
-import ./bicycle { Bicycle, longest_tick }
+import ./bicycle { Bicycle, Tick, longest_tick }
 import ./easel
 import ./lane { Film, film_on, from_wall, plot_at, wall_start }
 import ./program { screen_of }
@@ -36,14 +36,25 @@ pub live viewing: Viewing = if @has_fences {
 }
 
 task roll {
-  var last_frame = (await Window.next_frame()).round()
+  var last_frame = await Window.next_frame()
   loop {
-    now = (await Window.next_frame()).round()
-
-    // A hidden tab gets no frames, and the rider shouldn't leap ahead when it's shown again.
-    @bicycle.roll((now - last_frame).to_int_clamped(0, longest_tick))
-    last_frame = now
+    tick = await next_tick(edit last_frame)
+    @bicycle.roll(tick)
   }
+}
+
+// A hidden tab gets no frames, and the rider shouldn't leap ahead when it's shown again.
+fn next_tick(edit last_frame: F64) -> Tick {
+  now = await Window.next_frame()
+  tick = (now.round() - last_frame.round()).to_int_clamped(0, longest_tick)
+  last_frame = now
+  tick
+}
+
+// Unlike `sleep`, this counts the ride's own time, which stands still in a hidden tab.
+pub fn let_pass(time: Duration) {
+  var last_frame = await Window.next_frame(), left = time.ms()
+  while left > 0 { left -= await next_tick(edit last_frame) }
 }
 
 pub fn pedal(speed: Int) { @bicycle.pedal(speed) }

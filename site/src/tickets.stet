@@ -27,7 +27,7 @@ task punch_ticket {
   restart on ride.film
 
   film = ride.film
-  await sleep(time_to_watch)
+  await ride.let_pass(time_to_watch)
   @stubs.change(it => if not it.seen.has(film) { it.seen.push(film) })
 }
 
