@@ -25,3 +25,14 @@ test "a saved loop is read back, unless no fence could be built for it" {
   expect json.try_decode<Sketch>(saved.replace(`"pace":7000`, `"pace":0`)) is none
   expect json.try_decode<Sketch>(`{"cels":[],"seat":7000000,"pace":7000}`) is none
 }
+
+test "the eraser finds a quick stroke where it's drawn, and not at the corner that it rounds" {
+  spots: List<Spot> = [Spot { x: 100, y: 100 }, Spot { x: 140, y: 20 }, Spot { x: 180, y: 100 }]
+  var cel = Cel { strokes: [Stroke { paint: :ink, brush: :thin, spots }] }
+
+  // The arch is drawn no higher than 37.
+  cel.erase(Spot { x: 20, y: 20 }, Spot { x: 260, y: 20 })
+  expect cel.strokes.size == 1
+  cel.erase(Spot { x: 140, y: 40 }, Spot { x: 140, y: 40 })
+  expect cel.strokes.is_empty()
+}
