@@ -1,3 +1,5 @@
+import ./tracing { depth_in }
+
 fn ball_heights(sketch: Sketch) -> List<i16> { sketch.cels.map(cel => cel.strokes[1].spots[0].y) }
 
 test "frames are added, moved and removed where she says, within the limits" {
@@ -35,4 +37,26 @@ test "the eraser finds a quick stroke where it's drawn, and not at the corner th
   expect cel.strokes.size == 1
   cel.erase(Spot { x: 140, y: 40 }, Spot { x: 140, y: 40 })
   expect cel.strokes.is_empty()
+}
+
+test "the eraser takes any stroke whose paint it touches, and no other" (
+  first: (u8, u8),
+  rest: List<(u8, u8)>,
+  brush: Brush,
+) {
+  spots = ([first] + rest[..min(rest.size, 5)]).map(((x, y)) => Spot { x, y })
+  drawn = Cel { strokes: [Stroke { paint: :ink, brush, spots }] }
+  mark = drawn.picture()[0]
+  for x in 0..256 by 15 {
+    for y in 0..256 by 15 {
+      spot = Spot { x: i16(x), y: i16(y) }
+      overlap = depth_in(mark, (F64(x), F64(y))) + eraser_radius
+
+      // Both the eraser and the model follow a curve in short lines, so a graze can go either way.
+      if overlap.abs() < 1.5 { continue }
+      var cel = copy drawn
+      cel.erase(spot, spot)
+      expect cel.strokes.is_empty() == (overlap > 0)
+    }
+  }
 }

@@ -22,7 +22,7 @@ fn color_of(paint: Paint) -> TestColor {
 }
 
 // How far inside the mark a point is. It's negative for one that's outside.
-fn depth_in(mark: Mark, point: Point) -> F64 {
+pub fn depth_in(mark: Mark, point: Point) -> F64 {
   points = mark.points
   (first, last) = (points[0], points[points.size - 1])
   match mark.form {
