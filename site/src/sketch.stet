@@ -83,19 +83,40 @@ const eraser_radius = 4.0
 // Removes each stroke that the eraser touches on its way between two spots.
 pub fn Cel.erase(edit self, from: Spot, to: Spot) {
   steps = length_between(point_of(from), point_of(to)).to_int_clamped() + 1
-  for step in 0..=steps {
-    point = part_way(point_of(from), point_of(to), F64(step) / F64(steps))
-    @strokes.retain(stroke => not stroke.is_near(point))
-  }
+  sweep =
+    List.filled_by(steps + 1, i => part_way(point_of(from), point_of(to), F64(i) / F64(steps)))
+  @strokes.retain(stroke => not stroke.is_near(sweep))
 }
 
-fn Stroke.is_near(self, point: Point) -> Bool {
-  for i, spot in @spots {
-    nearest = nearest_on_line(point_of(@spots[max(i - 1, 0)]), point_of(spot), point)
-    if length_between(nearest, point) <= @brush.width / 2 + eraser_radius { return true }
+fn Stroke.is_near(self, sweep: [Point]) -> Bool {
+  course = @course()
+  for i in 1..course.size {
+    for point in sweep {
+      nearest = nearest_on_line(course[i - 1], course[i], point)
+      if length_between(nearest, point) <= @brush.width / 2 + eraser_radius { return true }
+    }
   }
 
   false
+}
+
+// A stroke is painted with its corners rounded, from the middle of one side to the middle of the
+// next. This follows it in straight pieces, to within a quarter of a unit.
+fn Stroke.course(self) -> List<Point> {
+  corners = @spots.map(point_of)
+  var course = List<Point>()
+  for i, corner in corners {
+    from = part_way(corners[max(i - 1, 0)], corner, 0.5)
+    to = part_way(corner, corners[min(i + 1, corners.size - 1)], 0.5)
+    pieces = (2 * length_between(corner, part_way(from, to, 0.5))).sqrt().to_int_clamped() + 1
+    for piece in 0..pieces {
+      share = F64(piece) / F64(pieces)
+      course.push(part_way(part_way(from, corner, share), part_way(corner, to, share), share))
+    }
+  }
+
+  if corners.last() is some(end) { course.push(end) }
+  course
 }
 
 fn nearest_on_line(from: Point, to: Point, point: Point) -> Point {
