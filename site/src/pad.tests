@@ -24,3 +24,41 @@ test "she can draw with the keys alone" {
   for key in ["left", "space", "down", "shift+right", "space", "up"] { tab.press(key) }
   expect last_stroke(tab) == "M136 100Q136 100 136 102Q136 104 146 104L156 104"
 }
+
+// The lane itself is left out, since the arrows do all that dragging it does.
+test "Tab reaches all that a pointer can use" {
+  set_time_limit(120s)
+  tab = open_lane()
+  opener = each("Hide fences", "Draw a loop", "How it works")
+  tab.press_in(opener, "enter")
+  scope = if opener == "Hide fences" { "main" } else { "dialog" }
+  usable = "{scope} :is(button:enabled, input, #pad)"
+  var reached = Set<Text>()
+  for _ in 0..tab.count(css(usable)) + 3 {
+    tab.press("tab")
+    if tab.count(css("{usable}:focus")) == 1 { reached.add(tab.name_of(css(":focus"))) }
+  }
+
+  expect reached.size == tab.count(css(usable))
+}
+
+test "with any tool, the keys do what a pointer does on the same path" {
+  set_time_limit(120s)
+  tab = open_studio()
+  tab.click(each("Thin", "Blue", "Eraser"))
+  tab.point_at(css("#pad"), 140, 100)
+  tab.pointer_down()
+  for (x, y) in [(160, 100), (160, 80), (160, 60), (156, 60), (136, 60), (136, 64)] {
+    tab.point_at(css("#pad"), F64(x), F64(y))
+  }
+
+  tab.pointer_up()
+  by_pointer = tab.stored(:unsent, "sketch")
+  tab.click("Undo")
+  expect tab.stored(:unsent, "sketch") != by_pointer
+  for key in "space shift+right shift+up shift+up left shift+left down space".words() {
+    tab.press_in(css("#pad"), key)
+  }
+
+  expect tab.stored(:unsent, "sketch") == by_pointer
+}
