@@ -54,6 +54,9 @@ type Interruption = reload | closed_tab | phone_call | escape | other_frame | ne
 test "however a stroke is interrupted, what she drew is there on her next visit" {
   set_time_limit(120s)
   tab = open_studio()
+
+  // In a short window, going to a button would scroll the pad under her finger, and draw more.
+  tab.resize(700, 800)
   tab.finger_down(css("#pad"), 20, 20)
   tab.finger_move(css("#pad"), 120, 20)
   drawn = tab.attribute(css("#pad .current path:last-child"), "d")
