@@ -105,6 +105,16 @@ dialog p:where(:not([role="alert"])) { color: var(--faded) }
 #pad { display: block; width: 100%; height: auto; border-radius: 6px; cursor: crosshair; touch-action: none }
 #pad .previous { opacity: 0.2 }
 
+/* The pen and its hint are only for someone who's using the keys. */
+#pad:focus:not(:focus-visible) { outline: none }
+#pad .pen { visibility: hidden; fill: white; stroke: var(--night) }
+#pad .pen.down { fill: var(--night); stroke: white }
+#pad:focus-visible .pen { visibility: visible }
+.hints { display: grid }
+.hints span { grid-area: 1 / 1 }
+#pen-keys, .studio:has(#pad:focus-visible) .hints { visibility: hidden }
+.studio:has(#pad:focus-visible) #pen-keys { visibility: visible }
+
 .tools { align-self: stretch; display: flex; flex-direction: column; gap: 0.7rem }
 .tools > .primary { height: 3rem; margin-top: auto }
 .paints, .buttons { display: flex; justify-content: space-between; gap: 0.4rem }

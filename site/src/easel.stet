@@ -26,6 +26,7 @@ live saved =
 pub live drawing = @saved.value
 pub live frame = min(@chosen_frame, @drawing.cels.size - 1)
 pub live on_pad = @gesture?.cel else @drawing.cels[@frame]
+pub live held_pointer = @gesture?.pointer
 pub live can_undo = @history.can_undo()
 pub live can_redo = @history.can_redo()
 

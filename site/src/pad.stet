@@ -17,6 +17,50 @@ fn whole(units: F64) -> i16 {
   i16(units.round().to_int_clamped(-farthest_spot, farthest_spot))
 }
 
+// The keys move a pen, which the easel takes for one more pointer. No real one has this id.
+const pen_pointer = -1
+const short_step = 4.0
+const long_step = 20.0
+
+var pen = Spot { x: whole(picture_width / 2), y: whole(picture_height / 2) }
+live is_pen_down = easel.held_pointer == pen_pointer
+
+fn press_key(event: KeyEvent) {
+  if event.ctrl or event.alt or event.meta { return }
+  step = if event.shift { long_step } else { short_step }
+  match event.key {
+    "ArrowLeft" => move_pen(-step, 0)
+    "ArrowRight" => move_pen(step, 0)
+    "ArrowUp" => move_pen(0, -step)
+    "ArrowDown" => move_pen(0, step)
+    " " => if not event.repeat { lift_or_lower_pen() }
+    else => return
+  }
+
+  event.prevent_default()
+}
+
+fn move_pen(across: F64, down: F64) {
+  @pen = Spot {
+    x: whole((F64(@pen.x) + across).clamp(0, picture_width)),
+    y: whole((F64(@pen.y) + down).clamp(0, picture_height)),
+  }
+
+  easel.drag(pen_pointer, @pen)
+}
+
+fn lift_or_lower_pen() {
+  if @is_pen_down { lift_pen() } else { easel.press(pen_pointer, @pen) }
+}
+
+fn lift_pen() { easel.release(pen_pointer) }
+
+fn press_pointer(event: PointerEvent) {
+  if event.button != 0 { return }
+  lift_pen()
+  easel.press(event.id, spot_of(event))
+}
+
 pub view Pad() {
   live count = easel.drawing.cels.size
   live previous = easel.drawing.cels[(easel.frame - 1).floor_mod(@count)]
@@ -24,9 +68,13 @@ pub view Pad() {
   <svg
     id="pad"
     viewBox="0 0 {picture_width} {picture_height}"
-    role="img"
+    role="application"
+    tabindex="0"
     aria-label="Drawing pad, on frame {easel.frame + 1} of {@count}"
-    on.pointerdown={if event.button == 0 { easel.press(event.id, spot_of(event)) }}
+    aria-describedby="pen-keys"
+    on.keydown={press_key(event)}
+    on.blur={lift_pen()}
+    on.pointerdown={press_pointer(event)}
     on.pointermove={easel.drag(event.id, spot_of(event))}
     on.pointerup={easel.release(event.id)}
     on.pointercancel={easel.release(event.id)}
@@ -34,6 +82,7 @@ pub view Pad() {
     <Ground tint={tint_of(easel.frame, @count)}/>
     <g class="previous"><Marks marks={@previous.picture()}/></g>
     <g class="current"><Marks marks={easel.on_pad.picture()}/></g>
+    <circle class="pen" class.down={@is_pen_down} cx={@pen.x} cy={@pen.y} r="3"/>
   </svg>
 }
 

@@ -1,5 +1,5 @@
 import test_tabs { BrowserTab, css }
-import ./helpers { open_lane, open_studio, strokes_on_pad }
+import ./helpers { draw_across, open_lane, open_studio, strokes_on_pad }
 
 with test_tabs
 
@@ -61,4 +61,29 @@ test "with any tool, the keys do what a pointer does on the same path" {
   }
 
   expect tab.stored(:unsent, "sketch") == by_pointer
+}
+
+test "the pen stays on the pad, and a Space that's held lowers it just once" {
+  tab = open_studio()
+  tab.focus(css("#pad"))
+  for _ in 0..8 {
+    for key in ["shift+left", "shift+down"] { tab.press(key) }
+  }
+
+  tab.key_down("space")
+  for _ in 0..3 { tab.key_repeat("space") }
+  tab.key_up("space")
+  tab.press("up")
+  expect strokes_on_pad(tab) == 3 and last_stroke(tab) == "M0 200Q0 200 0 198L0 196"
+}
+
+test "a pen that's left down is lifted by a pointer, or when the focus moves on" {
+  tab = open_studio()
+  tab.press_in(css("#pad"), "space")
+  expect tab.is_disabled("Undo")
+  tab.press("tab")
+  expect tab.is_enabled("Undo")
+  tab.press_in(css("#pad"), "space")
+  draw_across(tab, 50)
+  expect strokes_on_pad(tab) == 5
 }

@@ -53,8 +53,13 @@ pub view Studio() {
       <h2>"Paint your own wall"</h2>
       <button on.click={easel.close()}>"Close"</button>
     </header>
-    <p>
-      "Move things a little in each frame. The frame before shows faintly, and bold shapes work best."
+    <p class="hints">
+      <span>
+        "Move things a little in each frame. The frame before shows faintly, and bold shapes work best."
+      </span>
+      <span id="pen-keys">
+        "The arrows move the pen, and go farther with Shift. Space lowers it and lifts it."
+      </span>
     </p>
     <div class="workbench">
       <Pad/>
