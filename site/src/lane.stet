@@ -58,6 +58,12 @@ pub fn Screen.last_gap(self) -> Int { (@length() + meter) / @fence.pitch() }
 
 // Here and below, the eye is measured from the start of the wall.
 pub fn Screen.is_fenced_at(self, eye: Eye) -> Bool {
+  // Every fence has forty meters to watch from, and wherever this is true, there are pickets.
+  claim if 15 * meter <= eye.along <= 55 * meter { result }
+  claim if result {
+    @first_gap() * @fence.pitch() <= eye.along <= @last_gap() * @fence.pitch()
+  }
+
   @fence.picture_width() <= eye.along <= @length()
 }
 

@@ -2,7 +2,7 @@
 import ./fence { Fence, film_rate }
 import ./lane { Screen }
 import ./strips { columns }
-import ./units { Distance, Eye, Speed, distance_step, speed_step }
+import ./units { Distance, Eye, Speed, distance_step, meter, speed_step }
 
 // A film looks right within this many frames an hour of the film rate, which is 1.5 a second.
 const rate_tolerance = 5400
@@ -42,6 +42,20 @@ pub fn judge(screen: Screen, eye: Eye, speed: Speed) -> Viewing {
 
   // No film counts as watched by a rider who's standing, or who isn't beside its fence.
   claim if result == :playing { is_passing }
+
+  // Nor does one that's scrambled. Across a picture, its gaps slip by no more than a strip.
+  claim if result == :playing {
+    columns * screen.fence.frames * screen.fence.setback * off_seat.abs()
+      <= eye.distance * (screen.fence.seat + screen.fence.setback)
+  }
+
+  // Nor one that drags or races. Between 7.5 and 10.6 frames go by in a second.
+  spec tenths = 10 * speed * meter * screen.fence.setback
+  spec scale = 3600 * eye.distance * screen.fence.strip
+  claim if result == :playing { 75 * scale <= tenths <= 106 * scale }
+
+  // Beside a film that isn't playing, she's always told what to change.
+  claim is_passing == (result is :playing | :too_far | :too_near | :too_fast | :too_slow)
 
   // The advice never sends her away from the seat, nor away from the pace once she's seated.
   claim if result == :too_far { off_seat > 0 }
