@@ -54,23 +54,41 @@ pub fn Sketch.can_shrink(self) -> Bool { @cels.size > fewest_frames }
 
 pub fn Sketch.wipe(edit self) { @cels = List.filled(4, Cel {}) }
 
-pub fn Sketch.redraw(edit self, at: Int, cel: Cel) { @cels[at] = cel }
+pub fn Sketch.redraw(edit self, at: Int, cel: Cel) {
+  // Here and below, an edit changes the frame that she chose, and leaves the rest in their order.
+  claim @cels == (old @cels)[..at] + [cel] + (old @cels)[at + 1..]
+
+  @cels[at] = cel
+}
 
 pub fn Sketch.insert(edit self, at: Int, cel: Cel) {
+  spec before = old @cels
+  claim if before.size < most_frames {
+    @cels == before[..at] + [cel] + before[at..]
+  } else {
+    @cels == before
+  }
+
   if @can_grow() { @cels.insert(at, cel) }
 }
 
 pub fn Sketch.remove(edit self, at: Int) {
+  spec before = old @cels
+  claim if before.size > fewest_frames { @cels == without(before, at) } else { @cels == before }
+
   if @can_shrink() { _ = @cels.remove(at) }
 }
 
 pub fn Sketch.move(edit self, from: Int, to: Int) {
   // Putting the frames in another order never loses a drawing.
   claim is_permutation(@cels, old @cels)
+  claim @cels[to] == (old @cels)[from] and without(@cels, to) == without(old @cels, from)
 
   cel = @cels.remove(from)
   @cels.insert(to, cel)
 }
+
+spec fn without(cels: [Cel], at: Int) -> [Cel] { cels[..at] + cels[at + 1..] }
 
 pub fn Cel.picture(self) -> Picture {
   @strokes.map(stroke => curve(stroke.paint, stroke.brush.width, stroke.spots.map(point_of)))
