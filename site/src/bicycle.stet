@@ -62,6 +62,10 @@ pub fn Bicycle.roll(edit self, tick: Tick) {
     closes_in(old @eye.distance, @eye.distance, @wanted_distance)
   }
 
+  // She never jumps: not across the lane, and not to another speed.
+  claim (@eye.distance - old @eye.distance).abs() <= @eye.along - old @eye.along
+  claim if tick == 0 { identical(self, old self) }
+
   effort = if @is_braking { braking } else { acceleration }
   @speed = step_toward(@speed, @target_speed(), effort * tick)
   travel = @speed * tick * 1000 / 3600

@@ -118,7 +118,8 @@ pub proof fn pickets_hide_the_rest(fence: Fence) {
     == (fence.frames - 1) * fence.strip * fence.seat
 }
 
-// A short way farther on, a gap shows the same frame or the next one, so no film runs backward.
+// A short way farther on, a gap shows the same frame or the next one. A screen with too few
+// pictures a second takes longer steps, and there a racing film can seem to run backward.
 pub proof fn film_runs_forward(fence: Fence, eye: Eye, later: Eye, gap_number: Int) {
   require is_in_range(eye, gap_number) and is_in_range(later, gap_number)
   require later.distance == eye.distance and later.along >= eye.along
@@ -128,7 +129,10 @@ pub proof fn film_runs_forward(fence: Fence, eye: Eye, later: Eye, gap_number: I
   spec after = fence.frame_through(gap_number, later)
   claim after == before or after == frame_after(before, fence.frames)
 
-  point = gap_number * fence.pitch() + fence.gap / 2
+  // It's the next one as soon as another strip has come into line.
+  spec point = gap_number * fence.pitch() + fence.gap / 2
+  claim (after == before) == (fence.strip_behind(point, later) == fence.strip_behind(point, eye))
+
   quotients_are_close(
     fence.landing(point, later),
     fence.landing(point, eye),
