@@ -8,16 +8,34 @@ find, and a seventh wall for a loop of your own.
 - **Find a film** by following the advice under the view, or press **Show me**. Watching one punches
   its ticket. Any ticket takes you to its wall.
 - **Draw a loop** of three to eight frames, say where and how fast it should play, and ride past it.
+  With the keys, Tab to the pad. The arrows move a pen, and Space lowers it and lifts it.
 
 Your loop and your tickets are kept in the browser. The page is full of moving stripes, so the bicycle
 starts out standing if your device asks for reduced motion.
 
 It's written in Stet, whose pages are experimental, and has only been tried in Chromium.
 
-    stet run --watch    # serves the page, and needs Node 22.15 or later
-    stet test           # needs Chromium too, and takes a few minutes
+    stet run --watch      # serves the page, and needs Node 22.15 or later
+    stet test --scripts   # needs Chromium and Python too, and takes a few minutes
     stet prove
-    stet release        # writes the site to site/dist
+    stet release          # writes the site to site/dist
+
+## Questions for the owner
+
+Please settle these before a release.
+
+1. **May two frames show at once?** The spec says that the pickets hide all but one. The proof is only
+   about the middle of a gap, and a gap is a whole strip wide. So at about three stops in four, even at
+   the seat, the picture mixes two frames, and the horse has two heads. Gaps half as wide would halve
+   that and the light, and no real gap would end it. Taking a gap's light from its middle alone would
+   end it, with hard cuts that a real fence doesn't give.
+2. **Should Start afresh and Delete ask first?** They don't, and they're saved at once. Undo is the only
+   way back, and it's forgotten at a reload, after 100 edits, or when another tab changes the loop or
+   its fence. The page could ask, or keep the last loop that was wiped.
+3. **Should the page say when a saved loop can't be read?** It quietly shows the bouncing ball, or a
+   loop that an older page saved. The text stays in the browser's storage, and nothing offers it back.
+4. **Should a slow device get its sharp canvas back?** Some twenty slow pictures in a row make it coarse
+   until a reload, even if the slowness passes. Trying again would cost a stutter each time.
 
 ## The rules
 
@@ -32,15 +50,19 @@ Where the tests read *every wall*, that's the six films and a drawn loop of each
 
 **Each fence is sized so that its picture resolves from somewhere on the lane.**
 - Proved: a fence can be built for each film and for any loop that can be saved, even between the
-  sliders' steps. Its wall fits its plot. At its seat and pace, 8.1 to 9.8 frames go by in a second.
+  sliders' steps. Its wall fits its plot, and has at least 40 m of fence to watch from. At its seat and
+  pace, 8.1 to 9.8 frames go by in a second.
 - Proved, for all those fences: the seat is on the lane, and is the one that was asked for. From there a
   gap is exactly one strip wide, a picket covers the other frames' strips, and the middle of every gap
   shows the same frame, wherever along the wall you are.
-- Proved: a short move forward shows the same frame in a gap, or the next one, and strips pass a gap in
-  proportion to the ground that you cover.
+- Proved: a short move forward shows the same frame in a gap, or the next one once a strip has passed.
+  Strips pass a gap in proportion to the ground that you cover. A film that races can still seem to run
+  backward on a screen that can't keep up with it.
 - Proved: beside the fence, the usher says that a film is playing at its seat and pace, and at the
   sliders' steps that are nearest to them. The advice never sends you away from the seat, nor from the
-  pace once you're at the seat. No film counts as playing while you stand.
+  pace once you're at the seat.
+- Proved: a film only counts as playing while you ride beside its fence, 7.5 to 10.6 frames go by in a
+  second, and its gaps slip by no more than a strip across a picture.
 - Only tested: that a picture is scrambled far from its seat, that the usher says so, and that following
   the advice a step at a time finds it.
 - Only tested, from the start of each fence: that on every wall, the canvas has gaps of the right width
@@ -52,15 +74,16 @@ Where the tests read *every wall*, that's the six films and a drawn loop of each
 - Proved: with the brake on or the speed set to 0, the bicycle loses at least 8 km/h in each second until
   it stands. From then on time changes nothing, however it's steered.
 - Proved: otherwise it heads for the speed that you set. It covers the ground that its speed says, and
-  drifts toward the distance that you set.
+  drifts toward the distance that you set, by no more than that ground.
 - Checked by the compiler: the code that paints the scene uses none of Stet's clocks or random numbers.
 - Only tested: that the canvas's pixels stay the same once you've stopped, in either way.
 
-It's also proved that your loop always has three to eight frames, and that reordering loses none. The
-controls, the tickets, drawing, Undo and saving are only tested.
+It's also proved that your loop always has three to eight frames, and that redrawing, adding, deleting
+or moving a frame leaves the others as they were, in order. Which frame a control acts on is only tested,
+as are the other controls, the tickets, drawing, erasing, Undo and saving.
 
 Checked at run time: a saved loop's frame count, seat and pace, as it's read. One that's out of range
-gives way to the bouncing ball. Only building a fence is proved never to panic. The other proofs are
+is passed over (question 3). Only building a fence is proved never to panic. The other proofs are
 about calls that return.
 
 ## Choices
@@ -72,13 +95,17 @@ about calls that return.
   is the average of four lines of sight to the wall. While a gap slides from one strip to the next it
   mixes the two, so each frame dissolves into the next.
 - Pickets hide most of the light. So whatever comes through the gaps is smeared over them, like glare.
-- A bicycle only drifts while it rolls, and opening a dialog brakes it.
+- A bicycle only drifts while it rolls, and opening a dialog brakes it. The brake keeps your speed for
+  riding on, however you steer or slow down meanwhile.
+- A ticket takes a second and a half of watching. Nothing goes on in a hidden tab.
+- A stroke is saved when it ends or the page closes, and what's saved outlasts a browser that's killed.
+  If it can't be saved, a notice says so.
 - The ride moves on by at most a tenth of a second at a time, so on a very slow device its seconds are longer.
 - A device that can't keep up gets a coarser canvas until the page is reloaded.
 
 ## The code
 
-It's all in site/src.
+The page is all in site/src.
 
 | Part | Files |
 |-|-|
@@ -88,6 +115,8 @@ It's all in site/src.
 | The state | ride, easel |
 | The views | app, handlebars, keys, usher, tickets, help, studio, pad, reel, still |
 | What the tests expect of the canvas | vantage.tests, tracing.tests |
+
+The scripts in test/ do what a page test can't: kill the browser, and read the colors of text.
 
 It uses Stet's look, icons, dialog, shortcuts, sortable and undo. It leaves out toasts, which would
 cover the tickets that they'd announce, and tooltips, since the controls show what they are.
