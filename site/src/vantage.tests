@@ -56,8 +56,8 @@ pub fn ride_out(wall: Wall, distance: Distance) -> BrowserTab {
   tab = open_blank_tab()
   tab.set_reduced_motion(true)
   tab.resize(120, 500)
-  tab.store(:unsent, "sketch", json.encode(sketch_for(wall)))
   tab.visit("/")
+  tab.store(:unsent, "sketch", json.encode(sketch_for(wall)))
   tab.set_frame_rate(26)
   tab.type("Distance", "{distance}")
   tab.type("Speed", "20000")
