@@ -20,23 +20,6 @@ It's written in Stet, whose pages are experimental, and has only been tried in C
     stet prove
     stet release          # writes the site to site/dist
 
-## Questions for the owner
-
-Please settle these before a release.
-
-1. **May two frames show at once?** The spec says that the pickets hide all but one. The proof is only
-   about the middle of a gap, and a gap is a whole strip wide. So at about three stops in four, even at
-   the seat, the picture mixes two frames, and the horse has two heads. Gaps half as wide would halve
-   that and the light, and no real gap would end it. Taking a gap's light from its middle alone would
-   end it, with hard cuts that a real fence doesn't give.
-2. **Should Start afresh and Delete ask first?** They don't, and they're saved at once. Undo is the only
-   way back, and it's forgotten at a reload, after 100 edits, or when another tab changes the loop or
-   its fence. The page could ask, or keep the last loop that was wiped.
-3. **Should the page say when a saved loop can't be read?** It quietly shows the bouncing ball, or a
-   loop that an older page saved. The text stays in the browser's storage, and nothing offers it back.
-4. **Should a slow device get its sharp canvas back?** Some twenty slow pictures in a row make it coarse
-   until a reload, even if the slowness passes. Trying again would cost a stutter each time.
-
 ## The rules
 
 A fence's *seat* is the distance from which its picture resolves, and its *pace* is the speed that it's
@@ -100,8 +83,16 @@ about calls that return.
 - A ticket takes a second and a half of watching. Nothing goes on in a hidden tab.
 - A stroke is saved when it ends or the page closes, and what's saved outlasts a browser that's killed.
   If it can't be saved, a notice says so.
+- Start afresh asks first, since Undo is forgotten at a reload. A loop with nothing drawn is wiped
+  without asking, and Delete doesn't ask.
+- While the saved loop can't be read, the studio says so. It shows the bouncing ball, or a loop that an
+  older page saved. The unreadable text stays in the browser's storage, even once a loop is saved in its place.
 - The ride moves on by at most a tenth of a second at a time, so on a very slow device its seconds are longer.
-- A device that can't keep up gets a coarser canvas until the page is reloaded.
+- A device that can't keep up gets a coarser canvas until the page is reloaded, even if the slowness passes.
+- A film's subject may show on the bare wall, since whatever stays put in every frame is bound to.
+- While the fences are hidden, so is the gauge, and nothing else shifts.
+- On a phone held sideways, the view, Stop, the sliders, the advice and Show me are all in sight, and the
+  view has at least half of the window's height. The tickets may lie below.
 
 ## The code
 
