@@ -106,6 +106,31 @@ test "any control does the same in the middle of a drag as it does between two d
   expect outcomes[1] == outcomes[0]
 }
 
+// A step takes a point of the view. This is the one that's under a point of the window, since a
+// real finger stays where it is when the page scrolls.
+fn on_view(tab: BrowserTab, window_y: F64) -> F64 { window_y - tab.bounding_box(css("#lane")).y }
+
+test "a drag goes on from where Show me left her, whether or not the page scrolls to that button" {
+  set_time_limit(120s)
+  tab = open_lane()
+  (width, height) = each((700, 500), (1280, 800), (400, 400))
+  tab.resize(width, height)
+  tab.finger_down(css("#lane"), 300, on_view(tab, 180))
+  tab.finger_move(css("#lane"), 348, on_view(tab, 200))
+  tab.press_in("Show me", "enter")
+  tab.finger_move(css("#lane"), 324, on_view(tab, 220))
+  expect readings(tab) == ["10.0 km/h", "8.9 m"]
+}
+
+test "a page that scrolls under her finger doesn't steer" {
+  tab = open_lane()
+  tab.finger_down(css("#lane"), 300, on_view(tab, 180))
+  tab.focus(css(".ticket:last-child"))
+  expect tab.bounding_box(css("#lane")).y < 0
+  tab.finger_move(css("#lane"), 348, on_view(tab, 180))
+  expect readings(tab) == ["13.0 km/h", "8.5 m"]
+}
+
 test "whatever was under way, nothing happens while the tab is hidden" {
   set_time_limit(120s)
   tab = open_lane()
