@@ -91,7 +91,8 @@ fn resize(canvas: HTMLCanvasElement, width: Int, height: Int) {
   if canvas.height != height { canvas.height = height }
 }
 
-// Where the pointer is, and what the controls are set to.
+// Where the pointer is, and what the controls are set to. The pointer is measured in the window,
+// since the view may scroll under it.
 data Stance { x: F64, y: F64, speed: Int, distance: Int }
 
 // A drag on the view, which is measured from `start`.
@@ -108,7 +109,7 @@ fn stance_at(x: F64, y: F64) -> Stance {
 
 fn take_hold(event: PointerEvent) {
   if event.button != 0 or @grip is not none { return }
-  start = stance_at(event.x, event.y)
+  start = stance_at(event.client_x, event.client_y)
   @grip = Grip { pointer: event.id, start, latest: start }
 }
 
@@ -119,11 +120,11 @@ fn drag(event: PointerEvent) {
   // If she has used another control since, such as the brake, the drag starts again from there.
   now = stance_at(held.latest.x, held.latest.y)
   start = if now == held.latest { held.start } else { now }
-  across = ((event.x - start.x) / pixels_per_speed_step).round().to_int_clamped()
-  down = ((event.y - start.y) / pixels_per_distance_step).round().to_int_clamped()
+  across = ((event.client_x - start.x) / pixels_per_speed_step).round().to_int_clamped()
+  down = ((event.client_y - start.y) / pixels_per_distance_step).round().to_int_clamped()
   ride.pedal(start.speed + across * speed_step)
   ride.steer(start.distance + down * distance_step)
-  @grip = Grip { pointer: event.id, start, latest: stance_at(event.x, event.y) }
+  @grip = Grip { pointer: event.id, start, latest: stance_at(event.client_x, event.client_y) }
 }
 
 fn let_go(event: PointerEvent) {
