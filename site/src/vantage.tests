@@ -1,15 +1,17 @@
 // Puts the rider at a known place before any wall, and traces by hand what she should see there.
-// It takes a fence's sizes from the rules, and shares none of the code that paints the scene.
+// It takes a fence's sizes and the bicycle's motion from the rules, and shares none of the code that
+// paints the scene.
 import json
 import test_tabs { BrowserTab, TestColor, css, open_blank_tab, wait }
+import ./bicycle { Bicycle }
 import ./fence { Fence, Pace, Seat }
 import ./lane { Film }
 import ./picture { tint_of }
 import ./program { screen_of }
 import ./sketch { Cel, Sketch, Spot, Stroke }
-import ./units { Distance, in_meters }
+import ./units { Distance, Eye, in_meters }
 
-// The six films, and a drawn loop of each length.
+// The six films, a drawn loop of each length, and a loop in which any ghost is plain to see.
 pub type Wall =
   | horse
   | dancer
@@ -23,6 +25,7 @@ pub type Wall =
   | loop_of_6
   | loop_of_7
   | loop_of_8
+  | black_lines
 
 pub fn Wall.film(self) -> Film { Film.from_name(@name) else :own }
 
@@ -33,6 +36,7 @@ pub table sketch_for(wall: Wall) -> Sketch {
   :loop_of_5 => falling_bar(5, 10_000_000, 14_000)
   :loop_of_7 => falling_bar(7, 8_200_000, 6789)
   :loop_of_8 => falling_bar(8, 5_000_000, 14_000)
+  :black_lines => black_lines()
   else       => Sketch()
 }
 
@@ -48,6 +52,18 @@ fn falling_bar(frames: Int, seat: Seat, pace: Pace) -> Sketch {
 
   sketch.seat = seat
   sketch.pace = pace
+  sketch
+}
+
+fn black_lines() -> Sketch {
+  var sketch = Sketch()
+  while sketch.cels.size > 3 { sketch.remove(0) }
+  for frame in 0..3 {
+    y = i16(40 + 60 * frame)
+    spots: List<Spot> = [Spot { x: 0, y }, Spot { x: 280, y }]
+    sketch.redraw(frame, Cel { strokes: [Stroke { paint: :ink, brush: :thick, spots }] })
+  }
+
   sketch
 }
 
@@ -81,18 +97,19 @@ pub fn make_coarse(tab: BrowserTab) {
 
 pub fn Wall.fence(self) -> Fence { screen_of(@film(), sketch_for(self)).fence }
 
-// She stands level with the end of the wall's first picture. Sizes are in the canvas's own pixels,
+// She stands `along` from the start of the wall. Sizes are in the canvas's own pixels,
 // and `density` is how many of those there are to one of the page's.
 pub data Vantage {
   tab: BrowserTab,
   fence: Fence,
+  along: Int,
   distance: F64,
   width: F64,
   height: F64,
   density: F64,
 }
 
-// Takes a standing rider to the wall, in a window of this size.
+// Takes a standing rider to the end of the wall's first picture, in a window of this size.
 pub fn stand_before(tab: BrowserTab, wall: Wall, window: (Int, Int)) -> Vantage {
   distance = in_meters(tab.value("Distance").to_int() else panic("the slider has no value"))
   tab.click(css(".ticket:nth-child({wall.film().number()})"))
@@ -103,7 +120,41 @@ pub fn stand_before(tab: BrowserTab, wall: Wall, window: (Int, Int)) -> Vantage 
   wait(100ms)
   (width, height) = (canvas_size(tab, "width"), canvas_size(tab, "height"))
   density = width / tab.bounding_box(css("#lane")).width
-  Vantage { tab, fence: wall.fence(), distance, width, height, density }
+  fence = wall.fence()
+  Vantage { tab, fence, along: fence.picture_width(), distance, width, height, density }
+}
+
+// She pedals for some tenths of a second, and brakes. It's over before the canvas can get coarse.
+pub data Hop { speed: Int, tenths: Int, length: Int }
+
+pub const hops = List.filled_by(24 * 14, i => hop_of(500 * (i / 14 + 1), i % 14 + 1))
+
+fn hop_of(speed: Int, tenths: Int) -> Hop {
+  var bicycle = Bicycle(Eye { along: 0, distance: 5_000_000 }, 0)
+  bicycle.pedal(speed)
+  for _ in 0..tenths { bicycle.roll(100) }
+  bicycle.is_braking = true
+  while bicycle.speed > 0 { bicycle.roll(100) }
+  Hop { speed, tenths, length: bicycle.eye.along }
+}
+
+pub fn Vantage.ride(edit self, hop: Hop) {
+  @tab.set_frame_rate(10)
+  wait(200ms)
+  @tab.type("Speed", "{hop.speed}")
+  wait(100ms * hop.tenths)
+  @tab.click("Stop")
+  wait(400ms)
+  @along += hop.length
+}
+
+// She stops less than 14 mm short, since that's the shortest hop.
+pub fn Vantage.ride_to(edit self, place: Int) {
+  loop {
+    left = place - @along
+    hop = hops.filter(it => it.length <= left).max_by(it => it.length) else return
+    @ride(hop)
+  }
 }
 
 fn canvas_size(tab: BrowserTab, side: Str) -> F64 {
@@ -119,7 +170,7 @@ fn Vantage.focal_length(self) -> F64 { min(0.98 * @height, 1.1 * @width) }
 fn Vantage.wall_depth(self) -> F64 { @distance + in_meters(@fence.setback) }
 
 fn Vantage.x(self, place: F64, depth: F64) -> F64 {
-  @width / 2 + (place - in_meters(@fence.picture_width())) * @focal_length() / depth
+  @width / 2 + (place - in_meters(@along)) * @focal_length() / depth
 }
 
 // The place that's this many strips from the start of the wall.
@@ -150,7 +201,7 @@ pub fn Gap.middle(self) -> F64 { (@left + @right) / 2 }
 
 // The gaps from just past her to just short of the canvas's edge.
 pub fn Vantage.gaps(self) -> List<Gap> {
-  (along, width) = (in_meters(@fence.picture_width()), in_meters(@fence.gap))
+  (along, width) = (in_meters(@along), in_meters(@fence.gap))
   pitch = width * F64(@fence.frames)
   var gaps = List<Gap>(), start = ((along / pitch).floor() + 2) * pitch
   while @x(start + 2 * pitch, @distance) < @width {

@@ -1,5 +1,5 @@
 // These read every wall back from the canvas, and compare it with what's traced by hand.
-import test_tabs { TestColor, wait }
+import test_tabs { TestColor, css, wait }
 import ../picture { Picture }
 import ../program { frames_of }
 import ../tracing { traced_color }
@@ -60,6 +60,39 @@ test "far from its seat, a wall shows every frame at once, each where perspectiv
   at = stand_before(ride_out(wall, distance), wall, laptop)
   expect frames_in_sight(at) == at.fence.frames
   expect_picture(at, frames_of(wall.film(), sketch_for(wall)))
+}
+
+test "on either side of a cut, the horse's gaps show the one frame that the gauge does" {
+  set_time_limit(300s)
+  var at = stand_before(ride_out(:horse, 8_500_000), :horse, laptop)
+  for (place, frame) in [(20_150_000, 5), (20_250_000, 0), (20_600_000, 1)] {
+    at.ride_to(place)
+    expect at.tab.count(css(".gauge rect[y='{frame}']")) == 56
+    for gap in at.gaps() {
+      expect difference(at.pixel(gap.middle(), at.row(3)), at.tint(frame)) == 0
+    }
+  }
+}
+
+test "wherever she stops, just one of her three lines shows through the fence" {
+  set_time_limit(300s)
+  (window, is_coarse) = each((laptop, false), (phone, false), (laptop, true))
+  tab = ride_out(:black_lines, 7_000_000)
+  if is_coarse { make_coarse(tab) }
+  var at = stand_before(tab, :black_lines, window)
+  for stop in 0..20 {
+    at.ride_to(at.along + 60_000)
+    gap = at.gaps()[stop]
+    clear = at.blur_around(gap, at.row(10))
+    for frame, down in [40.0, 100.0, 160.0] {
+      seen = at.blur_around(gap, at.row(down))
+      if frame == at.frame_at(gap.landing) {
+        expect seen.r < 40
+      } else {
+        expect seen == clear and seen.r > 150
+      }
+    }
+  }
 }
 
 fn frames_in_sight(at: Vantage) -> Int {
