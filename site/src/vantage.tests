@@ -218,12 +218,6 @@ pub fn Vantage.gaps(self) -> List<Gap> {
   gaps
 }
 
-// How much of a gap is filled by the later of the two strips behind it.
-pub fn Vantage.later_share(self, gap: Gap) -> F64 {
-  strips_wide = F64(@fence.gap) / F64(@fence.strip) * @wall_depth() / @distance
-  (0.5 + (gap.landing - gap.landing.round()) / strips_wide).clamp(0, 1)
-}
-
 // The average color from the middle of the picket before this gap to the middle of the next.
 pub fn Vantage.blur_around(self, gap: Gap, y: F64) -> TestColor {
   pitch = (gap.right - gap.left) * F64(@fence.frames)
@@ -248,14 +242,6 @@ pub fn Vantage.frame_at(self, strips: F64) -> Int {
 pub fn Vantage.tint(self, frame: Int) -> TestColor {
   tint = tint_of(frame, @fence.frames)
   nearest_color(tint.red, tint.green, tint.blue)
-}
-
-pub fn mixed(a: TestColor, b: TestColor, share_of_b: F64) -> TestColor {
-  nearest_color(
-    F64(a.r) + F64(b.r - a.r) * share_of_b,
-    F64(a.g) + F64(b.g - a.g) * share_of_b,
-    F64(a.b) + F64(b.b - a.b) * share_of_b,
-  )
 }
 
 fn nearest_color(red: F64, green: F64, blue: F64) -> TestColor {

@@ -4,7 +4,7 @@ import ../picture { Picture }
 import ../program { frames_of }
 import ../tracing { traced_color }
 import ../vantage {
-  Vantage, Wall, difference, make_coarse, mixed, ride_out, sketch_for, stand_before,
+  Vantage, Wall, difference, hops, make_coarse, ride_out, sketch_for, stand_before,
 }
 
 with test_tabs
@@ -95,6 +95,56 @@ test "wherever she stops, just one of her three lines shows through the fence" {
   }
 }
 
+test "from any distance, on the very brink of a cut, each gap shows its own strip and no other" {
+  set_time_limit(300s)
+  (wall, distance) = each(
+    (Wall.gull, 9_500_000),
+    (Wall.gull, 5_000_000),
+    (Wall.dancer, 6_000_000),
+    (Wall.juggler, 8_000_000),
+    (Wall.loop_of_3, 10_000_000),
+    (Wall.loop_of_8, 5_000_000),
+  )
+  var at = stand_before(ride_out(wall, distance), wall, laptop)
+  for edge in [0.0, 1.0] {
+    hop = hops.min_by(it => (place_in_strip(at, it.length) - edge).abs()) else panic("no hops")
+    at.ride(hop)
+    expect place_in_strip(at, 0).is_near(edge, 0.02)
+    expect_picture(at, frames_of(wall.film(), sketch_for(wall)))
+  }
+}
+
+// How far across its strip the first gap's middle would be, after she had ridden this much farther.
+fn place_in_strip(at: Vantage, farther: Int) -> F64 {
+  Vantage { ..at, along: at.along + farther }.gaps()[0].landing.floor_mod(1.0)
+}
+
+test "at a wall's end, a gap shows the last strip or the bricks, and never some of each" {
+  set_time_limit(300s)
+  tab = ride_out(:loop_of_3, 10_000_000)
+  var at = stand_before(tab, :loop_of_3, laptop)
+
+  // This wall has five pictures, which are 840 strips. A tiny window makes the long ride quick.
+  tab.resize(120, 500)
+  at.ride_to(66_000_000)
+  tab.resize(laptop.0, laptop.1)
+  var just_past_the_end = 0
+  for _ in 0..24 {
+    at.ride_to(at.along + 20_000)
+    for gap in at.gaps().filter(it => 837 < it.landing < 841) {
+      bricks = TestColor { r: 122, g: 71, b: 68 }
+      wanted = if gap.landing < 840 { at.tint(at.frame_at(gap.landing)) } else { bricks }
+      for x in [gap.left + 1, gap.right - 1] {
+        expect difference(at.pixel(x, at.row(100)), wanted) == 0
+      }
+
+      if 840 < gap.landing < 840.25 { just_past_the_end += 1 }
+    }
+  }
+
+  expect just_past_the_end > 0
+}
+
 fn frames_in_sight(at: Vantage) -> Int {
   Set.of(at.gaps().map(gap => at.frame_at(gap.landing))).size
 }
@@ -102,15 +152,10 @@ fn frames_in_sight(at: Vantage) -> Int {
 fn expect_picture(at: Vantage, frames: [Picture]) {
   var compared = 0
   for i, gap in at.gaps() {
-    for down in [0, 3, 6].map(offset => heights[(i + offset) % heights.size]) {
-      if not at.is_between_rails(down) { continue }
-      (before, after) = colors_behind(at, frames, gap.landing, down) else continue
-
-      // The two strips are mixed by their shares of the gap, to the nearest quarter. That takes
-      // three blends, and the canvas may round each of them down by 1.
-      wanted = mixed(before, after, at.later_share(gap))
-      expect difference(at.pixel(gap.middle(), at.row(down)), wanted)
-        <= 3 + difference(before, after) / 8
+    for down in [0, 2, 3, 6, 8].map(offset => heights[(i + offset) % heights.size]) {
+      if at.row(down) < 0 or not at.is_between_rails(down) { continue }
+      wanted = color_behind(at, frames, gap.landing, down) else continue
+      expect difference(at.pixel(gap.middle(), at.row(down)), wanted) == 0
       compared += 1
     }
   }
@@ -135,7 +180,7 @@ fn expect_pickets(at: Vantage) {
 }
 
 // What an eye makes of a gap and the pickets on either side, and what's behind them.
-data Patch { behind: (TestColor, TestColor), blur: TestColor }
+data Patch { behind: TestColor, blur: TestColor }
 
 test "from its seat, every wall looks the same on a phone and on a coarse canvas, with no bands" {
   set_time_limit(300s)
@@ -155,7 +200,7 @@ test "from its seat, every wall looks the same on a phone and on a coarse canvas
   }
 }
 
-// Two patches with the same colors behind them look the same, on one canvas or on two.
+// Two patches with the same color behind them look the same, on one canvas or on two.
 fn expect_alike(edit known: List<Patch>, found: [Patch]) {
   expect found.size >= 20
   for patch in found {
@@ -173,9 +218,9 @@ fn patches(at: Vantage, frames: [Picture]) -> List<Patch> {
   for i, gap in at.gaps() {
     for turn in 0..heights.size {
       down = heights[(i + turn) % heights.size]
-      behind = colors_behind(at, frames, gap.landing, down) else continue
+      behind = color_behind(at, frames, gap.landing, down) else continue
       beside = [gap.landing - F64(frames.size), gap.landing + F64(frames.size)]
-      if beside.any(landing => colors_behind(at, frames, landing, down) != behind) { continue }
+      if beside.any(landing => color_behind(at, frames, landing, down) != behind) { continue }
       found.push(Patch { behind, blur: at.blur_around(gap, at.row(down)) })
       break
     }
@@ -184,17 +229,9 @@ fn patches(at: Vantage, frames: [Picture]) -> List<Patch> {
   found
 }
 
-// A gap is about one strip wide, so it shows part of one strip and part of the next.
-fn colors_behind(
-  at: Vantage,
-  frames: [Picture],
-  landing: F64,
-  down: F64,
-) -> (TestColor, TestColor)? {
-  (
-    try wall_color(at, frames, landing - 0.499, down),
-    try wall_color(at, frames, landing + 0.499, down),
-  )
+// A gap shows only the strip that a line of sight through its middle meets.
+fn color_behind(at: Vantage, frames: [Picture], landing: F64, down: F64) -> TestColor? {
+  wall_color(at, frames, landing.floor() + 0.5, down)
 }
 
 test "her loop plays in order on a canvas where a gap is half a pixel wide" {
