@@ -73,10 +73,9 @@ about calls that return.
 
 - Frames count up toward the start of a wall, because a line of sight through a gap swings backward as
   you ride forward.
-- The canvas never picks a frame. It paints the whole wall, the light in each gap, and then the pickets.
-- A gap can be narrower than a pixel, which would let hidden strips leak through in bands. So its light
-  is the average of four lines of sight to the wall. While a gap slides from one strip to the next it
-  mixes the two, so each frame dissolves into the next.
+- A real gap would mostly show parts of two strips. Here, from any distance, each gap shows only the
+  strip that a line of sight through its middle meets. So the pickets hide all but one frame, and each
+  frame cuts hard to the next. The canvas paints the whole wall, each gap's strip, and then the pickets.
 - Pickets hide most of the light. So whatever comes through the gaps is smeared over them, like glare.
 - A bicycle only drifts while it rolls, and opening a dialog brakes it. The brake keeps your speed for
   riding on, however you steer or slow down meanwhile.

@@ -74,13 +74,13 @@ fn Fence.strip_behind(self, point: Int, eye: Eye) -> Int {
   @landing(point, eye).floor_div(eye.distance * @strip)
 }
 
-fn Fence.frame_behind(self, point: Int, eye: Eye) -> Int {
-  frame_of(@strip_behind(point, eye), @frames)
+// The gap with this number shows one strip, which a line of sight through its middle meets.
+pub fn Fence.strip_through(self, gap_number: Int, eye: Eye) -> Int {
+  @strip_behind(gap_number * @pitch() + @gap / 2, eye)
 }
 
-// The frame that shows in the middle of the gap with this number.
 pub fn Fence.frame_through(self, gap_number: Int, eye: Eye) -> Int {
-  @frame_behind(gap_number * @pitch() + @gap / 2, eye)
+  frame_of(@strip_through(gap_number, eye), @frames)
 }
 
 // How many whole frames would go by in an hour.

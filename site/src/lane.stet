@@ -1,7 +1,7 @@
 // What stands where. The lane is a ring of equal plots, each with one wall and its fence.
 import json { Json }
 import ./fence { Fence, Pace, Seat }
-import ./strips { FrameCount, columns }
+import ./strips { FrameCount, columns, frame_of }
 import ./units { Eye, meter }
 
 pub const plot_length = 80 * meter
@@ -65,6 +65,20 @@ pub fn Screen.is_fenced_at(self, eye: Eye) -> Bool {
   }
 
   @fence.picture_width() <= eye.along <= @length()
+}
+
+// Which strip of the wall's picture a gap shows. It's none if the gap looks past the wall's ends.
+pub fn Screen.strip_in_sight(self, gap_number: Int, eye: Eye) -> Int? {
+  // The canvas paints this strip, so it shows the frame that the gauge and the proofs speak of.
+  claim if result is some(seen) {
+    0 <= seen < columns * @fence.frames
+      and frame_of(seen, @fence.frames) == @fence.frame_through(gap_number, eye)
+  }
+
+  claim (result is not none) == (0 <= @fence.strip_through(gap_number, eye) * @fence.strip < @length())
+
+  (strip, in_picture) = (@fence.strip_through(gap_number, eye), columns * @fence.frames)
+  if 0 <= strip < @pictures() * in_picture { strip % in_picture } else { none }
 }
 
 // The frames that show through a picture's worth of the gaps that are nearest to the rider.

@@ -1,26 +1,26 @@
-// A gap can be narrower than a pixel. But a pixel has one color, which is the wall's at its middle,
-// and that may be behind a picket. Left alone, hidden strips would leak through the fence in bands.
-// So this gathers the light that really comes through each gap, and gives it to that gap's pixels.
+// Left alone, a gap would show parts of two strips, and so two frames at once. One that's narrower
+// than a pixel would also let hidden strips leak through in bands. So this gives all of a gap's
+// pixels the light of the one strip that's in line with its middle.
 import browser
 import ../lane { Screen }
-import ../units { in_meters }
+import ../units { Eye, in_meters }
 import ./camera { Flat }
-import ./screen { mural_top, paint_pictures, plinth }
-
-// These are spread evenly across each gap.
-const lines_of_sight = 4
+import ./mural { paint_strip }
+import ./screen { border, brick_color, mural_top, plinth }
 
 // Each of `count` columns holds what's seen through one gap, starting with gap `first`. Stretched
 // to `width` from `left` in the view, each is centered on its gap.
 pub data Light { columns: HTMLCanvasElement, first: Int, count: Int, left: F64, width: F64 }
 
-// This is none if the fence is out of sight. `scratch` is a canvas that's as high as the view.
+// This is none if the fence is out of sight. `scratch` is a canvas that's as high as the view,
+// and the eye is measured from the start of the wall.
 pub fn gather_light(
   scratch: CanvasRenderingContext2D,
   fence: Flat,
   wall: Flat,
   screen: Screen,
   mural: HTMLCanvasElement,
+  eye: Eye,
 ) -> Light? {
   (pitch, gap) = (in_meters(screen.fence.pitch()), in_meters(screen.fence.gap))
   (leftmost, rightmost) = fence.in_view(pitch)
@@ -30,20 +30,25 @@ pub fn gather_light(
   if scratch.canvas.width < count { scratch.canvas.width = count }
   scratch.clear_rect(0, 0, scratch.canvas.width, scratch.canvas.height)
 
-  // The whole wall is squeezed until each column's middle is on a line of sight through its gap.
-  (start, spacing) = (F64(first) * pitch, pitch * fence.scale)
-  scratch.save()
+  top = wall.y(mural_top(screen))
+  height = wall.y(plinth) - top
   scratch.image_smoothing_enabled = false
-  for i in 0..lines_of_sight {
-    crossing = fence.x(start + gap * (F64(i) + 0.5) / F64(lines_of_sight))
-    scratch.set_transform(1 / spacing, 0, 0, 1, 0.5 - crossing / spacing, 0)
-    scratch.global_alpha = 1 / F64(i + 1)  // This keeps a running average.
-    paint_pictures(scratch, wall, screen, mural)
+  scratch.fill_style = brick_color
+  for column in 0..count {
+    if screen.strip_in_sight(first + column, eye) is some(strip) {
+      paint_strip(scratch, mural, strip, column, top, height)
+    } else if meets_wall(screen, first + column, eye) {
+      scratch.fill_rect(column, top, 1, height)
+    }
   }
 
-  scratch.restore()
-  left = fence.x(start + (gap - pitch) / 2)
-  Light { columns: scratch.canvas, first, count, left, width: F64(count) * spacing }
+  left = fence.x(F64(first) * pitch + (gap - pitch) / 2)
+  Light { columns: scratch.canvas, first, count, left, width: F64(count) * pitch * fence.scale }
+}
+
+fn meets_wall(screen: Screen, gap_number: Int, eye: Eye) -> Bool {
+  place = in_meters(screen.fence.strip_through(gap_number, eye) * screen.fence.strip)
+  -border <= place < in_meters(screen.length()) + border
 }
 
 // This goes over the wall, and under the pickets.

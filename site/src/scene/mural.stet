@@ -20,6 +20,19 @@ pub fn paint_mural(frames: [Picture]) -> HTMLCanvasElement {
   pen.canvas
 }
 
+// Paints the middle of one of a mural's strips, in one column of pixels.
+pub fn paint_strip(
+  pen: CanvasRenderingContext2D,
+  mural: HTMLCanvasElement,
+  strip: Int,
+  x: Int,
+  top: F64,
+  height: F64,
+) {
+  middle = strip * strip_pixels + strip_pixels / 2
+  pen.draw_image(mural, middle, 0, 1, mural_height, x, top, 1, height)
+}
+
 pub fn blank_canvas(width: Int, height: Int) -> CanvasRenderingContext2D {
   canvas = document.create_element("canvas")
   canvas.width = width

@@ -1,6 +1,6 @@
 // Paints all that the rider sees, from the back to the front.
 import browser
-import ../lane { Screen, film_on, garden_length, plot_at, wall_start }
+import ../lane { Screen, film_on, from_wall, garden_length, plot_at, wall_start }
 import ../units { in_meters }
 import ./backdrop { paint_backdrop }
 import ./road { paint_road }
@@ -35,9 +35,11 @@ pub fn paint_scene(
     venue = venues[Int(film_on(plot))]
     wall = camera.flat(in_meters(venue.screen.fence.setback), origin: wall_start(plot))
     fence = camera.flat(0, origin: wall_start(plot))
+    eye = from_wall(camera.eye, plot)
     paint_wall(pen, wall, venue.screen, venue.mural)
     if has_fences
-        and gather_light(scratch.light, fence, wall, venue.screen, venue.mural) is some(light) {
+        and gather_light(scratch.light, fence, wall, venue.screen, venue.mural, eye)
+          is some(light) {
       paint_light(pen, wall, venue.screen, light)
       paint_fence(pen, fence, venue.screen)
       paint_glare(pen, scratch.glare, fence, wall, venue.screen, light)

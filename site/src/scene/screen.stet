@@ -9,6 +9,10 @@ import ./camera { Flat, eye_height }
 pub const plinth = 0.25
 const rail = 0.12
 
+// The bricks show for this far beyond each end of the mural.
+pub const border = 0.2
+
+pub const brick_color = "#7a4744"
 pub const picket_color = "#1d0d16"
 
 pub fn mural_top(screen: Screen) -> F64 {
@@ -34,20 +38,12 @@ pub fn paint_wall(
   mural: HTMLCanvasElement,
 ) {
   (length, top) = (in_meters(screen.length()), mural_top(screen))
-  pen.fill_style = "#7a4744"
-  fill_board(pen, flat, -0.2, length + 0.2, 0, top)
+  pen.fill_style = brick_color
+  fill_board(pen, flat, -border, length + border, 0, top)
   pen.fill_style = "#a5685a"
   fill_board(pen, flat, -0.3, length + 0.3, top, top + rail)
-  paint_pictures(pen, flat, screen, mural)
-}
 
-pub fn paint_pictures(
-  pen: CanvasRenderingContext2D,
-  flat: Flat,
-  screen: Screen,
-  mural: HTMLCanvasElement,
-) {
-  (width, top) = (in_meters(screen.fence.picture_width()), mural_top(screen))
+  width = in_meters(screen.fence.picture_width())
   (first, last) = flat.in_view(width)
   for i in max(first, 0)..min(last + 1, screen.pictures()) {
     left = flat.x(F64(i) * width)
