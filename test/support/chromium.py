@@ -1,4 +1,5 @@
 """Drives the built site in a real Chromium, for the few things that a page test can't do."""
+import base64
 import functools
 import http.server
 import json
@@ -8,6 +9,8 @@ import signal
 import subprocess
 import threading
 import time
+
+from .png import channels_of
 
 
 class QuietHandler(http.server.SimpleHTTPRequestHandler):
@@ -53,7 +56,8 @@ class Browser:
 
     def call(self, method, **params):
         self.calls += 1
-        request = {"id": self.calls, "method": method, "params": params, **self.tab}
+        session = {} if method.startswith(("Browser.", "Target.")) else self.tab
+        request = {"id": self.calls, "method": method, "params": params, **session}
         self.process.stdin.write(json.dumps(request).encode() + b"\0")
         self.process.stdin.flush()
         while (reply := self.next_message()).get("id") != self.calls:
@@ -96,3 +100,9 @@ class Browser:
         place = {"x": pad["x"] + 50, "y": pad["y"] + 50}
         for step in ["mousePressed", "mouseReleased"]:
             self.call("Input.dispatchMouseEvent", type=step, button="left", clickCount=1, **place)
+
+    def picture(self, selector):
+        """What the screen shows of an element. Reading a canvas itself would take it off the GPU."""
+        box = self.evaluate(f"document.querySelector({selector!r}).getBoundingClientRect().toJSON()")
+        reply = self.call("Page.captureScreenshot", clip={**box, "scale": 1}, optimizeForSpeed=True)
+        return channels_of(base64.b64decode(reply["data"]))
