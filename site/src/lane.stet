@@ -75,7 +75,8 @@ pub fn Screen.strip_in_sight(self, gap_number: Int, eye: Eye) -> Int? {
       and frame_of(seen, @fence.frames) == @fence.frame_through(gap_number, eye)
   }
 
-  claim (result is not none) == (0 <= @fence.strip_through(gap_number, eye) * @fence.strip < @length())
+  claim (result is not none)
+    == (0 <= @fence.strip_through(gap_number, eye) * @fence.strip < @length())
 
   (strip, in_picture) = (@fence.strip_through(gap_number, eye), columns * @fence.frames)
   if 0 <= strip < @pictures() * in_picture { strip % in_picture } else { none }

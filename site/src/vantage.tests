@@ -1,6 +1,6 @@
 // Puts the rider at a known place before any wall, and traces by hand what she should see there.
-// It takes a fence's sizes and the bicycle's motion from the rules, and shares none of the code that
-// paints the scene.
+// It takes a fence's sizes and the bicycle's motion from the rules, and shares none of the code
+// that paints the scene.
 import json
 import test_tabs { BrowserTab, TestColor, css, open_blank_tab, wait }
 import ./bicycle { Bicycle }
@@ -31,13 +31,13 @@ pub fn Wall.film(self) -> Film { Film.from_name(@name) else :own }
 
 // These take in the four corners of what can be ordered.
 pub table sketch_for(wall: Wall) -> Sketch {
-  :loop_of_3 => falling_bar(3, 10_000_000, 4000)
-  :loop_of_4 => falling_bar(4, 5_000_000, 4000)
-  :loop_of_5 => falling_bar(5, 10_000_000, 14_000)
-  :loop_of_7 => falling_bar(7, 8_200_000, 6789)
-  :loop_of_8 => falling_bar(8, 5_000_000, 14_000)
+  :loop_of_3   => falling_bar(3, 10_000_000, 4000)
+  :loop_of_4   => falling_bar(4, 5_000_000, 4000)
+  :loop_of_5   => falling_bar(5, 10_000_000, 14_000)
+  :loop_of_7   => falling_bar(7, 8_200_000, 6789)
+  :loop_of_8   => falling_bar(8, 5_000_000, 14_000)
   :black_lines => black_lines()
-  else       => Sketch()
+  else         => Sketch()
 }
 
 fn falling_bar(frames: Int, seat: Seat, pace: Pace) -> Sketch {
