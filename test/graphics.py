@@ -1,35 +1,40 @@
 #!/usr/bin/env python3
-"""The view comes back by itself when the browser's graphics restart."""
-import tempfile
+"""Whatever she's doing as the browser's graphics restart, the view and every wall come back."""
 import time
 
-from support.chromium import Browser, serve_site
+from support.gpu import expect_view, expect_walls, is_nearly, open_lane, picture_of
+from support.gpu import resize, restart_graphics, stand_at
 
-# These put every canvas on a GPU, which is drawn in software.
-ON_GPU = "--use-gl=angle --use-angle=swiftshader --ignore-gpu-blocklist --enable-gpu-rasterization"
+with open_lane("--disable-gpu-process-crash-limit") as browser:
+    with_ball = picture_of(browser, 6)
+    browser.click("Draw a loop")
+    browser.draw_dot()
+    browser.click("Close")
+    walls = [picture_of(browser, wall) for wall in range(7)]
+    assert len(set(map(bytes, [with_ball, *walls]))) == 8
 
+    # She's standing, and touches nothing.
+    restart_graphics(browser)
+    expect_view(browser, walls[6])
+    expect_walls(browser, walls)
 
-def restart_graphics(browser):
-    """Returns once the view's canvas has been lost."""
-    browser.evaluate("""{
-      const canvas = document.querySelector('#lane')
-      delete canvas.dataset.lost
-      canvas.oncontextlost = () => { canvas.dataset.lost = '' }
-    }""")
-    browser.call("Browser.crashGpuProcess")
-    browser.expect_count("#lane[data-lost]", 1)
+    # She's in the studio. Before the browser can draw, she undoes her dot, leaves and resizes.
+    browser.click("Draw a loop")
+    restart_graphics(browser)
+    browser.click("Undo")
+    browser.click("Close")
+    resize(browser, 300)
+    resize(browser, 360)
+    walls[6] = with_ball
+    expect_view(browser, with_ball)
 
-
-def expect_view(browser, wanted):
-    deadline = time.monotonic() + 30
-    while (seen := browser.picture("#lane")) != wanted:
-        wrong = sum(a != b for a, b in zip(seen, wanted)) / len(wanted)
-        assert time.monotonic() < deadline, f"{wrong:.1%} of the view isn't as it was"
-
-
-with tempfile.TemporaryDirectory(ignore_cleanup_errors=True) as profile:
-    with Browser(profile, *ON_GPU.split(), "--force-prefers-reduced-motion") as browser:
-        browser.open(serve_site())
-        before = browser.picture("#lane")
-        restart_graphics(browser)
-        expect_view(browser, before)
+    # She's riding.
+    stand_at(browser, 0)
+    browser.click("Show me")
+    browser.expect_count(".usher .playing", 1)
+    restart_graphics(browser)
+    time.sleep(2)
+    browser.expect_count("[aria-valuetext='11.0 km/h'], [aria-valuetext='8.5 m']", 2)
+    browser.click("Stop")
+    browser.expect_value("document.querySelector('.usher p').textContent.slice(0, 6)", "Frozen")
+    expect_walls(browser, walls, is_alike=is_nearly)

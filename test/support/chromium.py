@@ -83,12 +83,15 @@ class Browser:
         assert "exceptionDetails" not in reply, reply
         return reply["result"].get("value")
 
-    def expect_count(self, selector, wanted):
-        """Waits for this many elements to match."""
+    def expect_value(self, script, wanted):
+        """Waits for a script to give this value."""
         deadline = time.monotonic() + 30
-        while (found := self.evaluate(f"document.querySelectorAll({selector!r}).length")) != wanted:
-            assert time.monotonic() < deadline, f"{found} match {selector}, and not {wanted}"
+        while (found := self.evaluate(script)) != wanted:
+            assert time.monotonic() < deadline, f"{script} gives {found}, and not {wanted}"
             time.sleep(0.05)
+
+    def expect_count(self, selector, wanted):
+        self.expect_value(f"document.querySelectorAll({selector!r}).length", wanted)
 
     def click(self, label):
         buttons = "[...document.querySelectorAll('button')]"

@@ -1,0 +1,67 @@
+"""Opens the page on a GPU, restarts that, and looks at the view."""
+import contextlib
+import tempfile
+import time
+
+from .chromium import Browser, serve_site
+
+# These put every canvas on a GPU, which is drawn in software.
+ON_GPU = "--use-gl=angle --use-angle=swiftshader --ignore-gpu-blocklist --enable-gpu-rasterization"
+
+
+@contextlib.contextmanager
+def open_lane(*flags):
+    with tempfile.TemporaryDirectory(ignore_cleanup_errors=True) as profile:
+        with Browser(profile, *ON_GPU.split(), "--force-prefers-reduced-motion", *flags) as browser:
+            browser.open(serve_site())
+            resize(browser, 360)
+            yield browser
+
+
+def resize(browser, width):
+    window = {"width": width, "height": 740, "deviceScaleFactor": 1, "mobile": False}
+    browser.call("Emulation.setDeviceMetricsOverride", **window)
+    browser.expect_count(f"#lane[width='{3 * width}']", 1)
+
+
+def restart_graphics(browser):
+    """Returns once the view's canvas has been lost. It's given back about half a second later."""
+    browser.evaluate("""{
+      const canvas = document.querySelector('#lane')
+      delete canvas.dataset.lost
+      canvas.oncontextlost = () => { canvas.dataset.lost = '' }
+    }""")
+    browser.call("Browser.crashGpuProcess")
+    browser.expect_count("#lane[data-lost]", 1)
+
+
+def expect_view(browser, wanted, is_alike=lambda seen, wanted: seen == wanted):
+    deadline = time.monotonic() + 60
+    while not is_alike(seen := browser.picture("#lane"), wanted):
+        wrong = sum(a != b for a, b in zip(seen, wanted)) / len(wanted)
+        assert time.monotonic() < deadline, f"{wrong:.1%} of the view isn't as it was"
+
+
+def stand_at(browser, wall):
+    """A punched ticket would set her going, so the help is opened at once, which brakes."""
+    browser.evaluate(f"""
+      document.querySelectorAll('.ticket')[{wall}].click()
+      document.querySelector('.marquee button:last-child').click()""")
+    browser.click("Close")
+
+
+def picture_of(browser, wall):
+    stand_at(browser, wall)
+    return browser.picture("#lane")
+
+
+def expect_walls(browser, walls, **how):
+    for wall, picture in enumerate(walls):
+        stand_at(browser, wall)
+        expect_view(browser, picture, **how)
+
+
+def is_nearly(seen, wanted):
+    """A canvas that's coarse, or off the GPU, smooths edges differently."""
+    return sum(abs(a - b) for a, b in zip(seen, wanted, strict=True)) / len(wanted) < 4
+
