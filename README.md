@@ -88,6 +88,7 @@ about calls that return.
   older page saved. The unreadable text stays in the browser's storage, even once a loop is saved in its place.
 - The ride moves on by at most a tenth of a second at a time, so on a very slow device its seconds are longer.
 - A device that can't keep up gets a coarser canvas until the page is reloaded, even if the slowness passes.
+- When the browser's graphics restart, the view and the walls are painted again, and nothing else changes.
 - A film's subject may show on the bare wall, since whatever stays put in every frame is bound to.
 - While the fences are hidden, so is the gauge, and nothing else shifts.
 - On a phone held sideways, the view, Stop, the sliders, the advice and Show me are all in sight, and the
@@ -106,7 +107,8 @@ The page is all in site/src.
 | The views | app, handlebars, keys, usher, tickets, help, studio, pad, reel, still |
 | What the tests expect of the canvas | vantage.tests, tracing.tests |
 
-The scripts in test/ do what a page test can't: kill the browser, and read the colors of text.
+The scripts in test/ do what a page test can't: kill the browser, restart its graphics, and read the
+colors of text.
 
 It uses Stet's look, icons, dialog, shortcuts, sortable and undo. It leaves out toasts, which would
 cover the tickets that they'd announce, and tooltips, since the controls show what they are.

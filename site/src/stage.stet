@@ -1,4 +1,4 @@
-// The canvas, which is painted again only when something that it shows has changed.
+// The canvas, which is painted again only when something that it shows has changed or been lost.
 import browser
 import ./easel
 import ./lane { Film }
@@ -58,24 +58,54 @@ expect canvas_size(400, 800, 1) == (1200, 1320)
 
 live size = canvas_size(@window_size.0, @window_size.1, if @is_coarse { 0.5 } else { 1.0 })
 live camera = Camera { eye: ride.bicycle.eye, width: F64(@size.0), height: F64(@size.1) }
-live showing = (@camera, ride.has_fences)
+live showing = (@camera, ride.has_fences, @restarts)
 
-fn build_venue(film: Film, own: Sketch) -> Venue {
-  Venue { screen: screen_of(film, own), mural: paint_mural(frames_of(film, own)) }
+// When the browser's graphics restart, it gives back each canvas in its own time, and blank.
+var restarts = 0
+var unpainted_walls = Set.of(Film.all)
+
+// Waiting for a frame lets one painting do for all the canvases that come back together.
+action note_restart() {
+  skip if running
+
+  _ = await Window.next_frame()
+  @restarts += 1
+}
+
+fn blank_mural(film: Film) -> CanvasRenderingContext2D {
+  pen = blank_canvas(1, 1)
+  pen.canvas.on_contextrestored(_ => {
+    @unpainted_walls.add(film)
+    note_restart()
+  })
+
+  pen
 }
 
 fn keep_painted(canvas: HTMLCanvasElement) {
   pen = canvas.get_context("2d", alpha: false) else return
   scratch = Scratch { light: blank_canvas(1, 1), glare: blank_canvas(1, 1) }
+  for kept in [pen, scratch.light, scratch.glare] {
+    kept.canvas.on_contextrestored(_ => note_restart())
+  }
+
+  murals = Film.all.map(blank_mural)
   var on_wall = easel.drawing
-  var venues = Film.all.map(film => build_venue(film, on_wall))
+  var venues = Film.all.map(film => Venue {
+    screen: screen_of(film, on_wall),
+    mural: murals[Int(film)].canvas,
+  })
+
   loop {
     // Her wall is painted when she leaves the studio, and not after every stroke.
     if not easel.is_open and on_wall != easel.drawing {
       on_wall = easel.drawing
-      venues[Int(Film.own)] = build_venue(:own, on_wall)
+      venues[Int(Film.own)].screen = screen_of(:own, on_wall)
+      @unpainted_walls.add(:own)
     }
 
+    for film in @unpainted_walls { paint_mural(murals[Int(film)], frames_of(film, on_wall)) }
+    @unpainted_walls.clear()
     resize(canvas, @size.0, @size.1)
     resize(scratch.light.canvas, scratch.light.canvas.width, @size.1)
     resize(scratch.glare.canvas, @size.0, glare_rows)

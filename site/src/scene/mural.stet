@@ -6,18 +6,17 @@ import ../strips { FrameCount, columns, frame_of }
 const strip_pixels = 4
 const mural_height = 700
 
-pub fn paint_mural(frames: [Picture]) -> HTMLCanvasElement {
+pub fn paint_mural(pen: CanvasRenderingContext2D, frames: [Picture]) {
   count: FrameCount = frames.size
   width = columns * count * strip_pixels
   sheets = List.filled_by(count, i => paint_sheet(frames[i], tint_of(i, count), width))
-  pen = blank_canvas(width, mural_height)
+  pen.canvas.width = width
+  pen.canvas.height = mural_height
   for strip in 0..columns * count {
     x = strip * strip_pixels
     sheet = sheets[frame_of(strip, count)]
     pen.draw_image(sheet, x, 0, strip_pixels, mural_height, x, 0, strip_pixels, mural_height)
   }
-
-  pen.canvas
 }
 
 // Paints the middle of one of a mural's strips, in one column of pixels.
