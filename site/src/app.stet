@@ -1,14 +1,19 @@
 import icons { Icon }
+import widgets/dialog
 import widgets/shortcuts
 import ./easel
 import ./handlebars { Handlebars }
 import ./help { Help }
 import ./keys { commands, make_move }
 import ./ride
+import ./sketch { Sketch }
 import ./stage { Stage }
 import ./studio { Studio, enter_studio }
 import ./tickets { Tally, Tickets }
 import ./usher { Usher }
+
+// No control wipes a loop without her yes, unless there's nothing drawn in it.
+claim before Sketch.wipe() { dialog.confirm returned true or Sketch.is_blank returned true }
 
 var listener = shortcuts.Listener()
 var shows_help = false
@@ -21,7 +26,7 @@ fn open_help() {
 view Page() {
   <main
     class="dark"
-    on.keydown={if @listener.press(event, commands) is some(move) { make_move(move, event.repeat) }}
+    on.keydown={if @listener.press(event, commands()) is some(move) { make_move(move, event.repeat) }}
   >
     <Marquee/>
     <Stage/>
@@ -32,6 +37,7 @@ view Page() {
     </div>
     if easel.is_open { <Studio/> }
     if @shows_help { <Help on.close={@shows_help = false}/> }
+    <dialog.ConfirmDialog/>
   </main>
 }
 

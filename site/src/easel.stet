@@ -1,6 +1,7 @@
 // The state of the rider's drawing. Every finished change is saved at once.
 import storage
 import extra/undo
+import widgets/dialog
 import ./fence { Pace, Seat }
 import ./picture { Paint }
 import ./sketch { Brush, Cel, Sketch, Spot, Stroke }
@@ -30,10 +31,12 @@ pub live held_pointer = @gesture?.pointer
 pub live can_undo = @history.can_undo()
 pub live can_redo = @history.can_redo()
 
-// Undoing or finishing an edit from before another tab's change would erase that tab's work.
+// Undoing or finishing an edit from before another tab's change would erase that tab's work. So
+// would a yes to a question that was asked before it.
 fn forget_edits() {
   @history.clear()
   @gesture = none
+  start_afresh.stop()
 }
 
 pub fn open() { @is_open = true }
@@ -118,7 +121,21 @@ fn change(make_change: fn(edit Sketch)) {
   save(next)
 }
 
-pub fn start_afresh() {
+// It asks first, since Undo doesn't outlast a reload.
+pub action start_afresh() {
+  skip if running
+
+  finish_gesture()
+  if not @drawing.is_blank() {
+    is_sure = await dialog.confirm(
+      "Wipe all {@drawing.cels.size} frames?",
+      accept: "Wipe them",
+      decline: "Keep them",
+      is_destructive: true,
+    )
+    if not is_sure { return }
+  }
+
   change(it => it.wipe())
   @chosen_frame = 0
   @is_erasing = false

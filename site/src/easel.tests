@@ -1,5 +1,5 @@
 // These look for ways in which her work could be lost. test/crash.py kills a real browser.
-import test_tabs { TabStorageArea, css, wait }
+import test_tabs { BrowserTab, TabStorageArea, css, wait }
 import ./helpers { draw_across, open_lane, open_studio, strokes_on_pad }
 
 with test_tabs
@@ -73,4 +73,56 @@ test "however a stroke is interrupted, what she drew is there on her next visit"
   later = open_studio()
   expect strokes_on_pad(later) == 3
   expect later.attribute(css("#pad .current path:last-child"), "d") == drawn
+}
+
+fn frames_and_strokes(tab: BrowserTab) -> (Int, Int) {
+  (tab.count(css(".thumbnail")), tab.count(css(".thumbnail path")))
+}
+
+test "Start afresh asks first, and only Wipe them wipes her loop" {
+  set_time_limit(120s)
+  tab = open_studio()
+  for button in ["Add frame", "Start afresh"] { tab.click(button) }
+  expect tab.is_visible("Wipe all 7 frames?") and tab.is_focused("Keep them")
+  tab.press("escape")
+  expect not tab.is_visible("Wipe all 7 frames?") and frames_and_strokes(tab) == (7, 12)
+  for button in ["Start afresh", "Keep them"] { tab.click(button) }
+  expect frames_and_strokes(tab) == (7, 12) and tab.attribute("Frame 2", "aria-current") == "true"
+  tab.click("Start afresh")
+  tab.reload()
+  tab.click("Draw a loop")
+  expect frames_and_strokes(tab) == (7, 12)
+  for button in ["Start afresh", "Wipe them"] { tab.click(button) }
+  expect frames_and_strokes(tab) == (4, 0)
+  tab.click("Start afresh")
+  expect not tab.is_visible("Wipe them")
+  tab.click("Undo")
+  expect frames_and_strokes(tab) == (7, 12)
+}
+
+test "a loop with nothing drawn is wiped without asking, but a stroke that's under way counts" {
+  tab = open_studio()
+  for button in ["Start afresh", "Wipe them", "Add frame", "Start afresh"] { tab.click(button) }
+  expect frames_and_strokes(tab) == (4, 0)
+  tab.finger_down(css("#pad"), 20, 20)
+  tab.press_in("Start afresh", "enter")
+  expect tab.is_visible("Wipe all 4 frames?") and frames_and_strokes(tab) == (4, 1)
+}
+
+test "holding Enter down on Start afresh doesn't wipe her loop" {
+  tab = open_studio()
+  tab.focus("Start afresh")
+  tab.key_down("enter")
+  for _ in 0..5 { tab.key_repeat("enter") }
+  expect frames_and_strokes(tab) == (6, 12)
+}
+
+test "the question is withdrawn if another tab changes the loop" {
+  tab = open_studio()
+  tab.click("Start afresh")
+  expect tab.is_visible("Wipe all 6 frames?")
+  tab.store(:unsent, "sketch", three_green_dots)
+  expect not tab.is_visible("Wipe them") and frames_and_strokes(tab) == (3, 3)
+  tab.click("Start afresh")
+  expect tab.is_visible("Wipe all 3 frames?")
 }

@@ -33,7 +33,7 @@ pub view Help(on.close) {
           "Find a film's distance and speed to punch its ticket. Use the sliders or the keys, or drag "
           "the view: sideways for speed, and up or down for distance."
         </p>
-        <shortcuts.Sheet commands={commands}/>
+        <shortcuts.Sheet commands={commands()}/>
       </div>
     </div>
   </dialog.Dialog>

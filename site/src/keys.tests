@@ -7,7 +7,7 @@ fn settings(tab: BrowserTab) -> List<Text> { tab.texts(css(".handlebars b, .marq
 
 test "a key that's held never takes back what it did" {
   set_time_limit(120s)
-  key = commands[each(0..commands.size)].keys
+  key = commands()[each(0..commands().size)].keys
   tab = open_lane()
   before = settings(tab)
   tab.key_down(key)

@@ -115,8 +115,6 @@ pub view Tools() {
     <button disabled={not easel.can_redo} on.click={easel.step_forward()}>
       <Icon name={icons.redo_2}/>"Redo"
     </button>
-    <button disabled={easel.drawing.is_blank()} on.click={easel.start_afresh()}>
-      "Start afresh"
-    </button>
+    <button on.click={easel.start_afresh()}>"Start afresh"</button>
   </div>
 }

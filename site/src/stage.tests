@@ -115,7 +115,10 @@ test "the canvas follows the window, and gets coarser only if riding is slow" {
 test "what she draws is painted on her wall, in its own frame's strips alone" {
   set_time_limit(120s)
   tab = open_standing()
-  for button in ["Draw a loop", "Start afresh", "Frame 2", "Thick"] { tab.click(button) }
+  for button in ["Draw a loop", "Start afresh", "Wipe them", "Frame 2", "Thick"] {
+    tab.click(button)
+  }
+
   draw_across(tab, 100)
   for button in ["Close", css(".ticket:last-child"), "Stop"] { tab.click(button) }
 

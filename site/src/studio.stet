@@ -15,15 +15,17 @@ import ./units {
 
 type Step = back | forward
 
-const commands: List<shortcuts.Command<Step>> = [
-  shortcuts.Command { id: :back, label: "Undo", keys: "mod+z" },
-  shortcuts.Command { id: :forward, label: "Redo", keys: "mod+shift+z" },
-]
+fn commands() -> List<shortcuts.Command<Step>> {
+  [
+    shortcuts.Command { id: :back, label: "Undo", keys: "mod+z" },
+    shortcuts.Command { id: :forward, label: "Redo", keys: "mod+shift+z" },
+  ]
+}
 
 var listener = shortcuts.Listener()
 
 fn press_key(event: KeyEvent) {
-  step = @listener.press(event, commands) else return
+  step = @listener.press(event, commands()) else return
   match step {
     :back => easel.step_back()
     :forward => easel.step_forward()

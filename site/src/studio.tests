@@ -5,7 +5,7 @@ with test_tabs
 
 test "a stroke is drawn where the pointer went, with the chosen paint and brush" {
   tab = open_studio()
-  for button in ["Start afresh", "Blue", "Thick"] { tab.click(button) }
+  for button in ["Start afresh", "Wipe them", "Blue", "Thick"] { tab.click(button) }
   expect tab.is_disabled("Draw something first")
   draw_across(tab, 50)
   stroke = css("#pad .current path")
@@ -35,7 +35,7 @@ test "erasing and starting afresh can be undone, and Undo turns to the frame tha
   for button in ["Frame 3", "Eraser"] { tab.click(button) }
   draw_across(tab, 100)
   expect strokes_on_pad(tab) == 1
-  for button in ["Start afresh", "Undo", "Undo"] { tab.click(button) }
+  for button in ["Start afresh", "Wipe them", "Undo", "Undo"] { tab.click(button) }
   expect tab.attribute("Frame 3", "aria-current") == "true"
   expect strokes_on_pad(tab) == 2 and tab.is_disabled("Undo")
   tab.click("Redo")
@@ -74,7 +74,7 @@ test "two tabs draw on the same loop, and one can't undo the other's work" {
 
 test "a saved loop that can't be read gives way to the bouncing ball" {
   tab = open_studio()
-  tab.click("Start afresh")
+  for button in ["Start afresh", "Wipe them"] { tab.click(button) }
   tab.store(:unsent, "sketch", `{"cels":[],"seat":1,"pace":0}`)
 
   // An open page keeps the last loop that it could read.
@@ -86,7 +86,7 @@ test "a saved loop that can't be read gives way to the bouncing ball" {
 
 test "the fence is sized for the seat and the pace that she asks for, which Undo leaves alone" {
   tab = open_studio()
-  tab.click("Start afresh")
+  for button in ["Start afresh", "Wipe them"] { tab.click(button) }
   tab.type("Seen from", "8000000")
   tab.type("Ridden at", "12000")
   tab.press("ctrl+z")
@@ -97,7 +97,8 @@ test "the fence is sized for the seat and the pace that she asks for, which Undo
 
 test "Ctrl+Z undoes a stroke, even after the button that had the focus is disabled" {
   tab = open_studio()
-  tab.click("Start afresh")
+  for button in ["Start afresh", "Wipe them", "Delete"] { tab.click(button) }
+  expect tab.is_disabled("Delete")
   draw_across(tab, 50)
   tab.press("ctrl+z")
   expect strokes_on_pad(tab) == 0
