@@ -100,7 +100,19 @@ dialog p:where(:not([role="alert"])) { color: var(--faded) }
 
 .studio { width: 62rem; max-width: calc(100vw - 1rem) }
 .studio > p { margin: 0 0 0.75rem }
-.workbench { display: grid; grid-template-columns: minmax(0, 1fr) 19rem; align-items: start; gap: 1rem 1.25rem }
+.workbench { position: relative; display: grid; grid-template-columns: minmax(0, 1fr) 19rem; align-items: start; gap: 1rem 1.25rem }
+
+/* This lies over the pad's corner, so the pad doesn't jump when it goes after her first stroke. */
+.unreadable {
+  position: absolute;
+  margin: 0.25rem;
+  padding: 0.1rem 0.6rem;
+  border-radius: 4px;
+  background: var(--night);
+  color: var(--gold);
+  font-weight: bold;
+  pointer-events: none;
+}
 
 #pad { display: block; width: 100%; height: auto; border-radius: 6px; cursor: crosshair; touch-action: none }
 #pad .previous { opacity: 0.2 }

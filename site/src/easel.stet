@@ -24,6 +24,19 @@ live from_older_page = storage.slot("sketch", Sketch())
 live saved =
   storage.slot("sketch", @from_older_page.value, area: :unsent, on.outside_change: forget_edits())
 
+// An older page's loop only matters until one has been saved in its place.
+var has_newer_save = false
+
+pub live is_unreadable =
+  @saved.is_unreadable or (@from_older_page.is_unreadable and not @has_newer_save)
+
+// This asks the storage, since a slot holds a value even if it couldn't be saved.
+task notice_newer_save {
+  restart on @saved.found is none, @saved.has_failed
+
+  @has_newer_save = Storage.get(:unsent, "sketch") is not none
+}
+
 pub live drawing = @saved.value
 pub live frame = min(@chosen_frame, @drawing.cels.size - 1)
 pub live on_pad = @gesture?.cel else @drawing.cels[@frame]

@@ -64,6 +64,9 @@ pub view Studio() {
       </span>
     </p>
     <div class="workbench">
+      if easel.is_unreadable {
+        <p class="unreadable" role="status">"Your saved loop couldn't be read."</p>
+      }
       <Pad/>
       <div class="tools">
         <Tools/>
