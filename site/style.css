@@ -39,6 +39,8 @@ button.primary { background: var(--gold); border-color: var(--gold); color: var(
 }
 .marquee h1 { margin: 0; font-size: 1.6rem; font-style: italic; letter-spacing: 0 }
 .tagline { margin: 0 0 0 0.75rem; color: var(--faded) }
+/* It's as wide with either label, so that pressing it never wraps the row. */
+.fence-switch { width: 9.4em; padding-inline: 0; white-space: nowrap }
 
 /* The controls. */
 
@@ -63,10 +65,13 @@ button.primary { background: var(--gold); border-color: var(--gold); color: var(
 .usher { display: flex; align-items: center; gap: 1rem }
 .usher > div { flex: 1; min-width: 0 }
 .usher > button { flex: none; height: 3rem }
-.usher p { margin: 0 0 0.3rem; font: italic 1.15rem var(--font-heading) }
-.usher p.playing { color: var(--gold) }
+.advice { display: grid; align-items: end; margin-bottom: 0.3rem; font: italic 1.15rem var(--font-heading) }
+.advice::after { content: attr(data-longest); visibility: hidden }
+.advice::after, .advice p { grid-area: 1 / 1; margin: 0 }
+.advice .playing { color: var(--gold) }
 
 .gauge { display: flex; align-items: center; gap: 0.6rem; margin: 0 }
+.gauge.unfenced { visibility: hidden }
 .gauge svg { flex: 1; min-width: 0; height: 2.1rem; padding: 3px; border-radius: 4px; background: #0e0915 }
 .gauge figcaption { margin: 0; color: var(--faded); font-size: 0.75rem; line-height: 1.25 }
 
@@ -178,7 +183,7 @@ dialog p:where(:not([role="alert"])) { color: var(--faded) }
   .tally { margin: 0 0 0 auto; font-size: 0.8rem }
   .handlebars { gap: 0.75rem; font-size: 0.8rem }
   .brake { width: 5.6rem; padding-inline: 0.3rem }
-  .usher p { min-height: 2.4em; font-size: 1rem }
+  .advice { min-height: 2.4em; font-size: 1rem }
   .workbench { grid-template-columns: minmax(0, 1fr) }
   .tools { order: 1 }
   .thumbnail .still { width: 4.2rem; height: 3rem }

@@ -46,7 +46,7 @@ view Marquee() {
     <h1>"The Picket Fence Cinema"</h1>
     <p class="tagline">"Every wall plays at its own distance and speed."</p>
     <Tally/>
-    <button on.click={ride.toggle_fences()}>
+    <button class="fence-switch" on.click={ride.toggle_fences()}>
       <Icon name={icons.fence}/>
       if ride.has_fences { "Hide fences" } else { "Show fences" }
     </button>

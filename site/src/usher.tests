@@ -1,4 +1,4 @@
-import test_tabs { BrowserTab, css, wait }
+import test_tabs { BoundingBox, BrowserTab, css, wait }
 import ./helpers { open_lane }
 
 with test_tabs
@@ -35,4 +35,23 @@ test "Show me goes back along a wall that's about to end" {
   tab.click("Show me")
   wait(4s)
   expect advice(tab) == "That's it. Enjoy the show!"
+}
+
+fn layout(tab: BrowserTab) -> List<BoundingBox> { tab.bounding_boxes(css("#lane, input, button")) }
+
+test "the gauge is hidden with the fences, and nothing else shifts" {
+  set_time_limit(120s)
+  tab = open_lane()
+  height = each(390, 800)
+  for width in [320, 360, 390, 480, 600, 700, 740, 844, 970, 1040, 1100, 1280] {
+    tab.resize(width, height)
+    before = layout(tab)
+    tab.press("f")
+    expect not tab.is_visible(css(".gauge rect"))
+      and not tab.has_text(css(".usher"), "Get them level.")
+    expect layout(tab) == before
+    tab.click("Show fences")
+    expect tab.is_visible(css(".gauge rect")) and tab.has_text(css(".usher"), "Get them level.")
+    expect layout(tab) == before
+  }
 }
