@@ -188,3 +188,16 @@ dialog p:where(:not([role="alert"])) { color: var(--faded) }
   .tools { order: 1 }
   .thumbnail .still { width: 4.2rem; height: 3rem }
 }
+
+/* All but the view and the tickets has to fit in stage.stet's packed_dashboard_height. */
+@media (max-height: 32rem) and (min-width: 40rem) and (max-width: 60rem) {
+  .marquee { flex-wrap: nowrap; gap: 0.4rem; padding: 0.2rem 0.75rem }
+  .marquee h1 { font-size: 1.1rem; line-height: 1 }
+  .marquee button { flex: none; padding-inline: 0.4rem; font-size: 0.8rem }
+  .tally { margin: 0 auto 0 0.25rem; font-size: 0.8rem; line-height: 1 }
+  .dashboard { grid-template-columns: minmax(0, 1fr) minmax(0, 1fr); gap: 0.6rem 1rem; padding: 0.4rem 0.75rem }
+  .handlebars, .usher { gap: 0.6rem; font-size: 0.8rem }
+  .brake { width: 5.6rem; padding-inline: 0.3rem }
+  .usher > button { padding-inline: 0.4rem }
+  .advice { min-height: 0; font-size: 1rem; line-height: 1.15 }
+}

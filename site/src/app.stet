@@ -13,7 +13,9 @@ import ./tickets { Tally, Tickets }
 import ./usher { Usher }
 
 // No control wipes a loop without her yes, unless there's nothing drawn in it.
-claim before Sketch.wipe() { dialog.confirm returned true or Sketch.is_blank returned true }
+claim before Sketch.wipe() {
+  dialog.confirm returned true or Sketch.is_blank returned true
+}
 
 var listener = shortcuts.Listener()
 var shows_help = false
@@ -26,7 +28,9 @@ fn open_help() {
 view Page() {
   <main
     class="dark"
-    on.keydown={if @listener.press(event, commands()) is some(move) { make_move(move, event.repeat) }}
+    on.keydown={
+      if @listener.press(event, commands()) is some(move) { make_move(move, event.repeat) }
+    }
   >
     <Marquee/>
     <Stage/>

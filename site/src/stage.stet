@@ -10,8 +10,10 @@ import ./scene/scene { Scratch, Venue, paint_scene }
 import ./sketch { Sketch }
 import ./units { distance_step, speed_step }
 
-// This much of the window's height is left for the title and the controls.
+// This much of the window's height is left for the title and the controls. In a short window,
+// the style sheet packs them closer, and the tickets lie below.
 const dashboard_height = 210
+const packed_dashboard_height = 140
 const widest_canvas = 3200.0
 
 // Glare is soft, so it can be worked out in fewer rows than the canvas has.
@@ -48,13 +50,15 @@ task watch_frame_rate {
 // A strip is barely a pixel wide on an ordinary screen, so the canvas has more pixels than that.
 fn canvas_size(window_width: Int, window_height: Int, sharpness: F64) -> (Int, Int) {
   width = F64(max(window_width, 1))
-  height = min(F64(max(window_height - dashboard_height, 280)), width * 1.1)
+  room = max(window_height - packed_dashboard_height, window_height / 2 + 1)
+  height = min(F64(min(max(window_height - dashboard_height, 280), room)), width * 1.1)
   density = sharpness * min(if width < 700 { 3.0 } else { 2.0 }, widest_canvas / width)
   ((width * density).to_int_clamped(), (height * density).to_int_clamped())
 }
 
 expect canvas_size(1280, 800, 1) == (2560, 1180)
 expect canvas_size(400, 800, 1) == (1200, 1320)
+expect canvas_size(844, 390, 1) == (1688, 500)
 
 live size = canvas_size(@window_size.0, @window_size.1, if @is_coarse { 0.5 } else { 1.0 })
 live camera = Camera { eye: ride.bicycle.eye, width: F64(@size.0), height: F64(@size.1) }

@@ -1,4 +1,4 @@
-import test_tabs { BoundingBox, BrowserTab, css, wait }
+import test_tabs { BoundingBox, BrowserTab, css, open_blank_tab, wait }
 import ./helpers { open_lane }
 
 with test_tabs
@@ -53,5 +53,29 @@ test "the gauge is hidden with the fences, and nothing else shifts" {
     tab.click("Show fences")
     expect tab.is_visible(css(".gauge rect")) and tab.has_text(css(".usher"), "Get them level.")
     expect layout(tab) == before
+  }
+}
+
+// Room is kept for the longest advice, which is the one that's given while the fences are hidden.
+test "in a short window, the view, the handlebars and the usher are all in sight" {
+  set_time_limit(120s)
+  tab = open_blank_tab()
+  if each(false, true) { tab.add_touch_screen() }
+  tab.visit("/")
+  for seen in ["[]", `["horse","dancer","gull","juggler","dolphins","windmill"]`] {
+    tab.store(:unsent, "tickets", `{"seen":` + seen + "}")
+    for (width, height) in [(844, 390), (700, 500), (667, 375), (932, 430)] {
+      tab.resize(width, height)
+      for _ in 0..2 {
+        expect tab.bounding_box(css("#lane")).height >= F64(height) / 2
+        boxes = tab.bounding_boxes(css("#lane, input, button:not(.ticket), .advice p"))
+        expect boxes.size == 9 and not tab.overflows_horizontally(css("html, .advice p, .slider"))
+        for box in boxes {
+          expect 0 <= box.x <= F64(width) - box.width and 0 <= box.y <= F64(height) - box.height
+        }
+
+        tab.press("f")
+      }
+    }
   }
 }
