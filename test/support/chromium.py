@@ -97,6 +97,10 @@ class Browser:
         buttons = "[...document.querySelectorAll('button')]"
         self.evaluate(f"{buttons}.find(it => it.textContent.trim() == {label!r}).click()")
 
+    def press_escape(self):
+        for step in ["rawKeyDown", "keyUp"]:
+            self.call("Input.dispatchKeyEvent", type=step, key="Escape", windowsVirtualKeyCode=27)
+
     def draw_dot(self):
         self.expect_count("dialog[open] #pad", 1)
         pad = self.evaluate("document.querySelector('#pad').getBoundingClientRect().toJSON()")

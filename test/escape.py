@@ -1,0 +1,21 @@
+#!/usr/bin/env python3
+"""Escape keeps her frames and leaves the studio open, even if no real click opened the dialogs."""
+import tempfile
+import time
+
+from support.chromium import Browser, serve_site
+
+with tempfile.TemporaryDirectory(ignore_cleanup_errors=True) as profile:
+    with Browser(profile, "--force-prefers-reduced-motion") as browser:
+        browser.open(serve_site())
+        browser.click("Draw a loop")
+        for _ in range(3):
+            browser.click("Start afresh")
+            browser.expect_value("document.activeElement.textContent", "Keep them")
+            browser.press_escape()
+            browser.expect_value("document.activeElement.textContent", "Start afresh")
+            time.sleep(0.5)
+            browser.expect_count("dialog[open] .thumbnail", 6)
+
+        browser.press_escape()
+        browser.expect_count("dialog[open]", 0)
