@@ -13,7 +13,7 @@ with tempfile.TemporaryDirectory(ignore_cleanup_errors=True) as profile:
             browser.click("Start afresh")
             browser.expect_value("document.activeElement.textContent", "Keep them")
             browser.press_escape()
-            browser.expect_value("document.activeElement.textContent", "Start afresh")
+            browser.expect_count("dialog[open]", 1)
             time.sleep(0.5)
             browser.expect_count("dialog[open] .thumbnail", 6)
 

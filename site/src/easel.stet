@@ -1,4 +1,5 @@
 // The state of the rider's drawing. Every finished change is saved at once.
+import browser
 import storage
 import extra/undo
 import widgets/dialog
@@ -152,6 +153,19 @@ pub action start_afresh() {
   change(it => it.wipe())
   @chosen_frame = 0
   @is_erasing = false
+}
+
+// Left to the browser, Escape would close the studio too, unless a real click had opened each.
+task withdraw_question_on_escape {
+  run while start_afresh.running
+
+  document.on_keydown(
+    event => if event.key == "Escape" {
+      event.prevent_default()
+      start_afresh.stop()
+    },
+    capture: true,
+  )
 }
 
 // Puts a frame after the chosen one, and turns to it.

@@ -86,6 +86,7 @@ test "Start afresh asks first, and only Wipe them wipes her loop" {
   expect tab.is_visible("Wipe all 7 frames?") and tab.is_focused("Keep them")
   tab.press("escape")
   expect not tab.is_visible("Wipe all 7 frames?") and frames_and_strokes(tab) == (7, 12)
+  expect tab.is_focused("Start afresh")
   for button in ["Start afresh", "Keep them"] { tab.click(button) }
   expect frames_and_strokes(tab) == (7, 12) and tab.attribute("Frame 2", "aria-current") == "true"
   tab.click("Start afresh")
