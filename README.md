@@ -23,7 +23,7 @@ It's written in Stet, whose pages are experimental, and has only been tried in C
 ## The rules
 
 A fence's *seat* is the distance from which its picture resolves, and its *pace* is the speed that it's
-built for. The proofs are about the geometry and the bicycle. None reaches the canvas or the controls.
+built for. The proofs are mostly about the geometry and the bicycle, and none reaches the canvas.
 Where the tests read *every wall*, that's the six films and a drawn loop of each length, in Chromium.
 
 **Every strip belongs to exactly one frame, and frames repeat in order along the wall.**
@@ -38,6 +38,10 @@ Where the tests read *every wall*, that's the six films and a drawn loop of each
 - Proved, for all those fences: the seat is on the lane, and is the one that was asked for. From there a
   gap is exactly one strip wide, a picket covers the other frames' strips, and the middle of every gap
   shows the same frame, wherever along the wall you are.
+- Proved: from any distance, the strip that's picked for a gap holds the frame that a line of sight
+  through its middle meets, and one is picked whenever that line meets the wall's pictures.
+- Only tested: that the canvas paints that strip alone, as the gauge says, even on the brink of a cut
+  and at a wall's end.
 - Proved: a short move forward shows the same frame in a gap, or the next one once a strip has passed.
   Strips pass a gap in proportion to the ground that you cover. A film that races can still seem to run
   backward on a screen that can't keep up with it.
@@ -59,14 +63,17 @@ Where the tests read *every wall*, that's the six films and a drawn loop of each
 - Proved: otherwise it heads for the speed that you set. It covers the ground that its speed says, and
   drifts toward the distance that you set, by no more than that ground.
 - Checked by the compiler: the code that paints the scene uses none of Stet's clocks or random numbers.
-- Only tested: that the canvas's pixels stay the same once you've stopped, in either way.
+- Only tested: that the canvas's pixels stay the same once you've stopped, in either way; and that the
+  view and all seven walls come back after the browser's graphics restart. If the browser gives up on its
+  GPU, edges are smoothed a little differently from then on.
 
 It's also proved that your loop always has three to eight frames, and that redrawing, adding, deleting
-or moving a frame leaves the others as they were, in order. Which frame a control acts on is only tested,
-as are the other controls, the tickets, drawing, erasing, Undo and saving.
+or moving a frame leaves the others as they were, in order. So is that Start afresh only wipes after a yes,
+or after finding the loop blank. Telling that it's blank is only tested, as are which frame a control acts
+on, the other controls, the layout, the tickets, drawing, erasing, Undo and saving.
 
 Checked at run time: a saved loop's frame count, seat and pace, as it's read. One that's out of range
-is passed over (question 3). Only building a fence is proved never to panic. The other proofs are
+counts as unreadable. Only building a fence is proved never to panic. The other proofs are
 about calls that return.
 
 ## Choices
@@ -83,9 +90,11 @@ about calls that return.
 - A stroke is saved when it ends or the page closes, and what's saved outlasts a browser that's killed.
   If it can't be saved, a notice says so.
 - Start afresh asks first, since Undo is forgotten at a reload. A loop with nothing drawn is wiped
-  without asking, and Delete doesn't ask.
+  without asking. Delete doesn't ask, and nor does Redo of a wipe that you've agreed to. The question is
+  withdrawn if another tab changes the loop.
 - While the saved loop can't be read, the studio says so. It shows the bouncing ball, or a loop that an
-  older page saved. The unreadable text stays in the browser's storage, even once a loop is saved in its place.
+  older page saved. The unreadable text stays in the browser's storage, even once a loop is saved in
+  its place.
 - The ride moves on by at most a tenth of a second at a time, so on a very slow device its seconds are longer.
 - A device that can't keep up gets a coarser canvas until the page is reloaded, even if the slowness passes.
 - When the browser's graphics restart, the view and the walls are painted again, and nothing else changes.
@@ -107,8 +116,8 @@ The page is all in site/src.
 | The views | app, handlebars, keys, usher, tickets, help, studio, pad, reel, still |
 | What the tests expect of the canvas | vantage.tests, tracing.tests |
 
-The scripts in test/ do what a page test can't: kill the browser, restart its graphics, and read the
-colors of text.
+The scripts in test/ do what a page test can't: kill the browser, restart its graphics, press
+buttons by script, and read the colors of text.
 
 It uses Stet's look, icons, dialog, shortcuts, sortable and undo. It leaves out toasts, which would
 cover the tickets that they'd announce, and tooltips, since the controls show what they are.
