@@ -2,15 +2,17 @@
 
 Cycle down a lane where striped walls, seen through fences, turn into moving pictures. Each wall holds
 a few frames cut into strips, and each plays at its own distance and speed. There are six films to
-find, and a seventh wall for a loop of your own.
+find, and a wall for each loop on your shelf.
 
 - **Ride** with the sliders, with the arrow keys, or by dragging the view. S stops, and F hides the fences.
 - **Find a film** by following the advice under the view, or press **Show me**. Watching one punches
   its ticket. Any ticket takes you to its wall.
 - **Draw a loop** of three to eight frames, say where and how fast it should play, and ride past it.
   With the keys, Tab to the pad. The arrows move a pen, and Space lowers it and lifts it.
+- **Keep a shelf** of one to six loops, each with its own name, wall and ticket. **Save to file** and
+  **Open a file** keep a loop safe, or give it to a friend.
 
-Your loop and your tickets are kept in the browser. The page is full of moving stripes, so the bicycle
+Your loops and your tickets are kept in the browser. The page is full of moving stripes, so the bicycle
 starts out standing if your device asks for reduced motion.
 
 It's written in Stet, whose pages are experimental, and has only been tried in Chromium.
@@ -67,7 +69,13 @@ Where the tests read *every wall*, that's the six films and a drawn loop of each
   view and all seven walls come back after the browser's graphics restart. If the browser gives up on its
   GPU, edges are smoothed a little differently from then on.
 
-It's also proved that your loop always has three to eight frames, and that redrawing, adding, deleting
+**Nothing that you do to one loop changes another, and a loop only leaves your shelf after your yes.**
+
+**A loop that you save to a file opens as exactly the same loop, in any visitor's browser.**
+
+**Whatever is on your shelf, each loop has exactly one wall on each lap, and plays there from its own seat.**
+
+It's also proved that a loop always has three to eight frames, and that redrawing, adding, deleting
 or moving a frame leaves the others as they were, in order. So is that Start afresh only wipes after a yes,
 or after finding the loop blank. Telling that it's blank is only tested, as are which frame a control acts
 on, the other controls, the layout, the tickets, drawing, erasing, Undo and saving.
@@ -92,9 +100,20 @@ about calls that return.
 - Start afresh asks first, since Undo is forgotten at a reload. A loop with nothing drawn is wiped
   without asking. Delete doesn't ask, and nor does Redo of a wipe that you've agreed to. The question is
   withdrawn if another tab changes the loop.
-- While the saved loop can't be read, the studio says so. It shows the bouncing ball, or a loop that an
-  older page saved. The unreadable text stays in the browser's storage, even once a loop is saved in
-  its place.
+- Remove loop always asks, in the same way, and can't be undone. The next loop is then chosen, or else
+  the last. Your only loop can't be removed.
+- The studio opens on the loop whose wall you're at, or else the one that it last showed, or else the first.
+- Each loop has its own Undo and Redo, which leave its name, seat and pace alone. Another tab's change
+  to a loop ends the Undo, the stroke and the question of that loop only.
+- A name is saved as it's typed. It's trimmed, and cut to 24 characters, which are counted as Unicode
+  code points. An empty field keeps the name from before you began typing.
+- A loop's file is its name with ".json". Opening one always adds a loop. A file that has anything more
+  or less than a loop is refused.
+- Your walls follow The Old Mill in the shelf's order. Adding or removing a loop doesn't move you, unless
+  it's your wall that goes. Then you're put where the next wall's fence begins.
+- While a saved loop can't be read, it keeps its place on the shelf, and the studio says so when it's
+  chosen. It shows the bouncing ball, or for the first loop one that an older page saved. The unreadable
+  text stays in the browser's storage, even once a loop is saved in its place.
 - The ride moves on by at most a tenth of a second at a time, so on a very slow device its seconds are longer.
 - A device that can't keep up gets a coarser canvas until the page is reloaded, even if the slowness passes.
 - When the browser's graphics restart, the view and the walls are painted again, and nothing else changes.
