@@ -1,5 +1,6 @@
-// The rider's own loop, as it's drawn and saved.
+// One of the rider's own loops, as it's drawn and saved.
 import json { Json }
+import unicode
 import ./fence { Pace, Seat }
 import ./picture { Paint, Picture, Point, curve }
 import ./strips { fewest_frames, most_frames }
@@ -23,7 +24,27 @@ Spot is Json
 Stroke is Json
 Cel is Json
 
-pub type Sketch { pub readonly cels: List<Cel>, pub seat: Seat, pub pace: Pace }
+const longest_name = 24
+
+pub type Name = Text where 1 <= it.char_count() <= longest_name and it == unicode.trim(it)
+
+// This is none if she has typed nothing but spaces.
+pub fn name_from(typed: Str) -> Name? {
+  var name = ""
+  for letter in unicode.trim(typed).chars {
+    if name.char_count() < longest_name { name.push_char(letter) }
+  }
+
+  Name.of(unicode.trim(name))
+}
+
+// A loop that was saved before there was a shelf has no name of its own.
+pub type Sketch {
+  pub name: Name = "Your loop",
+  pub readonly cels: List<Cel>,
+  pub seat: Seat,
+  pub pace: Pace,
+}
   // However it's edited, a loop has a number of frames that a fence can be built for.
   claim fewest_frames <= @cels.size <= most_frames
 
@@ -34,6 +55,10 @@ pub fn Sketch.new() -> Sketch {
   cels = [ball(40, 0), ball(56, 0), ball(102, 0), ball(162, 12), ball(102, 0), ball(56, 0)]
   Sketch { cels, seat: 7 * meter, pace: 7 * km_per_hour }
 }
+
+pub fn Sketch.blank(name: Name) -> Sketch { Sketch { ..Sketch(), name, cels: blank_cels() } }
+
+fn blank_cels() -> List<Cel> { List.filled(4, Cel {}) }
 
 fn ball(y: i16, squash: i16) -> Cel {
   floor = Stroke {
@@ -52,7 +77,7 @@ pub fn Sketch.can_grow(self) -> Bool { @cels.size < most_frames }
 
 pub fn Sketch.can_shrink(self) -> Bool { @cels.size > fewest_frames }
 
-pub fn Sketch.wipe(edit self) { @cels = List.filled(4, Cel {}) }
+pub fn Sketch.wipe(edit self) { @cels = blank_cels() }
 
 pub fn Sketch.redraw(edit self, at: Int, cel: Cel) {
   // Here and below, an edit changes the frame that she chose, and leaves the rest in their order.

@@ -60,3 +60,17 @@ test "the eraser takes any stroke whose paint it touches, and no other" (
     }
   }
 }
+
+expect json.try_decode<Sketch>(`{"cels":[{},{},{}],"seat":7000000,"pace":7000}`)?.name
+  == "Your loop"
+
+test "a name is trimmed, and cut to 24 characters" {
+  expect name_from("  Rocket ") == "Rocket" and name_from("\u{3000}a  b\u{a0}") == "a  b"
+  expect name_from("") is none and name_from(" \u{a0}\t") is none
+  expect name_from("  " + "🚀".repeat(25)) == "🚀".repeat(24)
+  expect name_from("a".repeat(23) + " b") == "a".repeat(23)
+}
+
+test "anything but spaces gives a name" (typed: Text) {
+  expect (name_from(typed) is none) == unicode.trim(typed).is_empty()
+}
