@@ -1,56 +1,73 @@
-// The state of the rider's drawing. Every finished change is saved at once.
+// The state of the rider's loops, and of the one that she's drawing. Every finished change is saved
+// at once.
 import browser
+import calls
+import notices
 import storage
 import extra/undo
 import widgets/dialog
 import ./fence { Pace, Seat }
+import ./library { Library, first_key }
 import ./picture { Paint }
 import ./sketch { Brush, Cel, Sketch, Spot, Stroke }
 
 // A press of the pointer that hasn't ended yet, and what it has made of the frame so far.
 data Gesture { pointer: Int, last: Spot, cel: Cel, is_erasing: Bool }
 
-var history = undo.History<Sketch>.new(max_steps: 100)
+var kept = Library.open()
+var histories = Map<Int, undo.History<Sketch>>()
 var gesture: Gesture? = none
 var chosen_frame = 0
 
+pub var chosen = @kept.shelf.loops[0].id
 pub var is_open = false
 pub var paint = Paint.ink
 pub var brush = Brush.medium
 pub var is_erasing = false
 
-// Only :unsent outlasts a crash. A loop that an older page left in :local is still read.
-live from_older_page = storage.slot("sketch", Sketch())
+live other_tabs = storage.watch(first_key, on.outside_change: catch_up())
 
-live saved =
-  storage.slot("sketch", @from_older_page.value, area: :unsent, on.outside_change: forget_edits())
-
-// An older page's loop only matters until one has been saved in its place.
-var has_newer_save = false
-
-pub live is_unreadable =
-  @saved.is_unreadable or (@from_older_page.is_unreadable and not @has_newer_save)
-
-// This asks the storage, since a slot holds a value even if it couldn't be saved.
-task notice_newer_save {
-  restart on @saved.found is none, @saved.has_failed
-
-  @has_newer_save = Storage.get(:unsent, "sketch") is not none
-}
-
-pub live drawing = @saved.value
+pub live shelf = @kept.shelf
+pub live drawing = @shelf.nearest(@chosen).sketch
+pub live is_unreadable = @kept.unreadable.has(@chosen)
 pub live frame = min(@chosen_frame, @drawing.cels.size - 1)
 pub live on_pad = @gesture?.cel else @drawing.cels[@frame]
 pub live held_pointer = @gesture?.pointer
-pub live can_undo = @history.can_undo()
-pub live can_redo = @history.can_redo()
+pub live can_undo = @histories.get(@chosen)?.can_undo() == true
+pub live can_redo = @histories.get(@chosen)?.can_redo() == true
+
+fn catch_up() {
+  for id in @kept.catch_up() { forget_edits(id) }
+}
 
 // Undoing or finishing an edit from before another tab's change would erase that tab's work. So
 // would a yes to a question that was asked before it.
-fn forget_edits() {
-  @history.clear()
+fn forget_edits(id: Int) {
+  _ = @histories.swap_remove(id)
+  if id != @chosen { return }
   @gesture = none
   start_afresh.stop()
+  turn_to(@shelf.nearest(id).id)
+}
+
+fn turn_to(id: Int) {
+  if id != @chosen { @chosen_frame = 0 }
+  @chosen = id
+}
+
+// Stet shows a task's failure as a notice. One of this kind stays until it's dismissed.
+task warn_of_unsaved_loops {
+  restart on @kept
+
+  code = "unsaved_loop"
+  for notice in notices.all {
+    if notice.code == code { notice.choose(:dismiss) }
+  }
+
+  if not @kept.unsaved.is_empty() {
+    message = "Your changes couldn't be saved on this device."
+    fail calls.CallError { kind: :uncertain, message, code }
+  }
 }
 
 pub fn open() { @is_open = true }
@@ -124,8 +141,13 @@ fn finish_gesture() {
 
 fn save(next: Sketch) {
   if next == @drawing { return }
-  @history.record(@drawing)
-  @saved.set(next)
+  @histories.get_or_insert(@chosen, undo.History<Sketch>.new(max_steps: 100)).record(@drawing)
+  keep(next)
+}
+
+// A tab that hasn't yet heard of a removal mustn't bring that loop back.
+fn keep(take version: Sketch) {
+  if @kept.is_removed_elsewhere(@chosen) { catch_up() } else { @kept.save(@chosen, version) }
 }
 
 fn change(make_change: fn(edit Sketch)) {
@@ -185,25 +207,26 @@ pub fn move_frame(from: Int, to: Int) {
   @chosen_frame = to
 }
 
-// The seat and the pace are settings, which Undo leaves alone.
+// The name, the seat and the pace are settings, which Undo leaves alone.
 pub fn order_fence(seat: Seat, pace: Pace) { save_with(@drawing, seat, pace) }
 
 fn save_with(take version: Sketch, seat: Seat, pace: Pace) {
+  version.name = @drawing.name
   version.seat = seat
   version.pace = pace
-  @saved.set(version)
+  keep(version)
 }
 
 pub fn step_back() {
   finish_gesture()
   var earlier = copy @drawing
-  if @history.undo(edit earlier) { restore(earlier) }
+  if @can_undo and @histories[@chosen].undo(edit earlier) { restore(earlier) }
 }
 
 pub fn step_forward() {
   finish_gesture()
   var later = copy @drawing
-  if @history.redo(edit later) { restore(later) }
+  if @can_redo and @histories[@chosen].redo(edit later) { restore(later) }
 }
 
 // Turns to the first frame that differs, so that she can see what was undone.

@@ -188,3 +188,17 @@ test "an older page's loop stands in for one that can't be read, and the studio 
   come_back(tab)
   expect tab.is_visible(confession) and frames_and_strokes(tab) == (3, 3)
 }
+
+test "a notice says that a save has failed, until it has been made" {
+  tab = open_studio()
+  tab.set_storage_full(true)
+  for y in [80.0, 100.0] { draw_across(tab, y) }
+  for button in ["Frame 2", "Close", "Draw a loop"] { tab.click(button) }
+  notice = css("[role=alert] span")
+  expect tab.texts(notice) == ["Your changes couldn't be saved on this device."]
+  tab.set_storage_full(false)
+  draw_across(tab, 120)
+  expect tab.count(notice) == 0
+  come_back(tab)
+  expect frames_and_strokes(tab) == (6, 15)
+}

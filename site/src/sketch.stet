@@ -48,7 +48,7 @@ pub type Sketch {
   // However it's edited, a loop has a number of frames that a fence can be built for.
   claim fewest_frames <= @cels.size <= most_frames
 
-pub Sketch is Json
+pub Sketch is Json { is_saved = true }
 
 // Until she draws something, her wall has a bouncing ball.
 pub fn Sketch.new() -> Sketch {

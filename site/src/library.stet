@@ -1,0 +1,139 @@
+// Keeps the shelf in the browser's storage. Each loop has a key of its own, and there's no list of
+// them. So two tabs never write over each other's loops, and one bad text can't cost her another.
+import json { Json }
+import ./shelf { Shelf, first_id }
+import ./sketch { Name, Sketch }
+
+// The first loop is kept where her only loop used to be.
+pub const first_key = "sketch"
+
+// With nothing under its key, the first loop would be a new visitor's ball again.
+const removal_mark = "removed"
+
+fn key_of(id: Int) -> Text {
+  if id == first_id { first_key } else { "{first_key}/{id}" }
+}
+
+fn stored_ids() -> List<Int> {
+  [first_id] + Storage.keys(:unsent).filter_map(key => key.strip_prefix("{first_key}/")?.to_int())
+}
+
+// Only :unsent outlasts a crash. A loop that an older page left in :local is still read.
+fn stored_text(id: Int) -> Text? {
+  text = Storage.get(:unsent, key_of(id))
+  if id != first_id { return text }
+  if text == removal_mark { return none }
+  text else Storage.get(:local, first_key) else json.encode(Sketch())
+}
+
+data Label is Json { name: Name }
+
+// What's shown for a loop that can't be read. It keeps its name, if that much can be made out.
+fn stand_in(id: Int, text: Str) -> Sketch {
+  older = if id == first_id { Storage.get(:local, first_key) } else { none }
+  var sketch = json.try_decode<Sketch>(older else "") else Sketch()
+  if json.try_decode<Label>(text) is some(label) { sketch.name = label.name }
+  sketch
+}
+
+pub type Library {
+  pub readonly shelf: Shelf = Shelf(),
+  texts: Map<Int, Text> = Map(),  // These are what this tab last read or wrote.
+  pub readonly unreadable: Set<Int> = Set(),
+  pub readonly unsaved: Set<Int> = Set(),
+}
+
+pub fn Library.open() -> Library {
+  var library = Library {}
+  _ = library.catch_up()
+  library
+}
+
+// Takes in what other tabs have done, and returns the ids of the loops that they changed or
+// removed.
+pub fn Library.catch_up(edit self) -> List<Int> {
+  var changed = List<Int>()
+  for id in stored_ids() {
+    if @read_again(id) { changed.push(id) }
+  }
+
+  for id in @shelf.ids() {
+    if not @is_removed_elsewhere(id) { continue }
+    @forget_text(id)
+    if @shelf.can_shrink() {
+      @shelf.remove(id)
+      _ = @unsaved.swap_remove(id)
+      changed.push(id)
+    } else {
+      // Two tabs have each removed one of her last two loops.
+      @unsaved.add(id)
+    }
+  }
+
+  @save_the_rest()
+  changed
+}
+
+fn Library.read_again(edit self, id: Int) -> Bool {
+  text = stored_text(id) else return false
+  if @texts.get(id) == text or @unsaved.has(id) { return false }
+  was_known = @texts.has(id)
+  @texts[id] = text
+  if json.try_decode<Sketch>(text) is some(sketch) {
+    _ = @unreadable.swap_remove(id)
+    @shelf.put(id, sketch)
+    return true
+  }
+
+  // An open page keeps the last loop that it could read.
+  @unreadable.add(id)
+  if not was_known { @shelf.put(id, stand_in(id, text)) }
+  false
+}
+
+// A new loop that couldn't be saved isn't in storage either, but nobody has removed it.
+pub fn Library.is_removed_elsewhere(self, id: Int) -> Bool {
+  (@texts.has(id) or not @unsaved.has(id)) and stored_text(id) is none
+}
+
+pub fn Library.save(edit self, id: Int, take sketch: Sketch) {
+  @shelf.put(id, sketch)
+  @write(id)
+  @save_the_rest()
+}
+
+pub fn Library.remove(edit self, id: Int) {
+  @shelf.remove(id)
+  @write(id)
+  @save_the_rest()
+}
+
+// There may be room for these by now. One that another tab has saved meanwhile is left alone.
+fn Library.save_the_rest(edit self) {
+  for id in copy @unsaved {
+    if stored_text(id) == @texts.get(id) { @write(id) }
+  }
+}
+
+// Has the storage say what the shelf does of this loop.
+fn Library.write(edit self, id: Int) {
+  @unsaved.add(id)
+  key = key_of(id)
+  if @shelf.has(id) {
+    if @unreadable.has(id) and not Storage.set(:unsent, "{key}.unread", @texts[id]) { return }
+    text = json.encode(@shelf.nearest(id).sketch)
+    if not Storage.set(:unsent, key, text) { return }
+    @forget_text(id)
+    @texts[id] = text
+  } else {
+    if not Storage.set(:unsent, key, if id == first_id { removal_mark } else { none }) { return }
+    @forget_text(id)
+  }
+
+  _ = @unsaved.swap_remove(id)
+}
+
+fn Library.forget_text(edit self, id: Int) {
+  _ = @texts.swap_remove(id)
+  _ = @unreadable.swap_remove(id)
+}

@@ -1,0 +1,101 @@
+// Each Library here is a tab. They share one storage.
+import page
+import ./shelf { Entry }
+
+with Storage = page.FakeStorage.new()
+
+fn Library.names(self) -> List<Text> { @shelf.loops.map(entry => entry.sketch.name) }
+
+fn three_loops() -> Library {
+  var tab = Library.open()
+  tab.save(9, Sketch.blank("Rocket"))
+  tab.save(10, Sketch.blank("Comet"))
+  tab
+}
+
+test "whatever becomes of one loop's text, it keeps its place, and the others are as they were" {
+  before = three_loops().shelf.loops
+  place = each(0..3)
+  id = before[place].id
+  text = each("", "null", `{"name":"Rock`, `{"cels":[],"seat":1,"pace":0}`)
+  _ = Storage.set(:unsent, key_of(id), text)
+  var tab = Library.open()
+  expect tab.shelf.loops == before[..place] + [Entry { id, sketch: Sketch() }] + before[place + 1..]
+  expect tab.unreadable == Set.of([id])
+
+  // Work on another loop leaves that text alone, and work on this one keeps a copy.
+  tab.save(11, Sketch())
+  expect Storage.get(:unsent, key_of(id)) == text
+  tab.save(id, Sketch.blank("Mended"))
+  expect Storage.get(:unsent, "{key_of(id)}.unread") == text
+  expect Library.open().shelf == tab.shelf and Library.open().unreadable.is_empty()
+}
+
+test "a loop that can't be read keeps a name that can" {
+  _ = Storage.set(:unsent, key_of(9), `{"name":"Rocket","cels":[]}`)
+  expect Library.open().names() == ["Your loop", "Rocket"]
+}
+
+test "the first loop stays removed, even if an older page saved it" {
+  _ = Storage.set(:local, "sketch", json.encode(Sketch.blank("Old")))
+  var tab = three_loops()
+  tab.remove(first_id)
+  expect Library.open().names() == ["Rocket", "Comet"]
+}
+
+test "if two tabs each remove one of her last two loops, she still has one" {
+  var tab = three_loops()
+  tab.remove(first_id)
+  for id in [9, 10] { _ = Storage.set(:unsent, key_of(id), none) }
+  if each(true, false) {
+    _ = tab.catch_up()
+    expect tab.names() == ["Comet"] and Library.open().shelf == tab.shelf
+  } else {
+    Library.open().save(11, Sketch.blank("Moon"))
+    expect Library.open().names() == ["Your loop", "Moon"]
+  }
+}
+
+test "if two tabs each add a sixth loop at once, neither is lost" {
+  var first = three_loops()
+  for id in [11, 12] { first.save(id, Sketch()) }
+  var second = Library.open()
+  first.save(14, Sketch.blank("Mine"))
+  second.save(13, Sketch.blank("Yours"))
+  expect first.catch_up() == [13] and second.catch_up() == [14]
+  expect first.names()[5..] == ["Yours", "Mine"] and first.shelf == second.shelf
+  expect not first.shelf.can_grow()
+}
+
+type Deed = save(u8, Name) | remove(u8) | catch_up
+
+// One tab has the even ids, and the other has the odd ones. Both keep the first loop.
+test "two tabs that work on their own loops lose nothing, however late they hear of each other" (
+  deeds: List<(Bool, Deed)>,
+) {
+  var tabs = [Library.open(), Library.open()], model = Map.of([0], id => (id, Sketch()))
+  for (is_second, deed) in deeds {
+    side = if is_second { 1 } else { 0 }
+    match deed {
+      :save(number, name) => {
+        id = 1 + side + 2 * Int(number % 3)
+        tabs[side].save(id, Sketch.blank(name))
+        model[id] = Sketch.blank(name)
+      }
+      :remove(number) => {
+        id = 1 + side + 2 * Int(number % 3)
+        tabs[side].remove(id)
+        _ = model.swap_remove(id)
+      }
+      :catch_up => expect tabs[side].catch_up().all(id => id % 2 == side and id > 0)
+    }
+  }
+
+  wanted = model.keys().sorted().map(id => Entry { id, sketch: model[id] })
+  for edit tab in tabs {
+    _ = tab.catch_up()
+    expect tab.shelf.loops == wanted
+  }
+
+  expect Library.open().shelf.loops == wanted
+}
