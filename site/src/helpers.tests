@@ -1,4 +1,6 @@
+import json
 import test_tabs { BrowserTab, css, open_blank_tab }
+import ./sketch { Sketch }
 
 // A small window and few frames keep a long ride quick to test.
 pub fn open_lane() -> BrowserTab {
@@ -24,3 +26,13 @@ pub fn draw_across(tab: BrowserTab, y: F64) {
 }
 
 pub fn strokes_on_pad(tab: BrowserTab) -> Int { tab.count(css("#pad .current path")) }
+
+// Saves a loop after her first, as another tab would, or removes it if that's none.
+pub fn store_loop(tab: BrowserTab, id: Int, sketch: Sketch?) {
+  tab.store(:unsent, "sketch/{id}", sketch.map(it => json.encode(it)))
+}
+
+// The title on the ticket of the wall that she's at.
+pub fn her_wall(tab: BrowserTab) -> Text {
+  tab.texts(css(".ticket[aria-current=true] b")).join(", ")
+}

@@ -1,5 +1,4 @@
 // What stands where. The lane is a ring of equal plots, each with one wall and its fence.
-import json { Json }
 import ./fence { Fence, Pace, Seat }
 import ./strips { FrameCount, columns, frame_of }
 import ./units { Eye, meter }
@@ -9,7 +8,7 @@ pub const plot_length = 80 * meter
 // Each plot begins with a garden, where the film's sign stands.
 pub const garden_length = 9 * meter
 
-// The films, in the order that the rider meets them.
+// The films, in the order that the rider meets them. Her own loops come after the last.
 pub table Film | title: Str {
   horse        | "The Gallop"
   dancer       | "Pirouette"
@@ -17,14 +16,7 @@ pub table Film | title: Str {
   juggler      | "The Juggler"
   dolphins     | "Dolphins"
   windmill     | "The Old Mill"
-  own          | "Your loop"
 }
-
-Film is Json
-
-pub fn Film.number(self) -> Int { Int(self) + 1 }
-
-pub fn film_on(plot: Int) -> Film { Film.all[plot.floor_mod(Film.all.size)] }
 
 pub fn plot_at(along: Int) -> Int { along.floor_div(plot_length) }
 

@@ -1,4 +1,3 @@
-expect [-1, 0, 1, 6, 7].map(film_on) == [Film.own, :horse, :dancer, :own, :horse]
 expect [-1, 0, 80 * meter - 1, 80 * meter].map(plot_at) == [-1, 0, 0, 1]
 expect from_wall(Eye { along: 100 * meter, distance: 5 * meter }, 1).along == 11 * meter
 

@@ -1,4 +1,5 @@
-// What's showing: each film's frames, and the seat and the pace that its fence is built for.
+// What's showing on each wall: its frames, and the seat and the pace that its fence is built for.
+// Walls are counted from The Gallop's, which is 0, and the count goes on round the lane.
 import ./films/dancer
 import ./films/dolphins
 import ./films/gull
@@ -7,17 +8,62 @@ import ./films/juggler
 import ./films/windmill
 import ./lane { Film, Screen }
 import ./picture { Picture }
+import ./shelf { Shelf }
 import ./sketch { Sketch }
 import ./units { millimeter }
 
-pub fn screen_of(film: Film, own: Sketch) -> Screen {
+// Unlike a wall's number, this stays the same when loops are added or removed.
+pub type Show = film(Film) | own(id: Int)
+
+pub fn walls_in_lap(shelf: Shelf) -> Int { Film.all.size + shelf.loops.size }
+
+// Which loop of her shelf this wall has. It's none for a film's wall.
+fn place_on_shelf(wall: Int, shelf: Shelf) -> Int? {
+  place = wall.floor_mod(walls_in_lap(shelf)) - Film.all.size
+  if place < 0 { none } else { place }
+}
+
+fn film_on(wall: Int, shelf: Shelf) -> Film { Film.all[wall.floor_mod(walls_in_lap(shelf))] }
+
+pub fn show_on(wall: Int, shelf: Shelf) -> Show {
+  place = place_on_shelf(wall, shelf) else return :film(film_on(wall, shelf))
+  :own(shelf.loops[place].id)
+}
+
+// The wall of the first lap that has this show. For a loop that has gone, it's the next wall.
+pub fn wall_of(show: Show, shelf: Shelf) -> Int {
+  match show {
+    :film(film) => Int(film)
+    :own(id) => (Film.all.size + shelf.place_of(id)) % walls_in_lap(shelf)
+  }
+}
+
+pub fn screen_on(wall: Int, shelf: Shelf) -> Screen {
+  claim never panics
+
+  place = place_on_shelf(wall, shelf) else return film_screen(film_on(wall, shelf))
+  own_screen(shelf.loops[place].sketch)
+}
+
+pub fn frames_on(wall: Int, shelf: Shelf) -> List<Picture> {
+  place = place_on_shelf(wall, shelf) else return film_frames(film_on(wall, shelf))
+  own_frames(shelf.loops[place].sketch)
+}
+
+pub fn own_screen(own: Sketch) -> Screen {
   // Any loop that can be saved gets a fence, and it's the one that she ordered.
   claim never panics
-  claim if film == :own {
-    result.fence.frames == own.cels.size
-      and result.fence.seat == own.seat
-      and result.pace == own.pace
-  }
+  claim result.fence.frames == own.cels.size
+    and result.fence.seat == own.seat
+    and result.pace == own.pace
+
+  Screen(own.cels.size, own.seat, own.pace)
+}
+
+pub fn own_frames(own: Sketch) -> List<Picture> { own.cels.map(cel => cel.picture()) }
+
+pub fn film_screen(film: Film) -> Screen {
+  claim never panics
 
   match film {
     :horse => Screen(6, 8500 * millimeter, 11_000)
@@ -26,12 +72,11 @@ pub fn screen_of(film: Film, own: Sketch) -> Screen {
     :juggler => Screen(5, 5400 * millimeter, 4500)
     :dolphins => Screen(7, 7700 * millimeter, 9500)
     :windmill => Screen(5, 6700 * millimeter, 5500)
-    :own => Screen(own.cels.size, own.seat, own.pace)
   }
 }
 
-pub fn frames_of(film: Film, own: Sketch) -> List<Picture> {
-  count = screen_of(film, own).fence.frames
+pub fn film_frames(film: Film) -> List<Picture> {
+  count = film_screen(film).fence.frames
   List.filled_by(count, frame => {
     phase = F64(frame) / F64(count)
     match film {
@@ -41,7 +86,6 @@ pub fn frames_of(film: Film, own: Sketch) -> List<Picture> {
       :juggler => juggler.frame(phase)
       :dolphins => dolphins.frame(phase)
       :windmill => windmill.frame(phase)
-      :own => own.cels[frame].picture()
     }
   })
 }

@@ -1,15 +1,24 @@
 import ./picture { Paint, Point }
 
-fn billed() -> List<Film> { Film.all.filter(film => film != :own) }
+expect [-1, 0, 1, 6, 7].map(wall => show_on(wall, Shelf()))
+  == [Show.own(0), :film(:horse), :film(:dancer), :own(0), :film(:horse)]
+
+test "her walls follow The Old Mill, and one that has gone gives way to the next" {
+  var shelf = Shelf()
+  for id in [20, 40] { shelf.put(id, Sketch()) }
+  expect [14, 15, 16, 17, 18].map(wall => show_on(wall, shelf))
+    == [Show.film(:windmill), :own(0), :own(20), :own(40), :film(:horse)]
+  expect [0, 10, 20, 30, 40, 50].map(id => wall_of(:own(id), shelf)) == [6, 7, 7, 8, 8, 0]
+}
 
 test "each film has a distance and a speed of its own" {
-  expect Set.of(billed().map(film => screen_of(film, Sketch()).fence.seat)).size == 6
-  expect Set.of(billed().map(film => screen_of(film, Sketch()).pace)).size == 6
+  expect Set.of(Film.all.map(film => film_screen(film).fence.seat)).size == 6
+  expect Set.of(Film.all.map(film => film_screen(film).pace)).size == 6
 }
 
 test "no film has the same frame twice" {
-  for film in billed() {
-    frames = frames_of(film, Sketch())
+  for film in Film.all {
+    frames = film_frames(film)
     expect frames.all(frame => frames.count(other => other == frame) == 1)
   }
 }
@@ -19,7 +28,7 @@ data Move { from: Point, to: Point }
 
 // Each frame, with the one that follows it.
 fn cuts(film: Film) -> List<(Picture, Picture)> {
-  frames = frames_of(film, Sketch())
+  frames = film_frames(film)
   List.filled_by(frames.size, i => (frames[i], frames[(i + 1) % frames.size]))
 }
 
@@ -109,5 +118,5 @@ test "the mill's sails turn clockwise" {
 test "her own frames are shown in the order that she put them in" {
   var own = Sketch()
   own.move(3, 1)
-  expect frames_of(:own, own).map(frame => frame[1].points[0].1) == [40, 162, 56, 102, 102, 56]
+  expect own_frames(own).map(frame => frame[1].points[0].1) == [40, 162, 56, 102, 102, 56]
 }

@@ -1,8 +1,8 @@
 // The state of the ride.
 import ./bicycle { Bicycle, Tick, longest_tick }
 import ./easel
-import ./lane { Film, film_on, from_wall, plot_at, wall_start }
-import ./program { screen_of }
+import ./lane { from_wall, plot_at, wall_start }
+import ./program { Show, film_screen, screen_on, show_on, wall_of }
 import ./units { Eye, km_per_hour, meter }
 import ./viewing { Viewing, judge }
 
@@ -13,7 +13,7 @@ const room_to_watch = 25 * meter
 
 // The ride opens with the first film already playing, to show what there is to look for.
 fn opening() -> Bicycle {
-  first = screen_of(:horse, easel.drawing)
+  first = film_screen(:horse)
   moving = Bicycle(Eye { along: wall_start(0) + 9 * meter, distance: first.fence.seat }, first.pace)
   if not Window.matches_media("(prefers-reduced-motion: reduce)") { return moving }
   Bicycle { ..moving, speed: 0, is_braking: true }
@@ -25,8 +25,12 @@ pub var has_fences = true
 pub live is_stopped = @bicycle.target_speed() == 0
 
 live plot = plot_at(@bicycle.eye.along)
-pub live film = film_on(@plot)
-pub live screen = screen_of(@film, easel.drawing)
+
+// The walls are laid out from the one that she's at. So when a loop is added or removed, neither
+// she nor her wall moves, on any lap.
+pub var show = Show.film(:horse)
+pub live wall = wall_of(@show, easel.shelf)
+pub live screen = screen_on(@wall, easel.shelf)
 pub live eye_at_wall = from_wall(@bicycle.eye, @plot)
 
 pub live viewing: Viewing = if @has_fences {
@@ -39,8 +43,16 @@ task roll {
   var last_frame = await Window.next_frame()
   loop {
     tick = await next_tick(edit last_frame)
+    from = @plot
     @bicycle.roll(tick)
+    if @plot != from { @show = show_on(@wall + @plot - from, easel.shelf) }
   }
+}
+
+task leave_removed_wall {
+  run while show_on(@wall, easel.shelf) != @show
+
+  go_to(show_on(@wall, easel.shelf))
 }
 
 // A hidden tab gets no frames, and the rider shouldn't leap ahead when it's shown again.
@@ -75,13 +87,14 @@ pub fn toggle_fences() { @has_fences = not @has_fences }
 
 // Heads for the seat and the pace of the film that she's passing.
 pub fn take_seat() {
-  if @eye_at_wall.along > @screen.length() - room_to_watch { go_to(@film) }
+  if @eye_at_wall.along > @screen.length() - room_to_watch { go_to(@show) }
   @has_fences = true
   steer(@screen.fence.seat)
   pedal(@screen.pace)
 }
 
-// Puts the rider where this film's fence begins.
-pub fn go_to(film: Film) {
-  @bicycle.eye.along = wall_start(Int(film)) + screen_of(film, easel.drawing).fence.picture_width()
+// Puts the rider where this show's fence begins.
+pub fn go_to(wanted: Show) {
+  @show = wanted
+  @bicycle.eye.along = wall_start(@wall) + @screen.fence.picture_width()
 }

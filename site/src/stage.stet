@@ -2,12 +2,12 @@
 import browser
 import ./easel
 import ./lane { Film }
-import ./program { frames_of, screen_of }
+import ./program { frames_on, screen_on, walls_in_lap }
 import ./ride
 import ./scene/camera { Camera }
 import ./scene/mural { blank_canvas, paint_mural }
 import ./scene/scene { Scratch, Venue, paint_scene }
-import ./sketch { Sketch }
+import ./shelf { Shelf }
 import ./units { distance_step, speed_step }
 
 // This much of the window's height is left for the title and the controls. In a short window,
@@ -62,11 +62,11 @@ expect canvas_size(844, 390, 1) == (1688, 500)
 
 live size = canvas_size(@window_size.0, @window_size.1, if @is_coarse { 0.5 } else { 1.0 })
 live camera = Camera { eye: ride.bicycle.eye, width: F64(@size.0), height: F64(@size.1) }
-live showing = (@camera, ride.has_fences, @restarts)
+live showing = (@camera, ride.wall, ride.has_fences, @restarts)
 
 // When the browser's graphics restart, it gives back each canvas in its own time, and blank.
 var restarts = 0
-var unpainted_walls = Set.of(Film.all)
+var unpainted_walls = Set<Int>()
 
 // Waiting for a frame lets one painting do for all the canvases that come back together.
 action note_restart() {
@@ -76,10 +76,11 @@ action note_restart() {
   @restarts += 1
 }
 
-fn blank_mural(film: Film) -> CanvasRenderingContext2D {
+fn blank_mural(wall: Int) -> CanvasRenderingContext2D {
+  @unpainted_walls.add(wall)
   pen = blank_canvas(1, 1)
   pen.canvas.on_contextrestored(_ => {
-    @unpainted_walls.add(film)
+    @unpainted_walls.add(wall)
     note_restart()
   })
 
@@ -93,30 +94,45 @@ fn keep_painted(canvas: HTMLCanvasElement) {
     kept.canvas.on_contextrestored(_ => note_restart())
   }
 
-  murals = Film.all.map(blank_mural)
-  var on_wall = easel.drawing
-  var venues = Film.all.map(film => Venue {
-    screen: screen_of(film, on_wall),
-    mural: murals[Int(film)].canvas,
-  })
-
+  var murals = List<CanvasRenderingContext2D>(), venues = List<Venue>()
+  var on_walls = easel.shelf
   loop {
-    // Her wall is painted when she leaves the studio, and not after every stroke.
-    if not easel.is_open and on_wall != easel.drawing {
-      on_wall = easel.drawing
-      venues[Int(Film.own)].screen = screen_of(:own, on_wall)
-      @unpainted_walls.add(:own)
+    if is_out_of_date(on_walls) {
+      for place, entry in easel.shelf.loops {
+        if on_walls.loops.get(place) != entry { @unpainted_walls.add(Film.all.size + place) }
+      }
+
+      on_walls = easel.shelf
     }
 
-    for film in @unpainted_walls { paint_mural(murals[Int(film)], frames_of(film, on_wall)) }
+    walls = walls_in_lap(on_walls)
+    if venues.size != walls or not @unpainted_walls.is_empty() {
+      murals.truncate(walls)
+      while murals.size < walls { murals.push(blank_mural(murals.size)) }
+      venues = List.filled_by(walls, wall => Venue {
+        screen: screen_on(wall, on_walls),
+        mural: murals[wall].canvas,
+      })
+    }
+
+    for wall, mural in murals {
+      if @unpainted_walls.has(wall) { paint_mural(mural, frames_on(wall, on_walls)) }
+    }
+
     @unpainted_walls.clear()
     resize(canvas, @size.0, @size.1)
     resize(scratch.light.canvas, scratch.light.canvas.width, @size.1)
     resize(scratch.glare.canvas, @size.0, glare_rows)
     painted = @showing
-    paint_scene(pen, scratch, @camera, venues, ride.has_fences)
-    await until @showing != painted or (not easel.is_open and on_wall != easel.drawing)
+    paint_scene(pen, scratch, @camera, venues, ride.wall, ride.has_fences)
+    await until @showing != painted or is_out_of_date(on_walls)
   }
+}
+
+// Her walls are painted when one comes or goes, or she leaves the studio. It isn't after every
+// stroke.
+fn is_out_of_date(on_walls: Shelf) -> Bool {
+  if easel.is_open { on_walls.ids() != easel.shelf.ids() } else { on_walls != easel.shelf }
 }
 
 // Setting a canvas's size is slow, even if it's the size that it has.

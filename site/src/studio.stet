@@ -6,7 +6,7 @@ import ./easel
 import ./fence { fastest_pace, slowest_pace }
 import ./handlebars { Slider }
 import ./pad { Pad, Tools }
-import ./program { screen_of }
+import ./program { own_screen }
 import ./reel { FrameButtons, Reel }
 import ./ride
 import ./units {
@@ -39,7 +39,7 @@ pub fn enter_studio() {
 
 fn ride_past() {
   easel.close()
-  ride.go_to(:own)
+  ride.go_to(:own(easel.chosen))
   ride.take_seat()
 }
 
@@ -86,7 +86,7 @@ pub view Studio() {
 view FenceOrder() {
   live seat = easel.drawing.seat
   live pace = easel.drawing.pace
-  live sized = screen_of(:own, easel.drawing).fence
+  live sized = own_screen(easel.drawing).fence
 
   <div class="fence-order">
     <Slider

@@ -63,3 +63,10 @@ test "a film isn't watched in a hidden tab" {
   wait(1s)
   expect punched(tab) == ["The Gallop", "8.5 m · 11.0 km/h"]
 }
+
+test "tickets that an older page saved are kept, even if her own loop's is among them" {
+  tab = open_lane()
+  tab.store(:unsent, "tickets", `{"seen":["own","gull"]}`)
+  tab.reload()
+  expect punched(tab) == ["The Gull", "9.5 m · 8.0 km/h"] and tab.is_visible("5 films to find")
+}

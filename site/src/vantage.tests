@@ -6,8 +6,8 @@ import test_tabs { BrowserTab, TestColor, css, open_blank_tab, wait }
 import ./bicycle { Bicycle }
 import ./fence { Fence, Pace, Seat }
 import ./lane { Film }
-import ./picture { tint_of }
-import ./program { screen_of }
+import ./picture { Picture, tint_of }
+import ./program { film_frames, film_screen, own_frames, own_screen }
 import ./sketch { Cel, Sketch, Spot, Stroke }
 import ./units { Distance, Eye, in_meters }
 
@@ -27,7 +27,15 @@ pub type Wall =
   | loop_of_8
   | black_lines
 
-pub fn Wall.film(self) -> Film { Film.from_name(@name) else :own }
+// A drawn loop is the last on her shelf.
+fn Wall.ticket(self) -> Text {
+  film = Film.from_name(@name) else return css(".ticket:last-child")
+  css(".ticket:nth-child({Int(film) + 1})")
+}
+
+pub fn Wall.frames(self) -> List<Picture> {
+  Film.from_name(@name).map(film_frames) else own_frames(sketch_for(self))
+}
 
 // These take in the four corners of what can be ordered.
 pub table sketch_for(wall: Wall) -> Sketch {
@@ -95,7 +103,9 @@ pub fn make_coarse(tab: BrowserTab) {
   wait(200ms)
 }
 
-pub fn Wall.fence(self) -> Fence { screen_of(@film(), sketch_for(self)).fence }
+pub fn Wall.fence(self) -> Fence {
+  (Film.from_name(@name).map(film_screen) else own_screen(sketch_for(self))).fence
+}
 
 // She stands `along` from the start of the wall. Sizes are in the canvas's own pixels,
 // and `density` is how many of those there are to one of the page's.
@@ -112,7 +122,7 @@ pub data Vantage {
 // Takes a standing rider to the end of the wall's first picture, in a window of this size.
 pub fn stand_before(tab: BrowserTab, wall: Wall, window: (Int, Int)) -> Vantage {
   distance = in_meters(tab.value("Distance").to_int() else panic("the slider has no value"))
-  tab.click(css(".ticket:nth-child({wall.film().number()})"))
+  tab.click(wall.ticket())
 
   // A punched ticket sets her going, but no time has passed yet.
   if tab.is_visible("Stop") { tab.click("Stop") }

@@ -1,6 +1,6 @@
 // Paints all that the rider sees, from the back to the front.
 import browser
-import ../lane { Screen, film_on, from_wall, garden_length, plot_at, wall_start }
+import ../lane { Screen, from_wall, garden_length, plot_at, wall_start }
 import ../units { in_meters }
 import ./backdrop { paint_backdrop }
 import ./road { paint_road }
@@ -11,17 +11,19 @@ import ./glare { paint_glare }
 import ./light { gather_light, paint_light }
 import ./screen { paint_fence, paint_wall }
 
-// There's one of these for each film, in the films' order.
+// There's one of these for each wall of a lap, in order.
 pub data Venue { screen: Screen, mural: HTMLCanvasElement }
 
 // Canvases to work in, which are kept only because making one is slow.
 pub data Scratch { light: CanvasRenderingContext2D, glare: CanvasRenderingContext2D }
 
+// `her_wall` says which of the venues is on the camera's plot.
 pub fn paint_scene(
   pen: CanvasRenderingContext2D,
   scratch: Scratch,
   camera: Camera,
   venues: [Venue],
+  her_wall: Int,
   has_fences: Bool,
 ) {
   // It can't read a clock or draw a random number, so only the camera can make anything move.
@@ -32,7 +34,8 @@ pub fn paint_scene(
   paint_backdrop(pen, camera)
   here = plot_at(camera.eye.along)
   for plot in here - 1..=here + 1 {
-    venue = venues[Int(film_on(plot))]
+    in_lap = (her_wall + plot - here).floor_mod(venues.size)
+    venue = venues[in_lap]
     wall = camera.flat(in_meters(venue.screen.fence.setback), origin: wall_start(plot))
     fence = camera.flat(0, origin: wall_start(plot))
     eye = from_wall(camera.eye, plot)
@@ -45,7 +48,7 @@ pub fn paint_scene(
       paint_glare(pen, scratch.glare, fence, wall, venue.screen, light)
     }
 
-    paint_sign(pen, camera.flat(0, origin: wall_start(plot) - garden_length / 3), film_on(plot))
+    paint_sign(pen, camera.flat(0, origin: wall_start(plot) - garden_length / 3), in_lap + 1)
   }
 
   paint_road(pen, camera)

@@ -1,7 +1,7 @@
 // These read every wall back from the canvas, and compare it with what's traced by hand.
 import test_tabs { TestColor, css, wait }
+import ../helpers { store_loop }
 import ../picture { Picture }
-import ../program { frames_of }
 import ../tracing { traced_color }
 import ../vantage {
   Vantage, Wall, difference, hops, make_coarse, ride_out, sketch_for, stand_before,
@@ -27,7 +27,7 @@ fn wall_color(at: Vantage, frames: [Picture], strips: F64, down: F64) -> TestCol
 test "every wall has its own film's drawings and tints, a frame to a strip, in order" {
   set_time_limit(300s)
   wall = Wall.all[each(0..Wall.all.size)]
-  frames = frames_of(wall.film(), sketch_for(wall))
+  frames = wall.frames()
   at = stand_before(ride_out(wall, wall.fence().seat), wall, laptop)
   at.tab.click("Hide fences")
 
@@ -50,8 +50,23 @@ test "from its seat, every wall shows one frame through gaps that are one strip 
   wall = Wall.all[each(0..Wall.all.size)]
   at = stand_before(ride_out(wall, wall.fence().seat), wall, laptop)
   expect frames_in_sight(at) == 1
-  expect_picture(at, frames_of(wall.film(), sketch_for(wall)))
+  expect_picture(at, wall.frames())
   expect_pickets(at)
+}
+
+test "the last wall of a full shelf has its own loop, and keeps it when an earlier one goes" {
+  set_time_limit(300s)
+  tab = ride_out(:loop_of_3, Wall.loop_of_7.fence().seat)
+  for i, wall in [Wall.loop_of_4, :loop_of_5, :loop_of_6, :loop_of_8, :loop_of_7] {
+    store_loop(tab, i + 1, sketch_for(wall))
+  }
+
+  at = stand_before(tab, :loop_of_7, laptop)
+  expect frames_in_sight(at) == 1
+  expect_picture(at, Wall.loop_of_7.frames())
+  store_loop(tab, 2, none)
+  expect tab.count(css(".ticket")) == 11
+  expect_picture(at, Wall.loop_of_7.frames())
 }
 
 test "far from its seat, a wall shows every frame at once, each where perspective puts it" {
@@ -59,7 +74,7 @@ test "far from its seat, a wall shows every frame at once, each where perspectiv
   (wall, distance) = each((Wall.windmill, 5_500_000), (Wall.loop_of_4, 7_500_000))
   at = stand_before(ride_out(wall, distance), wall, laptop)
   expect frames_in_sight(at) == at.fence.frames
-  expect_picture(at, frames_of(wall.film(), sketch_for(wall)))
+  expect_picture(at, wall.frames())
 }
 
 test "on either side of a cut, the horse's gaps show the one frame that the gauge does" {
@@ -110,7 +125,7 @@ test "from any distance, on the very brink of a cut, each gap shows its own stri
     hop = hops.min_by(it => (place_in_strip(at, it.length) - edge).abs()) else panic("no hops")
     at.ride(hop)
     expect place_in_strip(at, 0).is_near(edge, 0.02)
-    expect_picture(at, frames_of(wall.film(), sketch_for(wall)))
+    expect_picture(at, wall.frames())
   }
 }
 
@@ -185,7 +200,7 @@ data Patch { behind: TestColor, blur: TestColor }
 test "from its seat, every wall looks the same on a phone and on a coarse canvas, with no bands" {
   set_time_limit(300s)
   wall = Wall.all[each(0..Wall.all.size)]
-  frames = frames_of(wall.film(), sketch_for(wall))
+  frames = wall.frames()
   tab = ride_out(wall, wall.fence().seat)
   var known = List<Patch>()
   for window in [laptop, phone, sideways_phone] {

@@ -1,11 +1,10 @@
 // The lit sign in the garden before each wall.
 import browser
-import ../lane { Film }
 import ./backdrop { fill_disc }
 import ./camera { Flat }
 
 // The sign is drawn in centimeters, from its foot at the flat's origin.
-pub fn paint_sign(pen: CanvasRenderingContext2D, flat: Flat, film: Film) {
+pub fn paint_sign(pen: CanvasRenderingContext2D, flat: Flat, number: Int) {
   if flat.x(2) < 0 or flat.x(-2) > flat.canvas_width { return }
   pen.save()
   pen.translate(flat.left, flat.ground)
@@ -23,7 +22,7 @@ pub fn paint_sign(pen: CanvasRenderingContext2D, flat: Flat, film: Film) {
   pen.font = "bold 26px Georgia, serif"
   pen.fill_text("SCREEN", 0, -225)
   pen.font = "bold 76px 'Times New Roman', serif"
-  pen.fill_text("{film.number()}", 0, -158)
+  pen.fill_text("{number}", 0, -158)
   pen.restore()
 }
 
