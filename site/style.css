@@ -81,7 +81,7 @@ button.primary { background: var(--gold); border-color: var(--gold); color: var(
 
 .tickets { grid-column: 1 / -1; display: grid; grid-template-columns: repeat(auto-fit, minmax(10.4rem, 1fr)); gap: 0.5rem }
 .ticket { justify-content: start; gap: 0.45rem; height: 3.75rem; padding: 0.4rem; border-style: dashed; text-align: start }
-.ticket b { display: block; font: bold 0.9rem var(--font-heading) }
+.ticket b { font: bold 0.9rem var(--font-heading) }
 .ticket small { display: block; color: inherit; opacity: 0.8; font-size: 0.7rem; font-weight: normal; white-space: nowrap }
 .ticket.seen { border-style: solid; background: var(--cream); color: var(--night) }
 .ticket[aria-current="true"] { box-shadow: 0 0 0 2px var(--night), 0 0 0 4px var(--gold) }
@@ -103,9 +103,20 @@ dialog h2 { margin: 0; font: italic bold 1.6rem var(--font-heading) }
 /* The notice of a failed save appears in here too, and has colors of its own. */
 dialog p:where(:not([role="alert"])) { color: var(--faded) }
 
-.studio { width: 62rem; max-width: calc(100vw - 1rem) }
+.studio { width: 62rem; max-width: calc(100vw - 1rem); max-height: calc(100dvh - 1rem); padding-block: 1rem }
 .studio > p { margin: 0 0 0.75rem }
 .workbench { position: relative; display: grid; grid-template-columns: minmax(0, 1fr) 19rem; align-items: start; gap: 1rem 1.25rem }
+
+.studio [role="tabpanel"] { padding: 0 }
+
+.rack { display: flex; flex-wrap: wrap; align-items: center; gap: 0.5rem; margin: 0.5rem 0; padding-bottom: 0.6rem; border-bottom: 1px solid var(--edge) }
+.rack [role="tablist"] { flex: 100%; display: grid; grid-template-columns: repeat(6, minmax(0, 1fr)); gap: 0.5rem; overflow: visible; border: 0; box-shadow: none }
+.rack [role="tab"] { justify-content: start; gap: 0.4rem; height: 2.9rem; margin: 0; padding: 0.3rem; border-radius: var(--radius); text-align: start; white-space: normal }
+.rack [aria-selected="true"] { background: var(--cream); color: var(--night) }
+.rack .still { flex: none; width: 3.15rem; height: 2.25rem; border-radius: 3px }
+.rack [role="tab"] span, .ticket b { display: -webkit-box; -webkit-box-orient: vertical; -webkit-line-clamp: 2; overflow: hidden; overflow-wrap: anywhere; line-height: 1.15 }
+.rack [role="tab"] span { font: bold 0.8rem / 1.15 var(--font-heading) }
+.rack > p { flex: 1; margin: 0; color: var(--gold); text-align: end }
 
 /* This lies over the pad's corner, so the pad doesn't jump when it goes after her first stroke. */
 .unreadable {

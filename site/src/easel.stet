@@ -77,6 +77,24 @@ pub fn close() {
   @is_open = false
 }
 
+pub fn choose_loop(id: Int) {
+  finish_gesture()
+  turn_to(@shelf.nearest(id).id)
+}
+
+pub fn add_blank_loop() {
+  catch_up()
+  add_loop(Sketch.blank(@shelf.new_name()))
+}
+
+// The time keeps a removed loop's id from coming back, and chance keeps two tabs' ids apart.
+fn add_loop(take sketch: Sketch) {
+  finish_gesture()
+  id = @shelf.new_id(Clock.now().ms() * 1000 + Random.below(1000)) else return
+  @kept.save(id, sketch)
+  turn_to(id)
+}
+
 pub fn choose_frame(at: Int) {
   finish_gesture()
   @chosen_frame = at
@@ -131,7 +149,7 @@ task save_on_leaving {
   }
 }
 
-// Whatever else changes the loop calls this first, so a stroke stays on the frame where it began.
+// Whatever else changes or chooses a loop calls this first, so a stroke stays where it began.
 fn finish_gesture() {
   held = @gesture.take() else return
   var next = copy @drawing

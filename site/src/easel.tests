@@ -1,13 +1,8 @@
 // These look for ways in which her work could be lost. test/crash.py kills a real browser.
 import test_tabs { BrowserTab, TabStorageArea, css, wait }
-import ./helpers { draw_across, open_lane, open_studio, strokes_on_pad }
+import ./helpers { come_back, draw_across, frames_and_strokes, open_lane, open_studio, strokes_on_pad, three_green_dots }
 
 with test_tabs
-
-const green_dot = `{"strokes":[{"paint":"green","brush":"thin","spots":[{"x":9,"y":9}]}]}`
-
-const three_green_dots =
-  `{"seat":9000000,"pace":9000,"cels":` + "[{green_dot},{green_dot},{green_dot}]}"
 
 test "all that the page saves is in the one area of storage that outlasts a crash" {
   set_time_limit(120s)
@@ -75,10 +70,6 @@ test "however a stroke is interrupted, what she drew is there on her next visit"
   expect later.attribute(css("#pad .current path:last-child"), "d") == drawn
 }
 
-fn frames_and_strokes(tab: BrowserTab) -> (Int, Int) {
-  (tab.count(css(".thumbnail")), tab.count(css(".thumbnail path")))
-}
-
 test "Start afresh asks first, and only Wipe them wipes her loop" {
   set_time_limit(120s)
   tab = open_studio()
@@ -130,11 +121,6 @@ test "the question is withdrawn if another tab changes the loop" {
 
 const unreadable = `{"cels":[],"seat":1,"pace":0}`
 const confession = "Your saved loop couldn't be read."
-
-fn come_back(tab: BrowserTab) {
-  tab.reload()
-  tab.click("Draw a loop")
-}
 
 test "the studio owns up to a loop that can't be read, until one is saved in its place" {
   set_time_limit(120s)

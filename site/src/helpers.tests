@@ -1,5 +1,5 @@
 import json
-import test_tabs { BrowserTab, css, open_blank_tab }
+import test_tabs { BrowserTab, css, open_blank_tab, role }
 import ./sketch { Sketch }
 
 // A small window and few frames keep a long ride quick to test.
@@ -36,3 +36,24 @@ pub fn store_loop(tab: BrowserTab, id: Int, sketch: Sketch?) {
 pub fn her_wall(tab: BrowserTab) -> Text {
   tab.texts(css(".ticket[aria-current=true] b")).join(", ")
 }
+
+pub fn shelf_names(tab: BrowserTab) -> List<Text> { tab.texts(role(:tab)) }
+
+pub fn chosen_loop(tab: BrowserTab) -> Text { tab.texts(css("[aria-selected=true]")).join(", ") }
+
+pub fn choose_loop(tab: BrowserTab, name: Str) { tab.click(role(:tab, name)) }
+
+pub fn frames_and_strokes(tab: BrowserTab) -> (Int, Int) {
+  (tab.count(css(".thumbnail")), tab.count(css(".thumbnail path")))
+}
+
+pub fn come_back(tab: BrowserTab) {
+  tab.reload()
+  tab.click("Draw a loop")
+}
+
+const green_dot = `{"strokes":[{"paint":"green","brush":"thin","spots":[{"x":9,"y":9}]}]}`
+
+// This is how a loop was saved before there was a shelf.
+pub const three_green_dots =
+  `{"seat":9000000,"pace":9000,"cels":` + "[{green_dot},{green_dot},{green_dot}]}"

@@ -1,12 +1,14 @@
-// The dialog in which the rider draws her own loop.
+// The dialog in which the rider draws her own loops.
 import icons { Icon }
 import widgets/dialog
 import widgets/shortcuts
+import widgets/tabs
 import ./easel
 import ./fence { fastest_pace, slowest_pace }
 import ./handlebars { Slider }
 import ./pad { Pad, Tools }
 import ./program { own_screen }
+import ./rack { Rack }
 import ./reel { FrameButtons, Reel }
 import ./ride
 import ./units {
@@ -34,6 +36,7 @@ fn press_key(event: KeyEvent) {
 
 pub fn enter_studio() {
   ride.brake()
+  if ride.show is :own(id) { easel.choose_loop(id) }
   easel.open()
 }
 
@@ -55,6 +58,7 @@ pub view Studio() {
       <h2>"Paint your own wall"</h2>
       <button on.click={easel.close()}>"Close"</button>
     </header>
+    <Rack/>
     <p class="hints">
       <span>
         "Move things a little in each frame. The frame before shows faintly, and bold shapes work best."
@@ -63,23 +67,28 @@ pub view Studio() {
         "The arrows move the pen, and go farther with Shift. Space lowers it and lifts it."
       </span>
     </p>
-    <div class="workbench">
-      if easel.is_unreadable {
-        <p class="unreadable" role="status">"Your saved loop couldn't be read."</p>
-      }
-      <Pad/>
-      <div class="tools">
-        <Tools/>
-        <FrameButtons/>
-        <FenceOrder/>
-        <button class="primary" disabled={easel.drawing.is_blank()} on.click={ride_past()}>
-          <Icon name={icons.bike}/>
-          if easel.drawing.is_blank() { "Draw something first" } else { "Ride past it" }
-        </button>
-      </div>
-      <Reel/>
-    </div>
+    // The key ends a drag of a frame or a slider, if another tab removes its loop meanwhile.
+    <tabs.Panel id="shelf"><Workbench key={easel.chosen}/></tabs.Panel>
   </dialog.AlertDialog>
+}
+
+view Workbench() {
+  <div class="workbench">
+    if easel.is_unreadable {
+      <p class="unreadable" role="status">"Your saved loop couldn't be read."</p>
+    }
+    <Pad/>
+    <div class="tools">
+      <Tools/>
+      <FrameButtons/>
+      <FenceOrder/>
+      <button class="primary" disabled={easel.drawing.is_blank()} on.click={ride_past()}>
+        <Icon name={icons.bike}/>
+        if easel.drawing.is_blank() { "Draw something first" } else { "Ride past it" }
+      </button>
+    </div>
+    <Reel/>
+  </div>
 }
 
 // She says where and how fast the loop should play, and sees the fence that's sized for that.

@@ -1,0 +1,118 @@
+import test_tabs { BrowserTab, TabStorageArea, css, role, wait }
+import ./helpers {
+  choose_loop, chosen_loop, come_back, draw_across, frames_and_strokes, her_wall, open_lane,
+  open_studio, shelf_names, store_loop, strokes_on_pad, three_green_dots,
+}
+import ./sketch { Sketch }
+
+with test_tabs
+
+test "a loop from before the shelf becomes the first, and a new one leaves it as it was" {
+  set_time_limit(120s)
+  tab = open_lane()
+  area = each(TabStorageArea.unsent, TabStorageArea.local)
+  tab.store(area, "sketch", three_green_dots)
+  tab.store(area, "tickets", `{"seen":["gull"]}`)
+  tab.reload()
+  expect tab.count(css(".ticket")) == 7
+  expect tab.texts(css(".ticket.seen :is(b, small)"))
+    == ["The Gull", "9.5 m · 8.0 km/h", "Your loop", "9.0 m · 9.0 km/h"]
+  for button in ["Draw a loop", "New loop"] { tab.click(button) }
+  expect chosen_loop(tab) == "Loop 2" and frames_and_strokes(tab) == (4, 0)
+  expect tab.texts(css(".fence-order p b")) == ["7.9 cm", "2.6 cm", "98.0 cm"]
+  come_back(tab)
+  expect tab.count(css(".ticket")) == 8 and tab.stored(area, "sketch") == three_green_dots
+  expect chosen_loop(tab) == "Your loop" and frames_and_strokes(tab) == (3, 3)
+  expect [1, 2].map(nth => tab.count(css("[role=tab]:nth-child({nth}) path"))) == [1, 0]
+}
+
+test "each loop has its own Undo and Redo, which outlast choosing another" {
+  set_time_limit(120s)
+  tab = open_studio()
+  draw_across(tab, 80)
+  tab.click("New loop")
+  expect tab.is_disabled("Undo")
+  for y in [50.0, 150.0] { draw_across(tab, y) }
+  choose_loop(tab, "Your loop")
+  tab.click("Undo")
+  expect strokes_on_pad(tab) == 2 and tab.is_disabled("Undo")
+  choose_loop(tab, "Loop 2")
+  expect strokes_on_pad(tab) == 2 and tab.is_disabled("Redo")
+  tab.click("Undo")
+  expect tab.attribute(css("#pad .current path"), "d") == "M20 50Q20 50 140 50L260 50"
+  choose_loop(tab, "Your loop")
+  tab.click("Redo")
+  expect frames_and_strokes(tab) == (6, 13)
+}
+
+test "the studio opens on her wall's loop, or else the last one chosen, or else the first" {
+  set_time_limit(120s)
+  tab = open_studio()
+  for button in ["New loop", "New loop", "Close", "Draw a loop"] { tab.click(button) }
+  expect chosen_loop(tab) == "Loop 3"
+  for button in ["Close", css(".ticket:nth-child(8)"), "Draw a loop"] { tab.click(button) }
+  expect chosen_loop(tab) == "Loop 2"
+  come_back(tab)
+  expect chosen_loop(tab) == "Your loop"
+  tab.press_in(role(:tab, "Your loop"), "left")
+  expect chosen_loop(tab) == "Loop 3"
+}
+
+test "a stroke that's under way stays with its loop when she chooses or adds another" {
+  set_time_limit(120s)
+  tab = open_studio()
+  tab.resize(900, 800)
+  tab.click("New loop")
+  tab.finger_down(css("#pad"), 20, 20)
+  (control, key) = each((role(:tab, "Loop 2"), "left"), ("New loop", "enter"))
+  tab.press_in(control, key)
+  before = frames_and_strokes(tab)
+  tab.finger_move(css("#pad"), 120, 20)
+  tab.finger_up()
+  expect frames_and_strokes(tab) == before and before.1 != 1 and tab.is_disabled("Undo")
+  choose_loop(tab, "Loop 2")
+  expect frames_and_strokes(tab) == (4, 1)
+}
+
+test "another tab's work on another loop leaves her stroke, her Undo and her question alone" {
+  set_time_limit(120s)
+  tab = open_studio()
+  draw_across(tab, 80)
+  tab.point_at(css("#pad"), 20, 20)
+  tab.pointer_down()
+  store_loop(tab, 1, Sketch.blank("Rocket"))
+  tab.pointer_up()
+  tab.click("Start afresh")
+  store_loop(tab, 1, none)
+  for button in ["Keep them", "Undo"] { tab.click(button) }
+  expect strokes_on_pad(tab) == 3 and tab.is_enabled("Undo")
+}
+
+test "the message about a loop that can't be read is for that loop alone" {
+  tab = open_studio()
+  tab.store(:unsent, "sketch/1", "smudge")
+  store_loop(tab, 2, Sketch.blank("Rocket"))
+  come_back(tab)
+  expect shelf_names(tab) == ["Your loop", "Your loop", "Rocket"]
+  seen = [1, 2, 3].map(nth => {
+    tab.click(css("[role=tab]:nth-child({nth})"))
+    (tab.is_visible("Your saved loop couldn't be read."), frames_and_strokes(tab))
+  })
+
+  expect seen == [(false, (6, 12)), (true, (6, 12)), (false, (4, 0))]
+}
+
+test "a loop that couldn't be saved is saved along with the next change to any loop" {
+  set_time_limit(120s)
+  tab = open_studio()
+  tab.set_storage_full(true)
+  tab.click("New loop")
+  draw_across(tab, 80)
+  choose_loop(tab, "Your loop")
+  expect tab.count(css("[role=alert] span")) == 1
+  tab.set_storage_full(false)
+  tab.click("Add frame")
+  come_back(tab)
+  choose_loop(tab, "Loop 2")
+  expect frames_and_strokes(tab) == (4, 1)
+}
