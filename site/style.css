@@ -116,6 +116,8 @@ dialog p:where(:not([role="alert"])) { color: var(--faded) }
 .rack .still { flex: none; width: 3.15rem; height: 2.25rem; border-radius: 3px }
 .rack [role="tab"] span, .ticket b { display: -webkit-box; -webkit-box-orient: vertical; -webkit-line-clamp: 2; overflow: hidden; overflow-wrap: anywhere; line-height: 1.15 }
 .rack [role="tab"] span { font: bold 0.8rem / 1.15 var(--font-heading) }
+.name { flex: 0 1 15rem; display: flex; align-items: center; gap: 0.5rem; color: var(--faded) }
+.name input { flex: 1; width: 0; border-color: var(--edge); background: var(--dusk); color: var(--cream) }
 .rack > p { flex: 1; margin: 0; color: var(--gold); text-align: end }
 
 /* This lies over the pad's corner, so the pad doesn't jump when it goes after her first stroke. */

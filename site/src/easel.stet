@@ -9,7 +9,7 @@ import widgets/dialog
 import ./fence { Pace, Seat }
 import ./library { Library, first_key }
 import ./picture { Paint }
-import ./sketch { Brush, Cel, Sketch, Spot, Stroke }
+import ./sketch { Brush, Cel, Name, Sketch, Spot, Stroke }
 
 // A press of the pointer that hasn't ended yet, and what it has made of the frame so far.
 data Gesture { pointer: Int, last: Spot, cel: Cel, is_erasing: Bool }
@@ -226,6 +226,13 @@ pub fn move_frame(from: Int, to: Int) {
 }
 
 // The name, the seat and the pace are settings, which Undo leaves alone.
+pub fn rename(name: Name) {
+  if name == @drawing.name { return }
+  var version = copy @drawing
+  version.name = name
+  keep(version)
+}
+
 pub fn order_fence(seat: Seat, pace: Pace) { save_with(@drawing, seat, pace) }
 
 fn save_with(take version: Sketch, seat: Seat, pace: Pace) {

@@ -3,6 +3,7 @@ import icons { Icon }
 import widgets/tabs
 import ./easel
 import ./picture { tint_of }
+import ./sketch { Name, name_from }
 import ./still { Still }
 
 pub view Rack() {
@@ -18,6 +19,7 @@ pub view Rack() {
     >
       view label(id) { <Spine id={id}/> }
     </tabs.Tabs>
+    <NameField key={easel.chosen}/>
     <p role="status">
       if @is_full { "Your shelf is full." }
     </p>
@@ -34,4 +36,30 @@ view Spine(id: Int) {
 
   <Still marks={sketch.cels[0].picture()} tint={tint_of(0, sketch.cels.size)}/>
   <span>{sketch.name}</span>
+}
+
+// What's in the field while she's typing, and the name that the loop had when she began.
+data Typing { text: Text, old_name: Name }
+
+// The name is saved as it's typed, since Escape or a reload would give the field no last event.
+view NameField() {
+  var typing: Typing? = none
+
+  fn take_text(text: Str) {
+    old_name = @typing?.old_name else easel.drawing.name
+    @typing = Typing { text, old_name }
+    easel.rename(name_from(text) else old_name)
+  }
+
+  <label class="name">
+    "Name"
+    <input
+      autocomplete="off"
+      data-never-store=""
+      value={@typing?.text else easel.drawing.name}
+      on.input={take_text(value)}
+      on.keydown.enter={@typing = none}
+      on.blur={@typing = none}
+    />
+  </label>
 }

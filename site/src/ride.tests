@@ -1,5 +1,5 @@
-import test_tabs { css, wait }
-import ./helpers { her_wall, open_lane, store_loop }
+import test_tabs { becomes_true, css, wait }
+import ./helpers { draw_across, her_wall, open_lane, open_studio, store_loop }
 import ./sketch { Sketch }
 
 with test_tabs
@@ -21,5 +21,27 @@ test "she meets each loop's wall once, in order, while another tab adds and remo
   }
 
   expect met == ["Your loop", "Rocket", "Comet", "Moon", "Screen 1"]
+  expect tab.is_visible("6 films to find")
+}
+
+test "Ride past it goes to the chosen loop's wall, which plays, and then The Gallop comes round" {
+  set_time_limit(180s)
+  tab = open_studio()
+  for button in ["New loop", "Delete"] { tab.click(button) }
+  for frame in 1..=3 {
+    tab.click("Frame {frame}")
+    draw_across(tab, F64(50 * frame))
+  }
+
+  tab.type("Name", "Rocket")
+  tab.type("Seen from", "5000000")
+  tab.type("Ridden at", "14000")
+  tab.click("Ride past it")
+  expect tab.texts(css(".ticket:nth-child(8)[aria-current=true] :is(b, small)"))
+    == ["Rocket", "5.0 m · 14.0 km/h"]
+  tab.resize(120, 500)
+  wait(4s)
+  expect tab.is_visible("That's it. Enjoy the show!")
+  expect becomes_true(20s, () => her_wall(tab) != "Rocket") and her_wall(tab) == "Screen 1"
   expect tab.is_visible("6 films to find")
 }

@@ -69,6 +69,23 @@ test "the last wall of a full shelf has its own loop, and keeps it when an earli
   expect_picture(at, Wall.loop_of_7.frames())
 }
 
+test "her second loop's frames play in order on its own wall" {
+  set_time_limit(300s)
+  tab = ride_out(:loop_of_3, 7_000_000)
+  store_loop(tab, 1, sketch_for(:black_lines))
+  var at = stand_before(tab, :black_lines, laptop), played = List<Int>()
+  for _ in 0..12 {
+    gap = at.gaps()[0]
+    lines = [0, 1, 2].filter(it => at.blur_around(gap, at.row(F64(40 + 60 * it))).r < 40)
+    expect lines == [at.frame_at(gap.landing)]
+    if played.last() != lines[0] { played.push(lines[0]) }
+    at.ride_to(at.along + 100_000)
+  }
+
+  expect played.size >= 4
+  for i in 1..played.size { expect played[i] == (played[i - 1] + 1) % 3 }
+}
+
 test "far from its seat, a wall shows every frame at once, each where perspective puts it" {
   set_time_limit(300s)
   (wall, distance) = each((Wall.windmill, 5_500_000), (Wall.loop_of_4, 7_500_000))
