@@ -1,5 +1,5 @@
 #!/usr/bin/env python3
-"""Escape keeps her frames and leaves the studio open, even if no real click opened the dialogs."""
+"""Escape keeps her frames and her loop, and leaves the studio open, however the dialogs were opened."""
 import tempfile
 import time
 
@@ -16,6 +16,15 @@ with tempfile.TemporaryDirectory(ignore_cleanup_errors=True) as profile:
             browser.expect_count("dialog[open]", 1)
             time.sleep(0.5)
             browser.expect_count("dialog[open] .thumbnail", 6)
+
+        browser.click("New loop")
+        for _ in range(3):
+            browser.click("Remove loop")
+            browser.expect_value("document.activeElement.textContent", "Keep it")
+            browser.press_escape()
+            browser.expect_count("dialog[open]", 1)
+            time.sleep(0.5)
+            browser.expect_count("dialog[open] [role=tab]", 2)
 
         browser.press_escape()
         browser.expect_count("dialog[open]", 0)

@@ -5,7 +5,9 @@ import ./easel
 import ./handlebars { Handlebars }
 import ./help { Help }
 import ./keys { commands, make_move }
+import ./library { Library }
 import ./ride
+import ./shelf { Shelf }
 import ./sketch { Sketch }
 import ./stage { Stage }
 import ./studio { Studio, enter_studio }
@@ -15,6 +17,11 @@ import ./usher { Usher }
 // No control wipes a loop without her yes, unless there's nothing drawn in it.
 claim before Sketch.wipe() {
   dialog.confirm returned true or Sketch.is_blank returned true
+}
+
+// A loop only leaves her shelf after her yes, or once it's found to be gone from the storage.
+claim before Shelf.remove(_, id) {
+  dialog.confirm returned true or Library.is_removed_elsewhere(id: id) returned true
 }
 
 var listener = shortcuts.Listener()

@@ -38,6 +38,7 @@ pub live can_redo = @histories.get(@chosen)?.can_redo() == true
 
 fn catch_up() {
   for id in @kept.catch_up() { forget_edits(id) }
+  if not @shelf.can_shrink() { remove_loop.stop() }
 }
 
 // Undoing or finishing an edit from before another tab's change would erase that tab's work. So
@@ -46,13 +47,15 @@ fn forget_edits(id: Int) {
   _ = @histories.swap_remove(id)
   if id != @chosen { return }
   @gesture = none
-  start_afresh.stop()
+  withdraw_question()
   turn_to(@shelf.nearest(id).id)
 }
 
 fn turn_to(id: Int) {
-  if id != @chosen { @chosen_frame = 0 }
+  if id == @chosen { return }
+  withdraw_question()
   @chosen = id
+  @chosen_frame = 0
 }
 
 // Stet shows a task's failure as a notice. One of this kind stays until it's dismissed.
@@ -165,7 +168,15 @@ fn save(next: Sketch) {
 
 // A tab that hasn't yet heard of a removal mustn't bring that loop back.
 fn keep(take version: Sketch) {
-  if @kept.is_removed_elsewhere(@chosen) { catch_up() } else { @kept.save(@chosen, version) }
+  if @kept.is_removed_elsewhere(@chosen) { catch_up_soon() } else { @kept.save(@chosen, version) }
+}
+
+// This waits for the edit to end, since the rest of it would fall on the loop that's chosen next.
+action catch_up_soon() {
+  skip if running
+
+  await next_draw()
+  catch_up()
 }
 
 fn change(make_change: fn(edit Sketch)) {
@@ -195,14 +206,39 @@ pub action start_afresh() {
   @is_erasing = false
 }
 
+pub action remove_loop() {
+  skip if running
+
+  finish_gesture()
+  (id, asked_about) = (@chosen, @drawing)
+  is_sure = await dialog.confirm(
+    "Remove \"{@drawing.name}\"?",
+    accept: "Remove it",
+    decline: "Keep it",
+    is_destructive: true,
+  )
+  if not is_sure { return }
+
+  // Her yes doesn't cover what another tab has done that this one hasn't heard of.
+  catch_up()
+  if @chosen != id or @drawing != asked_about or not @shelf.can_shrink() { return }
+  @kept.remove(id)
+  forget_edits(id)
+}
+
+fn withdraw_question() {
+  start_afresh.stop()
+  remove_loop.stop()
+}
+
 // Left to the browser, Escape would close the studio too, unless a real click had opened each.
 task withdraw_question_on_escape {
-  run while start_afresh.running
+  run while start_afresh.running or remove_loop.running
 
   document.on_keydown(
     event => if event.key == "Escape" {
       event.prevent_default()
-      start_afresh.stop()
+      withdraw_question()
     },
     capture: true,
   )

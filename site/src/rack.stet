@@ -20,6 +20,11 @@ pub view Rack() {
       view label(id) { <Spine id={id}/> }
     </tabs.Tabs>
     <NameField key={easel.chosen}/>
+    <div class="buttons">
+      <button disabled={not easel.shelf.can_shrink()} on.click={easel.remove_loop()}>
+        <Icon name={icons.trash_2}/>"Remove loop"
+      </button>
+    </div>
     <p role="status">
       if @is_full { "Your shelf is full." }
     </p>

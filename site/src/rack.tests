@@ -173,3 +173,77 @@ test "however her typing is interrupted, the name goes to its own loop and no ot
   come_back(tab)
   expect shelf_names(tab) == ["Your loop", "Rocket"] and tab.value("Name") == "Your loop"
 }
+
+test "Remove loop asks first, as Start afresh does, and a removal can't be undone" {
+  set_time_limit(120s)
+  tab = open_studio()
+  expect tab.is_disabled("Remove loop")
+  for _ in 0..3 { tab.click("New loop") }
+  draw_across(tab, 80)
+  tab.click("Remove loop")
+  expect tab.is_visible(`Remove "Loop 4"?`) and tab.is_focused("Keep it")
+  tab.press("escape")
+  expect tab.is_focused("Remove loop")
+  tab.key_down("enter")
+  for _ in 0..5 { tab.key_repeat("enter") }
+  tab.key_up("enter")
+  tab.click("Keep it")
+  expect shelf_names(tab).size == 4
+  for button in ["Remove loop", "Remove it"] { tab.click(button) }
+  expect chosen_loop(tab) == "Loop 3" and tab.is_disabled("Undo")
+  choose_loop(tab, "Your loop")
+  for button in ["Remove loop", "Remove it"] { tab.click(button) }
+  expect chosen_loop(tab) == "Loop 2"
+  come_back(tab)
+  expect shelf_names(tab) == ["Loop 2", "Loop 3"]
+}
+
+test "no loop goes if another tab changes it, removes it or leaves it her only one, heard or not" {
+  set_time_limit(120s)
+  tab = open_studio()
+  store_loop(tab, 1, Sketch.blank("Rocket"))
+  choose_loop(tab, "Rocket")
+  tab.click("Remove loop")
+  (key, text, left) = each(
+    ("sketch/1", some(three_green_dots), "Your loop, Your loop"),
+    ("sketch/1", none, "Your loop"),
+    ("sketch", some("removed"), "Rocket"),
+  )
+  is_heard = each(true, false)
+  tab.store(:unsent, key, text, is_heard: is_heard)
+  if not is_heard { tab.click("Remove it") }
+  expect not tab.is_visible("Remove it") and shelf_names(tab).join(", ") == left
+}
+
+test "two tabs work on different loops, and a stroke goes with the loop that the other removes" {
+  set_time_limit(180s)
+  (first, second) = (open_studio(), open_studio())
+  second.click("New loop")
+  draw_across(first, 80)
+  draw_across(second, 120)
+  first.click("Undo")
+  expect second.is_enabled("Undo")
+  for tab in [first, second] { come_back(tab) }
+  expect frames_and_strokes(second) == (6, 12)
+  for tab in [first, second] { choose_loop(tab, "Loop 2") }
+  expect frames_and_strokes(first) == (4, 1)
+  second.point_at(css("#pad"), 20, 20)
+  second.pointer_down()
+  for button in ["Remove loop", "Remove it"] { first.click(button) }
+  second.point_at(css("#pad"), 120, 20)
+  second.pointer_up()
+  for tab in [first, second] {
+    expect shelf_names(tab) == ["Your loop"] and frames_and_strokes(tab) == (6, 12)
+  }
+}
+
+test "a tab that has missed a removal neither brings that loop back nor edits another in its place" {
+  tab = open_studio()
+  store_loop(tab, 1, Sketch.blank("Rocket"))
+  choose_loop(tab, "Rocket")
+  tab.finger_down(css("#pad"), 20, 20)
+  tab.store(:unsent, "sketch/1", none, is_heard: false)
+  tab.press_in("Delete", "enter")
+  expect shelf_names(tab) == ["Your loop"] and frames_and_strokes(tab) == (6, 12)
+  expect tab.stored(:unsent, "sketch/1") is none
+}
