@@ -9,7 +9,7 @@ import widgets/dialog
 import ./fence { Pace, Seat }
 import ./library { Library, first_key }
 import ./picture { Paint }
-import ./sketch { Brush, Cel, Name, Sketch, Spot, Stroke }
+import ./sketch { Brush, Cel, Name, Sketch, Spot, Stroke, from_file }
 
 // A press of the pointer that hasn't ended yet, and what it has made of the frame so far.
 data Gesture { pointer: Int, last: Spot, cel: Cel, is_erasing: Bool }
@@ -21,6 +21,7 @@ var chosen_frame = 0
 
 pub var chosen = @kept.shelf.loops[0].id
 pub var is_open = false
+pub var has_refused_file = false
 pub var paint = Paint.ink
 pub var brush = Brush.medium
 pub var is_erasing = false
@@ -55,6 +56,7 @@ fn turn_to(id: Int) {
   if id == @chosen { return }
   withdraw_question()
   @chosen = id
+  @has_refused_file = false
   @chosen_frame = 0
 }
 
@@ -78,6 +80,7 @@ pub fn open() { @is_open = true }
 pub fn close() {
   finish_gesture()
   @is_open = false
+  @has_refused_file = false
 }
 
 pub fn choose_loop(id: Int) {
@@ -88,6 +91,24 @@ pub fn choose_loop(id: Int) {
 pub fn add_blank_loop() {
   catch_up()
   add_loop(Sketch.blank(@shelf.new_name()))
+}
+
+pub fn save_to_file() {
+  finish_gesture()
+  text = @drawing.file_text()
+  Files.download(Files.from_bytes("{@drawing.name}.json", "application/json", text))
+}
+
+pub action open_file(file: File) {
+  queue if running
+
+  @has_refused_file = false
+  if from_file(await Files.read_text(file) else "") is some(sketch) {
+    catch_up()
+    add_loop(sketch)
+  } else {
+    @has_refused_file = true
+  }
 }
 
 // The time keeps a removed loop's id from coming back, and chance keeps two tabs' ids apart.

@@ -3,16 +3,16 @@ import test_tabs { BrowserTab, css, open_blank_tab, role }
 import ./sketch { Sketch }
 
 // A small window and few frames keep a long ride quick to test.
-pub fn open_lane() -> BrowserTab {
-  tab = open_blank_tab()
+pub fn open_lane(browser: Str = "tab") -> BrowserTab {
+  tab = open_blank_tab(browser: browser)
   tab.resize(700, 500)
   tab.visit("/")
   tab.set_frame_rate(10)
   tab
 }
 
-pub fn open_studio() -> BrowserTab {
-  tab = open_lane()
+pub fn open_studio(browser: Str = "tab") -> BrowserTab {
+  tab = open_lane(browser: browser)
   tab.click("Draw a loop")
   tab
 }

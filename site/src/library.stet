@@ -1,8 +1,8 @@
 // Keeps the shelf in the browser's storage. Each loop has a key of its own, and there's no list of
 // them. So two tabs never write over each other's loops, and one bad text can't cost her another.
-import json { Json }
+import json
 import ./shelf { Shelf, first_id }
-import ./sketch { Name, Sketch }
+import ./sketch { Sketch, name_in }
 
 // The first loop is kept where her only loop used to be.
 pub const first_key = "sketch"
@@ -26,13 +26,11 @@ fn stored_text(id: Int) -> Text? {
   text else Storage.get(:local, first_key) else json.encode(Sketch())
 }
 
-data Label is Json { name: Name }
-
 // What's shown for a loop that can't be read. It keeps its name, if that much can be made out.
 fn stand_in(id: Int, text: Str) -> Sketch {
   older = if id == first_id { Storage.get(:local, first_key) } else { none }
   var sketch = json.try_decode<Sketch>(older else "") else Sketch()
-  if json.try_decode<Label>(text) is some(label) { sketch.name = label.name }
+  if name_in(text) is some(name) { sketch.name = name }
   sketch
 }
 

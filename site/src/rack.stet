@@ -1,5 +1,6 @@
 // The shelf as the studio shows it, with the controls for whole loops.
 import icons { Icon }
+import uploads
 import widgets/tabs
 import ./easel
 import ./picture { tint_of }
@@ -21,17 +22,29 @@ pub view Rack() {
     </tabs.Tabs>
     <NameField key={easel.chosen}/>
     <div class="buttons">
+      <button on.click={easel.save_to_file()}><Icon name={icons.download}/>"Save to file"</button>
       <button disabled={not easel.shelf.can_shrink()} on.click={easel.remove_loop()}>
         <Icon name={icons.trash_2}/>"Remove loop"
       </button>
     </div>
     <p role="status">
-      if @is_full { "Your shelf is full." }
+      if @is_full {
+        "Your shelf is full."
+      } else if easel.has_refused_file {
+        "That file isn't a loop."
+      }
     </p>
     <div class="buttons">
       <button disabled={@is_full} on.click={easel.add_blank_loop()}>
         <Icon name={icons.plus}/>"New loop"
       </button>
+      <uploads.FileButton
+        disabled={@is_full}
+        multiple={false}
+        on.files={for file in value { easel.open_file(file) }}
+      >
+        <Icon name={icons.folder_open}/>"Open a file"
+      </uploads.FileButton>
     </div>
   </div>
 }

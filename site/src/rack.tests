@@ -1,4 +1,4 @@
-import test_tabs { BrowserTab, TabStorageArea, css, role, wait }
+import test_tabs { BrowserTab, TabStorageArea, css, role }
 import ./helpers {
   choose_loop, chosen_loop, come_back, draw_across, frames_and_strokes, her_wall, open_lane,
   open_studio, shelf_names, store_loop, strokes_on_pad, three_green_dots,
@@ -137,6 +137,7 @@ test "loops are named and numbered as she adds them, until her shelf is full" {
   tab.click("New loop")
   expect shelf_names(tab) == ["Your loop", "Rocket", "Loop 3", "Loop 2", "Loop 4", "Loop 5"]
   expect tab.is_visible("Your shelf is full.") and tab.is_disabled("New loop")
+  expect tab.is_disabled("Open a file")
   expect tab.count(css(".ticket")) == 12 and tab.texts(css(".tally")) == ["6 films to find"]
 }
 
@@ -246,4 +247,60 @@ test "a tab that has missed a removal neither brings that loop back nor edits an
   tab.press_in("Delete", "enter")
   expect shelf_names(tab) == ["Your loop"] and frames_and_strokes(tab) == (6, 12)
   expect tab.stored(:unsent, "sketch/1") is none
+}
+
+fn open_file(tab: BrowserTab, contents: [u8]) {
+  tab.add_file("gift.json", "application/json", contents)
+  tab.type(css("input[type=file]"), "gift.json")
+}
+
+fn saved_file(tab: BrowserTab) -> Text {
+  tab.click("Save to file")
+  (tab.downloads().last() else panic("nothing was downloaded")).text()
+}
+
+test "a file opens as the same loop in another browser, each time as a new one" {
+  set_time_limit(180s)
+  tab = open_studio()
+  for button in ["New loop", "Delete", "Blue"] { tab.click(button) }
+  draw_across(tab, 80)
+  tab.type("Name", "Rocket")
+  tab.type("Seen from", "5000000")
+  tab.type("Ridden at", "14000")
+  rocket = saved_file(tab)
+  expect tab.downloads().map(file => file.name) == ["Rocket.json"]
+
+  friend = open_studio(browser: "friend")
+  for nth in [2, 3] {
+    open_file(friend, rocket)
+    expect friend.attribute(css("[role=tab]:nth-child({nth})"), "aria-selected") == "true"
+    expect frames_and_strokes(friend) == (3, 1) and saved_file(friend) == rocket
+    expect friend.attribute(css("#pad .current path"), "d") == "M20 80Q20 80 140 80L260 80"
+    expect friend.texts(css(".fence-order .slider b")) == ["5.0 m", "14.0 km/h"]
+  }
+
+  draw_across(friend, 120)
+  friend.click(css("[role=tab]:nth-child(2)"))
+  expect saved_file(friend) == rocket
+
+  photograph: List<u8> = [0xff, 0xd8, 0xff, 0xe0, 0, 16, 'J', 'F', 'I', 'F', 0]
+  nine_frames = rocket.replace(`"cels":[`, `"cels":[` + `{"strokes":[]},`.repeat(6))
+  for contents in [List<u8>(), photograph, rocket.bytes[..rocket.size / 2], nine_frames.bytes] {
+    choose_loop(friend, "Your loop")
+    friend.click(css("[role=tab]:nth-child(2)"))
+    expect not friend.is_visible("That file isn't a loop.")
+    open_file(friend, contents)
+    expect friend.is_visible("That file isn't a loop.") and saved_file(friend) == rocket
+  }
+
+  come_back(friend)
+  expect shelf_names(friend) == ["Your loop", "Rocket", "Rocket"]
+}
+
+test "a file that's chosen as another tab fills the shelf isn't added" {
+  tab = open_studio()
+  ball = saved_file(tab)
+  for id in 1..=5 { tab.store(:unsent, "sketch/{id}", ball, is_heard: false) }
+  open_file(tab, ball)
+  expect shelf_names(tab).size == 6 and tab.is_visible("Your shelf is full.")
 }

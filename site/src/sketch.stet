@@ -50,6 +50,24 @@ pub type Sketch {
 
 pub Sketch is Json { is_saved = true }
 
+// Any text that has a loop's name, whatever else it holds.
+data Label is Json { name: Name }
+
+pub fn name_in(text: Str) -> Name? { json.try_decode<Label>(text)?.name }
+
+// What Save to file writes.
+pub fn Sketch.file_text(self) -> Text {
+  claim from_file(result) == self
+
+  json.encode(self)
+}
+
+// This is none for anything but a loop. Unlike one that an older page saved, it must have a name.
+pub fn from_file(text: Str) -> Sketch? {
+  sketch = json.decode_strict<Sketch>(text) catch _ { return none }
+  if name_in(text) is none { none } else { sketch }
+}
+
 // Until she draws something, her wall has a bouncing ball.
 pub fn Sketch.new() -> Sketch {
   cels = [ball(40, 0), ball(56, 0), ball(102, 0), ball(162, 12), ball(102, 0), ball(56, 0)]

@@ -74,3 +74,38 @@ test "a name is trimmed, and cut to 24 characters" {
 test "anything but spaces gives a name" (typed: Text) {
   expect (name_from(typed) is none) == unicode.trim(typed).is_empty()
 }
+
+test "any loop comes back from its file, and no part of that file is a loop" (
+  name: Name,
+  cels: List<Cel>,
+  millimeters: u16,
+  pace: Pace,
+) {
+  var sketch = Sketch.blank(name)
+  for cel in cels { sketch.insert(0, cel) }
+  sketch.seat = (5000 + Int(millimeters) % 5001) * 1000
+  sketch.pace = pace
+  text = sketch.file_text()
+  expect from_file(text) == sketch
+  for size in [0, text.size / 2, text.size - 1] { expect from_file(text.first_bytes(size)) is none }
+}
+
+test "a file is refused if its name, its frame count, its seat or its pace is out of range" {
+  text = Sketch.blank("Rocket").file_text()
+  frame = `{"strokes":[]},`
+  (part, last_good, first_bad) = each(
+    ("Rocket", "é".repeat(24), "é".repeat(25)),
+    ("Rocket", "R", ""),
+    ("Rocket", "R R", " "),
+    (`"name":"Rocket",`, `"name" : "Rocket" ,`, ""),
+    (`"name":"Rocket",`, `"name":"Rocket",`, `"name":"Rocket","price":3,`),
+    (`"cels":[`, `"cels":[` + frame.repeat(4), `"cels":[` + frame.repeat(5)),
+    ("[{frame}{frame}", "[{frame}", "["),
+    (":7000000", ":5000000", ":4999000"),
+    (":7000000", ":10000000", ":10001000"),
+    (`"pace":7000`, `"pace":4000`, `"pace":3999`),
+    (`"pace":7000`, `"pace":14000`, `"pace":14001`),
+  )
+  expect from_file(text.replace(part, last_good)) is not none
+  expect from_file(text.replace(part, first_bad)) is none
+}
