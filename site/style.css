@@ -13,6 +13,9 @@
 }
 
 html, body, main { background: var(--night); color: var(--cream) }
+/* More tickets can bring a scrollbar. It lies over the page's margin, so nothing else moves. */
+html { overflow-x: hidden }
+main { width: 100vw }
 svg { stroke-linecap: round; stroke-linejoin: round }
 
 button { background-color: var(--dusk); border: 1px solid var(--edge); color: var(--cream) }
@@ -81,7 +84,7 @@ button.primary { background: var(--gold); border-color: var(--gold); color: var(
 
 .tickets { grid-column: 1 / -1; display: grid; grid-template-columns: repeat(auto-fit, minmax(10.4rem, 1fr)); gap: 0.5rem }
 .ticket { justify-content: start; gap: 0.45rem; height: 3.75rem; padding: 0.4rem; border-style: dashed; text-align: start }
-.ticket b { font: bold 0.9rem var(--font-heading) }
+.ticket b { font: bold 0.9rem / 1.15 var(--font-heading) }
 .ticket small { display: block; color: inherit; opacity: 0.8; font-size: 0.7rem; font-weight: normal; white-space: nowrap }
 .ticket.seen { border-style: solid; background: var(--cream); color: var(--night) }
 .ticket[aria-current="true"] { box-shadow: 0 0 0 2px var(--night), 0 0 0 4px var(--gold) }
@@ -105,20 +108,22 @@ dialog p:where(:not([role="alert"])) { color: var(--faded) }
 
 .studio { width: 62rem; max-width: calc(100vw - 1rem); max-height: calc(100dvh - 1rem); padding-block: 1rem }
 .studio > p { margin: 0 0 0.75rem }
-.workbench { position: relative; display: grid; grid-template-columns: minmax(0, 1fr) 19rem; align-items: start; gap: 1rem 1.25rem }
+.paper { position: relative }
+.workbench { display: grid; grid-template-columns: minmax(0, 1fr) 19rem; align-items: start; gap: 1rem 1.25rem }
 
 .studio [role="tabpanel"] { padding: 0 }
 
 .rack { display: flex; flex-wrap: wrap; align-items: center; gap: 0.5rem; margin: 0.5rem 0; padding-bottom: 0.6rem; border-bottom: 1px solid var(--edge) }
-.rack [role="tablist"] { flex: 100%; display: grid; grid-template-columns: repeat(6, minmax(0, 1fr)); gap: 0.5rem; overflow: visible; border: 0; box-shadow: none }
-.rack [role="tab"] { justify-content: start; gap: 0.4rem; height: 2.9rem; margin: 0; padding: 0.3rem; border-radius: var(--radius); text-align: start; white-space: normal }
+.rack [role="tablist"] { flex: 100%; display: grid; grid-template-columns: repeat(auto-fill, minmax(8.5rem, 1fr)); gap: 0.5rem; overflow: visible; border: 0; box-shadow: none }
+.rack [role="tab"] { justify-content: start; gap: 0.4rem; height: 2.9rem; margin: 0; padding: 0.3rem; border-radius: var(--radius); text-align: start }
 .rack [aria-selected="true"] { background: var(--cream); color: var(--night) }
 .rack .still { flex: none; width: 3.15rem; height: 2.25rem; border-radius: 3px }
-.rack [role="tab"] span, .ticket b { display: -webkit-box; -webkit-box-orient: vertical; -webkit-line-clamp: 2; overflow: hidden; overflow-wrap: anywhere; line-height: 1.15 }
+.rack [role="tab"] span, .ticket b { display: -webkit-box; -webkit-box-orient: vertical; -webkit-line-clamp: 2; overflow: hidden; overflow-wrap: anywhere; white-space: normal }
 .rack [role="tab"] span { font: bold 0.8rem / 1.15 var(--font-heading) }
 .name { flex: 0 1 15rem; display: flex; align-items: center; gap: 0.5rem; color: var(--faded) }
 .name input { flex: 1; width: 0; border-color: var(--edge); background: var(--dusk); color: var(--cream) }
-.rack > p { flex: 1; margin: 0; color: var(--gold); text-align: end }
+.rack .buttons button { padding-inline: 0.6rem }
+.rack > p { flex: 1 0 9.5rem; margin: 0; color: var(--gold); text-align: end }
 
 /* This lies over the pad's corner, so the pad doesn't jump when it goes after her first stroke. */
 .unreadable {
@@ -174,8 +179,13 @@ dialog p:where(:not([role="alert"])) { color: var(--faded) }
 
 /* Phones and small windows. */
 
-@media (max-height: 45rem) and (min-width: 42rem) {
-  .studio { width: 58rem; padding-block: 0.75rem }
+@media (max-height: 47rem) and (min-width: 42rem) {
+  .studio { width: 58rem; padding-block: 0.5rem }
+  .studio > p { margin-bottom: 0.3rem }
+  .rack { gap: 0.3rem 0.5rem; margin: 0.3rem 0; padding-bottom: 0.3rem }
+  .rack [role="tab"] { height: 2.6rem; padding-block: 0 }
+  .name { flex-basis: 12rem }
+  .workbench { row-gap: 0.5rem }
   .tools { gap: 0.5rem }
   .thumbnail .still { width: 4.2rem; height: 3rem }
 }
@@ -188,6 +198,10 @@ dialog p:where(:not([role="alert"])) { color: var(--faded) }
   .dashboard { grid-template-columns: minmax(0, 1fr) }
 }
 
+@media (max-width: 57rem) {
+  .rack > p { order: 1; min-height: 1lh; text-align: start }
+}
+
 @media (max-width: 42rem) {
   .marquee, .dashboard { padding-inline: 0.75rem }
   .marquee { gap: 0.4rem }
@@ -197,9 +211,28 @@ dialog p:where(:not([role="alert"])) { color: var(--faded) }
   .handlebars { gap: 0.75rem; font-size: 0.8rem }
   .brake { width: 5.6rem; padding-inline: 0.3rem }
   .advice { min-height: 2.4em; font-size: 1rem }
-  .workbench { grid-template-columns: minmax(0, 1fr) }
+}
+
+/* The studio's controls are in one column. */
+@media (max-width: 42rem), (max-height: 39rem) and (min-width: 34rem) {
+  .studio { padding: 0.75rem }
+  .studio h2 { font-size: 1.3rem }
+  .name, .rack > .buttons { flex: 100% }
+  .rack .buttons button { flex: 1 }
+  .rack > p { order: 1; min-height: 1lh; text-align: center }
+  .workbench { grid-template-columns: minmax(0, 1fr); row-gap: 0.75rem }
   .tools { order: 1 }
   .thumbnail .still { width: 4.2rem; height: 3rem }
+}
+
+/* In a short window, the pad stays in sight while that column scrolls beside it. */
+@media (max-height: 39rem) and (min-width: 34rem) {
+  .studio {
+    --pad: min((100dvh - 2.75rem) * 1.4, 100vw - 23rem);
+    width: calc(var(--pad) + 22rem);
+    padding-left: calc(var(--pad) + 1.5rem);
+  }
+  .paper { position: fixed; top: 50%; width: var(--pad); translate: calc(-100% - 0.75rem) -50% }
 }
 
 /* All but the view and the tickets has to fit in stage.stet's packed_dashboard_height. */

@@ -1,5 +1,6 @@
-import test_tabs { BrowserTab, css, wait }
-import ./helpers { open_lane }
+import test_tabs { BoundingBox, BrowserTab, css, wait }
+import ./helpers { open_lane, store_loop }
+import ./sketch { Cel, Sketch }
 
 with test_tabs
 
@@ -62,6 +63,40 @@ test "the lane and both dialogs fit a phone" {
     expect not tab.overflows_horizontally(css("dialog"))
     tab.click("Close")
   }
+}
+
+// These have the widest names and the most frames.
+fn fill_shelf(tab: BrowserTab) {
+  var sketch = Sketch.blank("W".repeat(24))
+  while sketch.can_grow() { sketch.insert(0, Cel {}) }
+  for id in 1..=5 { store_loop(tab, id, sketch) }
+}
+
+fn is_inside(inner: BoundingBox, outer: BoundingBox) -> Bool {
+  outer.x <= inner.x <= outer.x + outer.width - inner.width
+    and outer.y <= inner.y <= outer.y + outer.height - inner.height
+}
+
+test "a full shelf moves neither the view nor the controls, and the studio has the pad in sight" {
+  set_time_limit(120s)
+  tab = open_lane()
+  tab.click("Stop")
+  (width, height) = each((1280, 800), (844, 390), (667, 375), (360, 740))
+  tab.resize(width, height)
+  fixtures = css("#lane, .marquee button, .handlebars, .usher")
+  before = tab.bounding_boxes(fixtures)
+  fill_shelf(tab)
+  expect tab.count(css(".ticket")) == 12 and tab.bounding_boxes(fixtures) == before
+  expect not tab.overflows_horizontally(css("html, .ticket"))
+
+  for button in [css(".ticket:last-child"), "Draw a loop"] { tab.click(button) }
+  studio = tab.bounding_box(css(".studio"))
+  expect is_inside(studio, BoundingBox { x: 0, y: 0, width: F64(width), height: F64(height) })
+  expect not tab.overflows_horizontally(css(".studio"))
+
+  // On a laptop, there's nothing to scroll to.
+  in_sight = if height == 800 { ".studio > *" } else { "#pad, [role=tab]" }
+  expect tab.bounding_boxes(css(in_sight)).all(box => is_inside(box, studio))
 }
 
 test "steering by a drag while she's stopped keeps the speed for riding on" {

@@ -1,6 +1,9 @@
 // These look for ways in which her work could be lost. test/crash.py kills a real browser.
 import test_tabs { BrowserTab, TabStorageArea, css, wait }
-import ./helpers { come_back, draw_across, frames_and_strokes, open_lane, open_studio, strokes_on_pad, three_green_dots }
+import ./helpers {
+  come_back, draw_across, frames_and_strokes, open_lane, open_studio, strokes_on_pad,
+  three_green_dots,
+}
 
 with test_tabs
 

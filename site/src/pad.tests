@@ -32,7 +32,7 @@ test "Tab reaches all that a pointer can use" {
   opener = each("Hide fences", "Draw a loop", "How it works")
   tab.press_in(opener, "enter")
   scope = if opener == "Hide fences" { "main" } else { "dialog" }
-  usable = "{scope} :is(button:enabled, input, #pad)"
+  usable = "{scope} :is(button:enabled, input:not([hidden]), #pad)"
   var reached = Set<Text>()
   for _ in 0..tab.count(css(usable)) + 3 {
     tab.press("tab")

@@ -74,10 +74,12 @@ pub view Studio() {
 
 view Workbench() {
   <div class="workbench">
-    if easel.is_unreadable {
-      <p class="unreadable" role="status">"Your saved loop couldn't be read."</p>
-    }
-    <Pad/>
+    <div class="paper">
+      if easel.is_unreadable {
+        <p class="unreadable" role="status">"Your saved loop couldn't be read."</p>
+      }
+      <Pad/>
+    </div>
     <div class="tools">
       <Tools/>
       <FrameButtons/>
