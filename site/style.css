@@ -14,7 +14,7 @@
 
 html, body, main { background: var(--night); color: var(--cream) }
 /* More tickets can bring a scrollbar. It lies over the page's margin, so nothing else moves. */
-html { overflow-x: hidden }
+html { overflow-x: hidden; scrollbar-width: thin }
 main { width: 100vw }
 svg { stroke-linecap: round; stroke-linejoin: round }
 

@@ -9,16 +9,19 @@ with open_lane("--disable-gpu-process-crash-limit") as browser:
     with_ball = picture_of(browser, 6)
     browser.click("Draw a loop")
     browser.draw_dot()
+    browser.click("New loop")
+    browser.draw_dot()
     browser.click("Close")
-    walls = [picture_of(browser, wall) for wall in range(7)]
-    assert len(set(map(bytes, [with_ball, *walls]))) == 8
+    walls = [picture_of(browser, wall) for wall in range(8)]
+    assert len(set(map(bytes, [with_ball, *walls]))) == 9
 
     # She's standing, and touches nothing.
     restart_graphics(browser)
-    expect_view(browser, walls[6])
+    expect_view(browser, walls[7])
     expect_walls(browser, walls)
 
     # She's in the studio. Before the browser can draw, she undoes her dot, leaves and resizes.
+    stand_at(browser, 6)
     browser.click("Draw a loop")
     restart_graphics(browser)
     browser.click("Undo")

@@ -104,7 +104,9 @@ class Browser:
     def draw_dot(self):
         self.expect_count("dialog[open] #pad", 1)
         pad = self.evaluate("document.querySelector('#pad').getBoundingClientRect().toJSON()")
-        place = {"x": pad["x"] + 50, "y": pad["y"] + 50}
+
+        # From where graphics.py stands, this part of the first frame shows through the fence.
+        place = {"x": pad["x"] + pad["width"] / 4, "y": pad["y"] + 50}
         for step in ["mousePressed", "mouseReleased"]:
             self.call("Input.dispatchMouseEvent", type=step, button="left", clickCount=1, **place)
 

@@ -11,8 +11,10 @@ ON_GPU = "--use-gl=angle --use-angle=swiftshader --ignore-gpu-blocklist --enable
 
 @contextlib.contextmanager
 def open_lane(*flags):
+    # A scrollbar would lie over the view's edge, and its thumb changes with the number of tickets.
+    flags = ["--force-prefers-reduced-motion", "--hide-scrollbars", *flags]
     with tempfile.TemporaryDirectory(ignore_cleanup_errors=True) as profile:
-        with Browser(profile, *ON_GPU.split(), "--force-prefers-reduced-motion", *flags) as browser:
+        with Browser(profile, *ON_GPU.split(), *flags) as browser:
             browser.open(serve_site())
             resize(browser, 360)
             yield browser
