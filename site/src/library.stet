@@ -1,8 +1,8 @@
 // Keeps the shelf in the browser's storage. Each loop has a key of its own, and there's no list of
 // them. So two tabs never write over each other's loops, and one bad text can't cost her another.
-import json
-import ./shelf { Shelf, first_id }
-import ./sketch { Sketch, name_in }
+import json { Json }
+import ./shelf { Entry, Shelf, first_id }
+import ./sketch { Name, Sketch }
 
 // The first loop is kept where her only loop used to be.
 pub const first_key = "sketch"
@@ -26,11 +26,13 @@ fn stored_text(id: Int) -> Text? {
   text else Storage.get(:local, first_key) else json.encode(Sketch())
 }
 
+data Label is Json { name: Name }
+
 // What's shown for a loop that can't be read. It keeps its name, if that much can be made out.
 fn stand_in(id: Int, text: Str) -> Sketch {
   older = if id == first_id { Storage.get(:local, first_key) } else { none }
   var sketch = json.try_decode<Sketch>(older else "") else Sketch()
-  if name_in(text) is some(name) { sketch.name = name }
+  if json.try_decode<Label>(text) is some(label) { sketch.name = label.name }
   sketch
 }
 
@@ -95,12 +97,18 @@ pub fn Library.is_removed_elsewhere(self, id: Int) -> Bool {
 }
 
 pub fn Library.save(edit self, id: Int, take sketch: Sketch) {
+  // Here and below, her other loops stay just as they were, whether or not the storage has room.
+  claim every entry in old @shelf.loops { entry.id == id or @shelf.loops.has(entry) }
+  claim @shelf.nearest(id) == Entry { id, sketch: old sketch }
+
   @shelf.put(id, sketch)
   @write(id)
   @save_the_rest()
 }
 
 pub fn Library.remove(edit self, id: Int) {
+  claim every entry in old @shelf.loops { entry.id == id or @shelf.loops.has(entry) }
+
   @shelf.remove(id)
   @write(id)
   @save_the_rest()
@@ -115,16 +123,29 @@ fn Library.save_the_rest(edit self) {
 
 // Has the storage say what the shelf does of this loop.
 fn Library.write(edit self, id: Int) {
+  claim identical(@shelf, old @shelf)
+
+  // It writes under no other loop's key, and never erases a loop that's on the shelf.
+  claim before Storage.set(_, key, text) {
+    (key == key_of(id) or key == "{key_of(id)}.unread")
+      and (text is not none or not old @shelf.has(id))
+  }
+
   @unsaved.add(id)
-  key = key_of(id)
   if @shelf.has(id) {
-    if @unreadable.has(id) and not Storage.set(:unsent, "{key}.unread", @texts[id]) { return }
+    if @unreadable.has(id) and not Storage.set(:unsent, "{key_of(id)}.unread", @texts[id]) {
+      return
+    }
+
     text = json.encode(@shelf.nearest(id).sketch)
-    if not Storage.set(:unsent, key, text) { return }
+    if not Storage.set(:unsent, key_of(id), text) { return }
     @forget_text(id)
     @texts[id] = text
   } else {
-    if not Storage.set(:unsent, key, if id == first_id { removal_mark } else { none }) { return }
+    if not Storage.set(:unsent, key_of(id), if id == first_id { removal_mark } else { none }) {
+      return
+    }
+
     @forget_text(id)
   }
 

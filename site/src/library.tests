@@ -1,7 +1,5 @@
 // Each Library here is a tab. They share one storage.
 import page
-import ./shelf { Entry }
-import ./sketch { Name }
 
 with Storage = page.FakeStorage.new()
 

@@ -50,6 +50,26 @@ pub fn frames_on(wall: Int, shelf: Shelf) -> List<Picture> {
   own_frames(shelf.loops[place].sketch)
 }
 
+// On every lap, a loop has just one wall, which has its own frames and the fence that it asked for.
+pub proof fn each_loop_has_its_wall(shelf: Shelf, place: Int, wall: Int) {
+  require 0 <= place < shelf.loops.size
+
+  spec entry = shelf.loops[place]
+  spec is_its_wall = show_on(wall, shelf) == :own(entry.id)
+  claim is_its_wall == (wall.floor_mod(6 + shelf.loops.size) == 6 + place)
+  claim if is_its_wall {
+    screen_on(wall, shelf) == own_screen(entry.sketch)
+      and frames_on(wall, shelf) == own_frames(entry.sketch)
+  }
+}
+
+// Whatever else comes or goes, a show that's still on the lane is found at its own wall.
+pub proof fn shows_are_found(show: Show, shelf: Shelf) {
+  claim if show is :film(_) or (show is :own(id) and shelf.has(id)) {
+    show_on(wall_of(show, shelf), shelf) == show
+  }
+}
+
 pub fn own_screen(own: Sketch) -> Screen {
   // Any loop that can be saved gets a fence, and it's the one that she ordered.
   claim never panics

@@ -50,22 +50,21 @@ pub type Sketch {
 
 pub Sketch is Json { is_saved = true }
 
-// Any text that has a loop's name, whatever else it holds.
-data Label is Json { name: Name }
+// Unlike a loop that an older page saved, one in a file must have a name.
+data LoopFile { name: Name, cels: List<Cel>, seat: Seat, pace: Pace }
+LoopFile is Json { is_saved = true }
 
-pub fn name_in(text: Str) -> Name? { json.try_decode<Label>(text)?.name }
-
-// What Save to file writes.
 pub fn Sketch.file_text(self) -> Text {
+  // A loop's file opens as exactly that loop.
   claim from_file(result) == self
 
-  json.encode(self)
+  json.encode(LoopFile { name: @name, cels: @cels, seat: @seat, pace: @pace })
 }
 
-// This is none for anything but a loop. Unlike one that an older page saved, it must have a name.
+// This is none for anything but a loop.
 pub fn from_file(text: Str) -> Sketch? {
-  sketch = json.decode_strict<Sketch>(text) catch _ { return none }
-  if name_in(text) is none { none } else { sketch }
+  LoopFile { name, cels, seat, pace } = json.decode_strict<LoopFile>(text) catch _ { return none }
+  if fewest_frames <= cels.size <= most_frames { Sketch { name, cels, seat, pace } } else { none }
 }
 
 // Until she draws something, her wall has a bouncing ball.
