@@ -66,21 +66,34 @@ Where the tests read *every wall*, that's the six films and a drawn loop of each
   drifts toward the distance that you set, by no more than that ground.
 - Checked by the compiler: the code that paints the scene uses none of Stet's clocks or random numbers.
 - Only tested: that the canvas's pixels stay the same once you've stopped, in either way; and that the
-  view and all seven walls come back after the browser's graphics restart. If the browser gives up on its
+  view and the walls, with one loop or two, come back after the browser's graphics restart. If the browser gives up on its
   GPU, edges are smoothed a little differently from then on.
 
 **Nothing that you do to one loop changes another, and a loop only leaves your shelf after your yes.**
+- Proved: the shelf is never empty. Saving or removing a loop leaves the others on it as they were, even
+  if the storage is full. A new loop's id is no other's and puts it last, and none is given with six loops.
+- Proved, for the whole page: a loop is only taken off the shelf after a yes, or once it's found to be
+  gone from the storage, as when you've said yes in another tab.
+- Only tested: that the question names the loop that goes, and that each control, stroke and Undo acts
+  on its own loop. So is what's read back from the storage, with two tabs, after a crash, or when one
+  loop's text is spoiled.
 
 **A loop that you save to a file opens as exactly the same loop, in any visitor's browser.**
+- Proved: the text that's written for any loop reads back as that loop, with its name, frames, seat and pace.
+- Only tested: the download, choosing the file, and that other files are refused.
 
 **Whatever is on your shelf, each loop has exactly one wall on each lap, and plays there from its own seat.**
+- Proved: on every lap a loop has just one wall, in the shelf's order after the six films. That wall is
+  given the loop's frames, and a fence for its seat and pace, to which the proofs above apply.
+- Only tested: that you ride past the walls in that order, that the canvas paints each in its place,
+  and that adding or removing a loop leaves you where you were.
 
 It's also proved that a loop always has three to eight frames, and that redrawing, adding, deleting
 or moving a frame leaves the others as they were, in order. So is that Start afresh only wipes after a yes,
 or after finding the loop blank. Telling that it's blank is only tested, as are which frame a control acts
-on, the other controls, the layout, the tickets, drawing, erasing, Undo and saving.
+on, the other controls, the names, the layout, the tickets, drawing, erasing, Undo and saving.
 
-Checked at run time: a saved loop's frame count, seat and pace, as it's read. One that's out of range
+Checked at run time: a saved loop's name, frame count, seat and pace, as it's read. One that's out of range
 counts as unreadable. Only building a fence is proved never to panic. The other proofs are
 about calls that return.
 
@@ -96,7 +109,7 @@ about calls that return.
   riding on, however you steer or slow down meanwhile.
 - A ticket takes a second and a half of watching. Nothing goes on in a hidden tab.
 - A stroke is saved when it ends or the page closes, and what's saved outlasts a browser that's killed.
-  If it can't be saved, a notice says so.
+  If it can't be saved, a notice says so, and it's tried again at the next change to any loop.
 - Start afresh asks first, since Undo is forgotten at a reload. A loop with nothing drawn is wiped
   without asking. Delete doesn't ask, and nor does Redo of a wipe that you've agreed to. The question is
   withdrawn if another tab changes the loop.
@@ -107,12 +120,15 @@ about calls that return.
   to a loop ends the Undo, the stroke and the question of that loop only.
 - A name is saved as it's typed. It's trimmed, and cut to 24 characters, which are counted as Unicode
   code points. An empty field keeps the name from before you began typing.
-- A loop's file is its name with ".json". Opening one always adds a loop. A file that has anything more
-  or less than a loop is refused.
+- A loop's file is its name with ".json". Opening one always adds a loop. A file with a field that a
+  loop doesn't have is refused, and so is a name with spaces round it.
+- If two tabs each add a sixth loop in the same instant, the shelf keeps all seven until you remove one.
+  If they each remove one of the last two, you're still left with a loop.
 - Your walls follow The Old Mill in the shelf's order. Adding or removing a loop doesn't move you, unless
   it's your wall that goes. Then you're put where the next wall's fence begins.
 - While a saved loop can't be read, it keeps its place on the shelf, and the studio says so when it's
-  chosen. It shows the bouncing ball, or for the first loop one that an older page saved. The unreadable
+  chosen. It keeps its name if that can be read, and is otherwise "Your loop".
+  It shows the bouncing ball, or for the first loop one that an older page saved. The unreadable
   text stays in the browser's storage, even once a loop is saved in its place.
 - The ride moves on by at most a tenth of a second at a time, so on a very slow device its seconds are longer.
 - A device that can't keep up gets a coarser canvas until the page is reloaded, even if the slowness passes.
@@ -120,7 +136,9 @@ about calls that return.
 - A film's subject may show on the bare wall, since whatever stays put in every frame is bound to.
 - While the fences are hidden, so is the gauge, and nothing else shifts.
 - On a phone held sideways, the view, Stop, the sliders, the advice and Show me are all in sight, and the
-  view has at least half of the window's height. The tickets may lie below.
+  view has at least half of the window's height. The tickets may lie below. In the studio, the pad stays
+  in sight while the shelf and the tools scroll beside it.
+- The page's scrollbar lies over its margin, so that a second row of tickets moves nothing.
 
 ## The code
 
@@ -128,15 +146,15 @@ The page is all in site/src.
 
 | Part | Files |
 |-|-|
-| The rules, with no vars or views | units, strips, fence, bicycle, lane, viewing, sketch |
+| The rules, with no vars or views | units, strips, fence, bicycle, lane, viewing, sketch, shelf |
 | The pictures | picture, program, films/ |
 | The canvas | stage, scene/ |
-| The state | ride, easel |
-| The views | app, handlebars, keys, usher, tickets, help, studio, pad, reel, still |
+| The state | ride, easel, library |
+| The views | app, handlebars, keys, usher, tickets, help, studio, rack, pad, reel, still |
 | What the tests expect of the canvas | vantage.tests, tracing.tests |
 
 The scripts in test/ do what a page test can't: kill the browser, restart its graphics, press
-buttons by script, and read the colors of text.
+buttons by script, show a scrollbar, and read the colors of text.
 
-It uses Stet's look, icons, dialog, shortcuts, sortable and undo. It leaves out toasts, which would
+It uses Stet's look, icons, dialog, shortcuts, sortable, tabs, undo and uploads' file button. It leaves out toasts, which would
 cover the tickets that they'd announce, and tooltips, since the controls show what they are.
