@@ -102,7 +102,7 @@ button.primary { background: var(--gold); border-color: var(--gold); color: var(
 dialog { border: 1px solid var(--edge); background: var(--night); color: var(--cream) }
 dialog::backdrop { background: rgb(14 9 21 / 0.75) }
 dialog header { display: flex; align-items: center; justify-content: space-between; gap: 1rem }
-dialog h2 { margin: 0; font: italic bold 1.6rem var(--font-heading) }
+dialog h2 { margin: 0; font: italic bold 1.6rem var(--font-heading); overflow-wrap: anywhere }
 /* The notice of a failed save appears in here too, and has colors of its own. */
 dialog p:where(:not([role="alert"])) { color: var(--faded) }
 

@@ -97,6 +97,8 @@ test "a full shelf moves neither the view nor the controls, and the studio has t
   // On a laptop, there's nothing to scroll to.
   in_sight = if height == 800 { ".studio > *" } else { "#pad, [role=tab]" }
   expect tab.bounding_boxes(css(in_sight)).all(box => is_inside(box, studio))
+  tab.click("Remove loop")
+  expect not tab.overflows_horizontally(css("dialog.confirm"))
 }
 
 test "steering by a drag while she's stopped keeps the speed for riding on" {
