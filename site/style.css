@@ -13,14 +13,18 @@
 }
 
 html, body, main { background: var(--night); color: var(--cream) }
-/* More tickets can bring a scrollbar. It lies over the page's margin, so nothing else moves. */
-html { overflow-x: hidden; scrollbar-width: thin }
-main { width: 100vw }
 svg { stroke-linecap: round; stroke-linejoin: round }
 
 button { background-color: var(--dusk); border: 1px solid var(--edge); color: var(--cream) }
 button:hover:enabled { border-color: var(--gold) }
 button.primary { background: var(--gold); border-color: var(--gold); color: var(--night) }
+
+/* More tickets can bring a scrollbar. It lies over the page's margin, so nothing else moves.
+   A window that's too narrow for the controls still has to scroll sideways. */
+@media (min-width: 22rem) {
+  html { overflow-x: hidden; scrollbar-width: thin }
+  main { width: 100vw }
+}
 
 /* The title and the view. */
 
