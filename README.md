@@ -9,6 +9,7 @@ find, and a wall for each loop on your shelf.
   its ticket. Any ticket takes you to its wall.
 - **Draw a loop** of three to eight frames, say where and how fast it should play, and ride past it.
   With the keys, Tab to the pad. The arrows move a pen, and Space lowers it and lifts it.
+  Tick **There and back** to have it play to its last frame and back again.
 - **Keep a shelf** of one to six loops, each with its own name, wall and ticket. **Save to file** and
   **Open a file** keep a loop safe, or give it to a friend.
 
@@ -116,8 +117,15 @@ about calls that return.
 - Remove loop always asks, in the same way, and can't be undone. The next loop is then chosen, or else
   the last. Your only loop can't be removed.
 - The studio opens on the loop whose wall you're at, or else the one that it last showed, or else the first.
-- Each loop has its own Undo and Redo, which leave its name, seat and pace alone. Another tab's change
+- Each loop has its own Undo and Redo, which leave its name, seat, pace and tick alone. Another tab's change
   to a loop ends the Undo, the stroke and the question of that loop only.
+- There and back plays four frames as 1, 2, 3, 4, 3, 2. The wall has the strips, tints, fence and gauge of
+  that whole run, which can be 14 frames long. The pad and the row keep the frames that you drew, on
+  their usual tints, and frame 1 shows frame 2 faintly.
+- Each loop has its own tick, which is saved with it and goes in its file. Start afresh leaves it alone.
+  A new loop is unticked, as are the ball and any loop or file from before there was a tick.
+- A run of 10 to 14 frames gets its fence by the same rule as any other, except at a few near seats and
+  fast paces, where that fence would drag or race. There its sizes are rounded twice as finely.
 - A name is saved as it's typed. It's trimmed, and cut to 24 characters, which are counted as Unicode
   code points. An empty field keeps the name from before you began typing.
 - A loop's file is its name with ".json". Opening one always adds a loop. A file with a field that a
