@@ -5,9 +5,13 @@ import ./units { Distance, Eye, Speed, km_per_hour, meter, millimeter }
 // A fence is built to show this many frames a second, at its film's own speed.
 pub const film_rate = 9
 
+// Rounding may leave it anywhere between these, which are in frames an hour.
+const slowest_rate = 81 * 360
+const fastest_rate = 98 * 360
+
 // A wall's setback is a whole number of these parts of the seat's distance. That keeps every other
 // length whole too.
-const parts = 250
+const usual_parts = 250
 
 pub const slowest_pace = 4 * km_per_hour
 pub const fastest_pace = 14 * km_per_hour
@@ -34,8 +38,17 @@ pub fn Fence.new(frames: FrameCount, seat: Seat, pace: Pace) -> Fence {
   claim never panics
   claim result.frames == frames and result.seat == seat
   claim result.is_built_for(pace)
-  claim 4 * meter <= result.picture_width() <= 14_200 * millimeter
+  claim 3900 * millimeter <= result.picture_width() <= 14_200 * millimeter
+  claim if frames <= 8 { 4 * meter <= result.picture_width() }
 
+  usual = rounded_fence(frames, seat, pace, usual_parts)
+  if slowest_rate <= usual.frames_an_hour(pace, seat) < fastest_rate { return usual }
+
+  // A long run's wall can stand so few parts behind its fence that rounding spoils the rate.
+  rounded_fence(frames, seat, pace, 2 * usual_parts)
+}
+
+fn rounded_fence(frames: FrameCount, seat: Seat, pace: Pace, parts: Int) -> Fence {
   // Pickets are spaced at 1.5% of the seat's distance, so all pictures look about the same size.
   grain = seat * 15 / 1000 / parts / frames
   gap = grain * parts
@@ -43,7 +56,6 @@ pub fn Fence.new(frames: FrameCount, seat: Seat, pace: Pace) -> Fence {
   // By similar triangles, the rider passes gap * (seat + setback) / setback in each frame.
   stride = pace * meter / 3600 / film_rate
   depth = rounded_quotient(gap * parts, stride - gap)
-  proof rounding_keeps_the_rate(gap, pace, stride, depth)
   prove seat == seat / parts * parts
   Fence { frames, seat, gap, strip: grain * (parts + depth), setback: seat / parts * depth }
 }
@@ -156,13 +168,13 @@ pub proof fn film_keeps_pace(fence: Fence, eye: Eye, later: Eye, point: Int) {
 // Rounding matters most to the shallowest fence, which has the narrowest gap and the fastest pace.
 proof fn rounding_keeps_the_rate(gap: Int, pace: Pace, stride: Int, depth: Int) {
   require 9250 <= gap <= 50_000 and stride == pace * meter / 3600 / film_rate
-  require depth == (gap * parts + (stride - gap) / 2) / (stride - gap)
+  require depth == (gap * usual_parts + (stride - gap) / 2) / (stride - gap)
 
-  spec scale = 3600 * gap * (parts + depth)
+  spec scale = 3600 * gap * (usual_parts + depth)
   claim 81 * scale <= 10 * pace * meter * depth <= 98 * scale
 
-  spec error = depth * (stride - gap) - gap * parts
-  if depth <= 5 { prove error <= 0 } else { prove 11 * error <= gap * parts }
+  spec error = depth * (stride - gap) - gap * usual_parts
+  if depth <= 5 { prove error <= 0 } else { prove 11 * error <= gap * usual_parts }
 }
 
 proof fn quotient_shifts(amount: Int, times: Int, divisor: Int) {

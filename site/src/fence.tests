@@ -11,13 +11,19 @@ test "a fence has the sizes that were worked out by hand" {
 }
 
 test "every fence plays within a tenth of the film rate at its own pace" {
-  for frames in 3..=8 {
+  for frames in 3..=14 {
     for seat in 5 * meter..=10 * meter by 100_000 {
       for pace in 4000..=14_000 by 500 {
         expect 8.1 <= frame_rate(Fence(frames, seat, pace), pace, seat) <= 9.9
       }
     }
   }
+}
+
+test "a long run's fence is rounded more finely only where it would drag or race" {
+  // With the usual rounding, these would play at 10.0, 7.8 and 8.8 frames a second.
+  fences = [12_000, 12_500, 14_000].map(pace => Fence(14, 5 * meter, pace))
+  expect fences.map(it => (it.gap, it.setback)) == [(5000, 70_000), (5000, 70_000), (5250, 60_000)]
 }
 
 test "the frame rate is the number of changes that the rider sees" {

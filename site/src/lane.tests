@@ -2,7 +2,7 @@ expect [-1, 0, 80 * meter - 1, 80 * meter].map(plot_at) == [-1, 0, 0, 1]
 expect from_wall(Eye { along: 100 * meter, distance: 5 * meter }, 1).along == 11 * meter
 
 test "every wall fits its plot, with several pictures behind the fence" {
-  screen = Screen(each(3..=8), each(5, 7, 10) * meter, each(4000, 14_000))
+  screen = Screen(each(3..=14), each(5, 7, 10) * meter, each(4000, 14_000))
   expect screen.length() <= 71 * meter
   expect screen.last_gap() - screen.first_gap() >= 3 * columns
 }

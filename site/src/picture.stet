@@ -114,7 +114,7 @@ expect blob(:ink, [(0, 0), (4, 0), (0, 4)]).path() == "M0 2Q0 0 2 0Q4 0 2 2Q0 4 
 expect placed([dot(:ink, 4, (10, 0))], (5, 5), degrees: 90)[0].path() == "M5 15h0.1"
 
 test "each frame of a loop has a tint of its own" {
-  frames = each(3..=8)
+  frames = each(3..=14)
   tints = List.filled_by(frames, frame => tint_of(frame, frames))
   expect tints.all(tint => tints.count(other => other == tint) == 1)
 }

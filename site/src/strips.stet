@@ -5,10 +5,13 @@
 pub const fewest_frames = 3
 pub const most_frames = 8
 
+// A loop that plays there and back has all but its first and last frames on the wall twice.
+pub const longest_run = 2 * most_frames - 2
+
 // A picture is cut into this many columns, and each column holds one strip of every frame.
 pub const columns = 56
 
-pub type FrameCount = Int where fewest_frames <= it <= most_frames
+pub type FrameCount = Int where fewest_frames <= it <= longest_run
 
 // The one frame that a strip belongs to.
 pub fn frame_of(strip: Int, frames: FrameCount) -> Int {
@@ -36,7 +39,7 @@ pub proof fn frames_repeat(strip: Int, other: Int, columns_apart: Int, frames: F
 expect List.filled_by(9, i => frame_of(i - 1, 4)) == [0, 3, 2, 1, 0, 3, 2, 1, 0]
 
 test "every frame gets one strip in each column of a picture" {
-  frames = each(fewest_frames..=most_frames)
+  frames = each(fewest_frames..=longest_run)
   owners = List.filled_by(columns * frames, strip => frame_of(strip, frames))
   for frame in 0..frames { expect owners.count(owner => owner == frame) == columns }
 }

@@ -18,7 +18,7 @@ expect [0, 9000, 15_000].map(speed => judged(30, 80, speed))
   == [Viewing.standing, :too_slow, :too_fast]
 
 fn any_screen(frames: u8, seat: u8, pace: u8) -> Screen {
-  Screen(3 + Int(frames) % 6, any_distance(seat), 4000 + Int(pace) % 21 * 500)
+  Screen(3 + Int(frames) % 12, any_distance(seat), 4000 + Int(pace) % 21 * 500)
 }
 
 fn any_distance(step: u8) -> Distance { 5 * meter + Int(step) % 51 * 100_000 }
