@@ -73,14 +73,14 @@ pub proof fn shows_are_found(show: Show, shelf: Shelf) {
 pub fn own_screen(own: Sketch) -> Screen {
   // Any loop that can be saved gets a fence, and it's the one that she ordered.
   claim never panics
-  claim result.fence.frames == own.cels.size
+  claim result.fence.frames == own.run().size
     and result.fence.seat == own.seat
     and result.pace == own.pace
 
-  Screen(own.cels.size, own.seat, own.pace)
+  Screen(own.run().size, own.seat, own.pace)
 }
 
-pub fn own_frames(own: Sketch) -> List<Picture> { own.cels.map(cel => cel.picture()) }
+pub fn own_frames(own: Sketch) -> List<Picture> { own.run().map(at => own.cels[at].picture()) }
 
 pub fn film_screen(film: Film) -> Screen {
   claim never panics

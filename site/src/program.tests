@@ -120,3 +120,12 @@ test "her own frames are shown in the order that she put them in" {
   own.move(3, 1)
   expect own_frames(own).map(frame => frame[1].points[0].1) == [40, 162, 56, 102, 102, 56]
 }
+
+test "a loop that plays there and back has the wall that she'd get by drawing the whole run" {
+  var ticked = Sketch()
+  for _ in 0..each(1..=3) { ticked.remove(0) }
+  var by_hand = copy ticked
+  for cel in ticked.cels[1..ticked.cels.size - 1] { by_hand.insert(ticked.cels.size, cel) }
+  ticked.is_there_and_back = true
+  expect own_frames(ticked) == own_frames(by_hand) and own_screen(ticked) == own_screen(by_hand)
+}

@@ -44,6 +44,7 @@ pub type Sketch {
   pub readonly cels: List<Cel>,
   pub seat: Seat,
   pub pace: Pace,
+  pub is_there_and_back: Bool = false,
 }
   // However it's edited, a loop has a number of frames that a fence can be built for.
   claim fewest_frames <= @cels.size <= most_frames
@@ -51,20 +52,35 @@ pub type Sketch {
 pub Sketch is Json { is_saved = true }
 
 // Unlike a loop that an older page saved, one in a file must have a name.
-data LoopFile { name: Name, cels: List<Cel>, seat: Seat, pace: Pace }
+data LoopFile {
+  name: Name,
+  cels: List<Cel>,
+  seat: Seat,
+  pace: Pace,
+  is_there_and_back: Bool = false,
+}
+
 LoopFile is Json { is_saved = true }
 
 pub fn Sketch.file_text(self) -> Text {
   // A loop's file opens as exactly that loop.
   claim from_file(result) == self
 
-  json.encode(LoopFile { name: @name, cels: @cels, seat: @seat, pace: @pace })
+  json.encode(LoopFile {
+    name: @name,
+    cels: @cels,
+    seat: @seat,
+    pace: @pace,
+    is_there_and_back: @is_there_and_back,
+  })
 }
 
 // This is none for anything but a loop.
 pub fn from_file(text: Str) -> Sketch? {
-  LoopFile { name, cels, seat, pace } = json.decode_strict<LoopFile>(text) catch _ { return none }
-  if fewest_frames <= cels.size <= most_frames { Sketch { name, cels, seat, pace } } else { none }
+  file = json.decode_strict<LoopFile>(text) catch _ { return none }
+  LoopFile { name, cels, seat, pace, is_there_and_back } = take file
+  if not (fewest_frames <= cels.size <= most_frames) { return none }
+  Sketch { name, cels, seat, pace, is_there_and_back }
 }
 
 // Until she draws something, her wall has a bouncing ball.
@@ -89,6 +105,13 @@ fn ball(y: i16, squash: i16) -> Cel {
 }
 
 pub fn Sketch.is_blank(self) -> Bool { @cels.all(cel => cel.strokes.is_empty()) }
+
+// Which of her frames the wall plays, in order, before it starts over.
+pub fn Sketch.run(self) -> List<Int> {
+  count = @cels.size
+  length = if @is_there_and_back { 2 * count - 2 } else { count }
+  List.filled_by(length, step => if step < count { step } else { length - step })
+}
 
 pub fn Sketch.can_grow(self) -> Bool { @cels.size < most_frames }
 

@@ -12,6 +12,22 @@ test "frames are added, moved and removed where she says, within the limits" {
   expect ball_heights(sketch) == [2, 102, 56]
 }
 
+test "there and back doubles neither end, whatever the number of frames" {
+  (count, wanted) = each((3, "1232"), (4, "123432"), (5, "12345432"), (8, "12345678765432"))
+  var sketch = Sketch.blank("Wave")
+  sketch.remove(0)
+  while sketch.cels.size < count { sketch.insert(0, Cel {}) }
+  expect sketch.run().map(at => "{at + 1}").join("") == wanted[..count]
+  sketch.is_there_and_back = true
+  expect sketch.run().map(at => "{at + 1}").join("") == wanted
+}
+
+test "a loop or a file from before there was a tick is unticked" {
+  text = `{"name":"Rocket","cels":[{},{},{}],"seat":7000000,"pace":7000}`
+  expect json.try_decode<Sketch>(text)?.is_there_and_back == false
+  expect from_file(text)?.is_there_and_back == false
+}
+
 test "the eraser takes a stroke that it crosses, however fast, and leaves the rest" {
   var cel = ball(40, 0)
   cel.erase(Spot { x: 100, y: 100 }, Spot { x: 100, y: 174 })
@@ -80,11 +96,13 @@ test "any loop comes back from its file, and no part of that file is a loop" (
   cels: List<Cel>,
   millimeters: u16,
   pace: Pace,
+  is_there_and_back: Bool,
 ) {
   var sketch = Sketch.blank(name)
   for cel in cels { sketch.insert(0, cel) }
   sketch.seat = (5000 + Int(millimeters) % 5001) * 1000
   sketch.pace = pace
+  sketch.is_there_and_back = is_there_and_back
   text = sketch.file_text()
   expect from_file(text) == sketch
   for size in [0, text.size / 2, text.size - 1] { expect from_file(text.first_bytes(size)) is none }
