@@ -191,6 +191,7 @@ dialog p:where(:not([role="alert"])) { color: var(--faded) }
   .name { flex-basis: 12rem }
   .workbench { row-gap: 0.5rem }
   .tools { gap: 0.5rem }
+  .fence-order { gap: 0.25rem; padding-top: 0.5rem }
   .thumbnail .still { width: 4.2rem; height: 3rem }
 }
 

@@ -282,7 +282,7 @@ pub fn move_frame(from: Int, to: Int) {
   @chosen_frame = to
 }
 
-// The name, the seat and the pace are settings, which Undo leaves alone.
+// The name, the tick, the seat and the pace are settings, which Undo leaves alone.
 pub fn rename(name: Name) {
   if name == @drawing.name { return }
   var version = copy @drawing
@@ -290,10 +290,21 @@ pub fn rename(name: Name) {
   keep(version)
 }
 
+pub fn set_there_and_back(is_ticked: Bool) {
+  // The whole loop is saved, so this mustn't start from one that another tab has since drawn on.
+  id = @chosen
+  catch_up()
+  if @chosen != id { return }
+  var version = copy @drawing
+  version.is_there_and_back = is_ticked
+  keep(version)
+}
+
 pub fn order_fence(seat: Seat, pace: Pace) { save_with(@drawing, seat, pace) }
 
 fn save_with(take version: Sketch, seat: Seat, pace: Pace) {
   version.name = @drawing.name
+  version.is_there_and_back = @drawing.is_there_and_back
   version.seat = seat
   version.pace = pace
   keep(version)

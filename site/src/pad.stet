@@ -63,7 +63,8 @@ fn press_pointer(event: PointerEvent) {
 
 pub view Pad() {
   live count = easel.drawing.cels.size
-  live previous = easel.drawing.cels[(easel.frame - 1).floor_mod(@count)]
+  live run = easel.drawing.run()
+  live previous = easel.drawing.cels[@run[(easel.frame - 1).floor_mod(@run.size)]]
 
   <svg
     id="pad"

@@ -262,7 +262,7 @@ fn saved_file(tab: BrowserTab) -> Text {
 test "a file opens as the same loop in another browser, each time as a new one" {
   set_time_limit(180s)
   tab = open_studio()
-  for button in ["New loop", "Delete", "Blue"] { tab.click(button) }
+  for button in ["New loop", "Delete", "Blue", "There and back"] { tab.click(button) }
   draw_across(tab, 80)
   tab.type("Name", "Rocket")
   tab.type("Seen from", "5000000")
@@ -277,6 +277,7 @@ test "a file opens as the same loop in another browser, each time as a new one" 
     expect frames_and_strokes(friend) == (3, 1) and saved_file(friend) == rocket
     expect friend.attribute(css("#pad .current path"), "d") == "M20 80Q20 80 140 80L260 80"
     expect friend.texts(css(".fence-order .slider b")) == ["5.0 m", "14.0 km/h"]
+    expect friend.is_checked("There and back")
   }
 
   draw_across(friend, 120)

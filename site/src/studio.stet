@@ -93,13 +93,21 @@ view Workbench() {
   </div>
 }
 
-// She says where and how fast the loop should play, and sees the fence that's sized for that.
+// She says how, where and how fast the loop should play, and sees the fence that's sized for that.
 view FenceOrder() {
   live seat = easel.drawing.seat
   live pace = easel.drawing.pace
   live sized = own_screen(easel.drawing).fence
 
   <div class="fence-order">
+    <label>
+      <input
+        type="checkbox"
+        checked={easel.drawing.is_there_and_back}
+        on.change={easel.set_there_and_back(checked)}
+      />
+      "There and back"
+    </label>
     <Slider
       label="Seen from"
       reading={meters_text(@seat)}

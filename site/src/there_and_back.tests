@@ -1,0 +1,132 @@
+// The studio's There and back. What its wall plays is read back in scene/scene.tests.
+import test_tabs { BrowserTab, css }
+import ./helpers {
+  choose_loop, come_back, draw_across, frames_and_strokes, open_lane, open_studio, shelf_names,
+  store_loop, strokes_on_pad, three_green_dots,
+}
+import ./sketch { Sketch }
+
+with test_tabs
+
+const tick = "There and back"
+
+fn fence_sizes(tab: BrowserTab) -> Text { tab.texts(css(".fence-order p b")).join(", ") }
+
+test "a tick gives a new loop the fence for six frames, and isn't a step to undo" {
+  set_time_limit(120s)
+  tab = open_studio()
+  expect not tab.is_checked(tick)
+  tab.click("New loop")
+  expect not tab.is_checked(tick) and fence_sizes(tab) == "7.9 cm, 2.6 cm, 98.0 cm"
+  tab.click(tick)
+  expect tab.is_checked(tick) and fence_sizes(tab) == "8.8 cm, 1.8 cm, 61.6 cm"
+  expect frames_and_strokes(tab) == (4, 0) and tab.is_disabled("Undo")
+  tab.click(tick)
+  expect not tab.is_checked(tick) and fence_sizes(tab) == "7.9 cm, 2.6 cm, 98.0 cm"
+}
+
+test "a loop from before there was a tick can be ticked, and keeps its seat and pace" {
+  set_time_limit(120s)
+  tab = open_lane()
+  tab.store(:unsent, "sketch", three_green_dots)
+  come_back(tab)
+  expect not tab.is_checked(tick) and fence_sizes(tab) == "9.0 cm, 4.5 cm, 172.8 cm"
+  tab.click(tick)
+  expect fence_sizes(tab) == "10.1 cm, 3.4 cm, 126.0 cm" and frames_and_strokes(tab) == (3, 3)
+  expect tab.texts(css(".ticket:last-child small")) == ["9.0 m · 9.0 km/h"]
+}
+
+test "each frame shows faintly the one that plays before it" {
+  set_time_limit(120s)
+  tab = open_studio()
+  for control in ["New loop", tick, "Add frame"] { tab.click(control) }
+  expect fence_sizes(tab) == "9.1 cm, 1.3 cm, 44.8 cm"
+  for frame in 1..=5 {
+    tab.click("Frame {frame}")
+    draw_across(tab, F64(10 * frame))
+  }
+
+  for faint_frames in [[2, 1, 2, 3, 4], [5, 1, 2, 3, 4]] {
+    for at, faint in faint_frames {
+      tab.click("Frame {at + 1}")
+      expect tab.attribute(css("#pad .previous path"), "d")?.starts_with("M20 {faint}0Q") == true
+    }
+
+    tab.click(tick)
+  }
+}
+
+test "Undo, Redo, Start afresh and the sliders leave the tick alone" {
+  set_time_limit(120s)
+  tab = open_studio()
+  tab.click("New loop")
+  draw_across(tab, 80)
+  for control in [tick, "Undo"] { tab.click(control) }
+  expect strokes_on_pad(tab) == 0 and tab.is_checked(tick)
+  tab.click("Redo")
+  expect strokes_on_pad(tab) == 1 and tab.is_checked(tick)
+  for button in ["Start afresh", "Wipe them"] { tab.click(button) }
+  tab.type("Seen from", "8000000")
+  expect frames_and_strokes(tab) == (4, 0) and tab.is_checked(tick)
+
+  // Nor does unticking cost her what she could redo.
+  for control in ["Undo", "Undo", tick, "Redo"] { tab.click(control) }
+  expect strokes_on_pad(tab) == 1 and not tab.is_checked(tick)
+}
+
+test "each loop has its own tick, which outlasts a reload" {
+  set_time_limit(120s)
+  tab = open_studio()
+  for control in ["New loop", tick, "New loop"] { tab.click(control) }
+  expect not tab.is_checked(tick)
+  for _ in 0..2 {
+    ticks = ["Your loop", "Loop 2", "Loop 3"].map(name => {
+      choose_loop(tab, name)
+      tab.is_checked(tick)
+    })
+
+    expect ticks == [false, true, false]
+    come_back(tab)
+  }
+}
+
+test "Space ticks it, even in the middle of a stroke, and Ctrl+Z there undoes just the stroke" {
+  set_time_limit(120s)
+  tab = open_studio()
+  tab.resize(900, 800)
+  tab.finger_down(css("#pad"), 20, 20)
+  tab.press_in(tick, "space")
+  tab.finger_move(css("#pad"), 120, 20)
+  tab.finger_up()
+  expect tab.is_checked(tick) and frames_and_strokes(tab) == (6, 13)
+  tab.press_in(tick, "ctrl+z")
+  expect tab.is_checked(tick) and frames_and_strokes(tab) == (6, 12)
+}
+
+test "two tabs share a loop's tick, and each other's strokes" {
+  set_time_limit(120s)
+  (first, second) = (open_studio(), open_studio())
+  first.click(tick)
+  expect second.is_checked(tick)
+  draw_across(second, 80)
+  expect first.is_checked(tick)
+  first.click(tick)
+  expect not second.is_checked(tick) and frames_and_strokes(second) == (6, 13)
+}
+
+test "a tick doesn't write over drawings that this tab hasn't yet heard of" {
+  tab = open_studio()
+  tab.store(:unsent, "sketch", three_green_dots, is_heard: false)
+  tab.click(tick)
+  come_back(tab)
+  expect tab.is_checked(tick) and frames_and_strokes(tab) == (3, 3)
+}
+
+test "a tick for a loop that another tab has removed goes to no other" {
+  tab = open_studio()
+  store_loop(tab, 1, Sketch.blank("Rocket"))
+  choose_loop(tab, "Rocket")
+  tab.store(:unsent, "sketch/1", none, is_heard: false)
+  tab.click(tick)
+  expect shelf_names(tab) == ["Your loop"] and not tab.is_checked(tick)
+}
