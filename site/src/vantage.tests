@@ -7,11 +7,12 @@ import ./bicycle { Bicycle }
 import ./fence { Fence, Pace, Seat }
 import ./lane { Film }
 import ./picture { Picture, tint_of }
-import ./program { film_frames, film_screen, own_frames, own_screen }
+import ./program { film_frames, film_screen, own_screen }
 import ./sketch { Cel, Sketch, Spot, Stroke }
 import ./units { Distance, Eye, in_meters }
 
-// The six films, a drawn loop of each length, and a loop in which any ghost is plain to see.
+// The six films, a drawn loop of each length, the longer runs that There and back makes, and a loop
+// in which any ghost is plain to see.
 pub type Wall =
   | horse
   | dancer
@@ -25,6 +26,9 @@ pub type Wall =
   | loop_of_6
   | loop_of_7
   | loop_of_8
+  | run_of_10
+  | run_of_12
+  | run_of_14
   | black_lines
 
 // A drawn loop is the last on her shelf.
@@ -34,16 +38,22 @@ fn Wall.ticket(self) -> Text {
 }
 
 pub fn Wall.frames(self) -> List<Picture> {
-  Film.from_name(@name).map(film_frames) else own_frames(sketch_for(self))
+  if Film.from_name(@name) is some(film) { return film_frames(film) }
+  sketch = sketch_for(self)
+  drawn = sketch.cels.map(cel => cel.picture())
+  if sketch.is_there_and_back { drawn + drawn[1..drawn.size - 1].reversed() } else { drawn }
 }
 
-// These take in the four corners of what can be ordered.
+// These take in the four corners of what can be ordered, and the narrowest gap of all.
 pub table sketch_for(wall: Wall) -> Sketch {
   :loop_of_3   => falling_bar(3, 10_000_000, 4000)
   :loop_of_4   => falling_bar(4, 5_000_000, 4000)
   :loop_of_5   => falling_bar(5, 10_000_000, 14_000)
   :loop_of_7   => falling_bar(7, 8_200_000, 6789)
   :loop_of_8   => falling_bar(8, 5_000_000, 14_000)
+  :run_of_10   => ticked(falling_bar(6, 10_000_000, 4000))
+  :run_of_12   => ticked(falling_bar(7, 7_000_000, 7000))
+  :run_of_14   => ticked(falling_bar(8, 5_000_000, 12_500))
   :black_lines => black_lines()
   else         => Sketch()
 }
@@ -60,6 +70,11 @@ fn falling_bar(frames: Int, seat: Seat, pace: Pace) -> Sketch {
 
   sketch.seat = seat
   sketch.pace = pace
+  sketch
+}
+
+fn ticked(take sketch: Sketch) -> Sketch {
+  sketch.is_there_and_back = true
   sketch
 }
 

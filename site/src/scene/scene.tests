@@ -14,6 +14,15 @@ const phone = (390, 800)
 const sideways_phone = (844, 390)
 const small_window = (900, 620)
 
+// A long run's strips are too thin to read one by one on a laptop. The first of these windows still
+// has room for two whole pictures, and in the second even the narrowest gap is two pixels wide.
+const monitor = (1600, 1150)
+const tall_monitor = (1600, 1400)
+
+fn window_for(wall: Wall, larger: (Int, Int) = tall_monitor) -> (Int, Int) {
+  if wall.fence().frames > 8 { larger } else { laptop }
+}
+
 // These are heights in a picture, which is 200 high.
 const heights = List.filled_by(10, i => F64(i) * 20 + 3)
 
@@ -28,7 +37,7 @@ test "every wall has its own film's drawings and tints, a frame to a strip, in o
   set_time_limit(300s)
   wall = Wall.all[each(0..Wall.all.size)]
   frames = wall.frames()
-  at = stand_before(ride_out(wall, wall.fence().seat), wall, laptop)
+  at = stand_before(ride_out(wall, wall.fence().seat), wall, window_for(wall, larger: monitor))
   at.tab.click("Hide fences")
 
   // Every eleventh strip of two pictures comes round to each frame, whatever their number.
@@ -48,7 +57,7 @@ test "every wall has its own film's drawings and tints, a frame to a strip, in o
 test "from its seat, every wall shows one frame through gaps that are one strip wide" {
   set_time_limit(300s)
   wall = Wall.all[each(0..Wall.all.size)]
-  at = stand_before(ride_out(wall, wall.fence().seat), wall, laptop)
+  at = stand_before(ride_out(wall, wall.fence().seat), wall, window_for(wall))
   expect frames_in_sight(at) == 1
   expect_picture(at, wall.frames())
   expect_pickets(at)
@@ -136,8 +145,9 @@ test "from any distance, on the very brink of a cut, each gap shows its own stri
     (Wall.juggler, 8_000_000),
     (Wall.loop_of_3, 10_000_000),
     (Wall.loop_of_8, 5_000_000),
+    (Wall.run_of_14, 5_000_000),
   )
-  var at = stand_before(ride_out(wall, distance), wall, laptop)
+  var at = stand_before(ride_out(wall, distance), wall, window_for(wall))
   for edge in [0.0, 1.0] {
     hop = hops.min_by(it => (place_in_strip(at, it.length) - edge).abs()) else panic("no hops")
     at.ride(hop)
