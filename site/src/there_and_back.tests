@@ -1,10 +1,12 @@
-// The studio's There and back. What its wall plays is read back in scene/scene.tests.
-import test_tabs { BrowserTab, css }
+// There and back, from the tick in the studio to what the wall plays.
+import test_tabs { BoundingBox, BrowserTab, css, wait }
+import ./fence { Fence }
 import ./helpers {
   choose_loop, come_back, draw_across, frames_and_strokes, open_lane, open_studio, shelf_names,
   store_loop, strokes_on_pad, three_green_dots,
 }
 import ./sketch { Sketch }
+import ./vantage { Vantage }
 
 with test_tabs
 
@@ -129,4 +131,98 @@ test "a tick for a loop that another tab has removed goes to no other" {
   tab.store(:unsent, "sketch/1", none, is_heard: false)
   tab.click(tick)
   expect shelf_names(tab) == ["Your loop"] and not tab.is_checked(tick)
+}
+
+// Each frame's line is lower than the last.
+fn line_height(frame: Int) -> F64 { F64(22 * frame) }
+
+fn draw_falling_line(tab: BrowserTab, frames: Int) {
+  tab.click("Thick")
+  for frame in 1..=frames {
+    tab.click("Frame {frame}")
+    draw_across(tab, line_height(frame))
+  }
+}
+
+// This gives her time to reach the seat. It's only good for finding a row, since she rides on.
+fn ride_past(tab: BrowserTab, fence: Fence) -> Vantage {
+  tab.click("Ride past it")
+  wait(4s)
+  expect tab.is_visible("That's it. Enjoy the show!")
+  BoundingBox { width, height, .. } = tab.bounding_box(css("#lane"))
+  Vantage { tab, fence, along: 0, distance: F64(fence.seat) / 1e6, width, height, density: 1 }
+}
+
+// The frame whose line she sees, and a star if there's a red dot below it.
+fn sight(at: Vantage) -> Text {
+  // Wherever the pictures are, a line crosses one of these places.
+  places = [280.0, 350.0, 420.0]
+  lines = [1, 2, 3, 4, 5, 6, 7, 8].filter(frame => {
+    places.any(x => at.pixel(x, at.row(line_height(frame))).r < 70)
+  })
+
+  across = List.filled_by(16, i => at.pixel(F64(230 + 16 * i), at.row(165)))
+  has_dot = across.any(color => color.r > 110 and color.g < 50)
+  lines.map(frame => "{frame}").join("+") + if has_dot { "*" } else { "" }
+}
+
+// What she sees in one run, from frame 1 until it comes round again. A film has under ten frames a
+// second, so none is missed.
+fn one_run(at: Vantage) -> Text {
+  var seen = List<Text>()
+  for _ in 0..3 * at.fence.frames {
+    now = sight(at)
+    if seen.last() != now and (now == "1" or not seen.is_empty()) { seen.push(now) }
+    if seen.size > 1 and now == "1" { break }
+    wait(100ms)
+  }
+
+  seen.join(" ")
+}
+
+test "four frames play there and back, freeze when she stops, and show a change both ways" {
+  set_time_limit(300s)
+  tab = open_studio()
+  tab.click("New loop")
+  draw_falling_line(tab, 4)
+  tab.click(tick)
+  fence = Fence(6, 7_000_000, 7000)
+  at = ride_past(tab, fence)
+  for _ in 0..2 { expect one_run(at) == "1 2 3 4 3 2 1" }
+  tab.click("Stop")
+  wait(1s)
+  frozen = sight(at)
+  for _ in 0..6 {
+    wait(100ms)
+    expect sight(at) == frozen
+  }
+
+  for button in ["Draw a loop", "Frame 2", "Red"] { tab.click(button) }
+  tab.point_at(css("#pad"), 140, 165)
+  tab.pointer_down()
+  tab.pointer_up()
+  expect one_run(ride_past(tab, fence)) == "1 2* 3 4 3 2* 1"
+
+  for control in ["Draw a loop", tick] { tab.click(control) }
+  expect one_run(ride_past(tab, Fence(4, 7_000_000, 7000))) == "1 2* 3 4 1"
+}
+
+test "an old loop of three frames plays there and back" {
+  set_time_limit(300s)
+  tab = open_lane()
+  tab.store(:unsent, "sketch", three_green_dots)
+  come_back(tab)
+  draw_falling_line(tab, 3)
+  tab.click(tick)
+  expect one_run(ride_past(tab, Fence(4, 9_000_000, 9000))) == "1 2 3 2 1"
+}
+
+test "frames that she adds to a ticked loop join its run, up to all eight" {
+  set_time_limit(300s)
+  (frames, wanted) = each((5, "1 2 3 4 5 4 3 2 1"), (8, "1 2 3 4 5 6 7 8 7 6 5 4 3 2 1"))
+  tab = open_studio()
+  for control in ["New loop", tick] { tab.click(control) }
+  for _ in 4..frames { tab.click("Add frame") }
+  draw_falling_line(tab, frames)
+  expect one_run(ride_past(tab, Fence(2 * frames - 2, 7_000_000, 7000))) == wanted
 }
