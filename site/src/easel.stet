@@ -294,10 +294,7 @@ pub fn set_there_and_back(is_ticked: Bool) {
   // The whole loop is saved, so this mustn't start from one that another tab has since drawn on.
   id = @chosen
   catch_up()
-  if @chosen != id { return }
-  var version = copy @drawing
-  version.is_there_and_back = is_ticked
-  keep(version)
+  @kept.set_there_and_back(id, is_ticked)
 }
 
 pub fn order_fence(seat: Seat, pace: Pace) { save_with(@drawing, seat, pace) }

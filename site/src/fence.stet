@@ -1,5 +1,7 @@
 // The geometry of a fence and the wall behind it. Both are measured from where the wall starts.
-import ./strips { FrameCount, columns, frame_after, frame_of, frames_are_in_order, frames_repeat }
+import ./strips {
+  FrameCount, columns, frame_after, frame_of, frames_are_in_order, frames_repeat, most_frames,
+}
 import ./units { Distance, Eye, Speed, km_per_hour, meter, millimeter }
 
 // A fence is built to show this many frames a second, at its film's own speed.
@@ -39,16 +41,29 @@ pub fn Fence.new(frames: FrameCount, seat: Seat, pace: Pace) -> Fence {
   claim result.frames == frames and result.seat == seat
   claim result.is_built_for(pace)
   claim 3900 * millimeter <= result.picture_width() <= 14_200 * millimeter
-  claim if frames <= 8 { 4 * meter <= result.picture_width() }
+
+  // A film or an unticked loop always gets the usual rounding.
+  claim if frames <= 8 {
+    result == rounded_fence(frames, seat, pace, 250) and 4 * meter <= result.picture_width()
+  }
 
   usual = rounded_fence(frames, seat, pace, usual_parts)
-  if slowest_rate <= usual.frames_an_hour(pace, seat) < fastest_rate { return usual }
+  if frames <= most_frames or slowest_rate <= usual.frames_an_hour(pace, seat) < fastest_rate {
+    return usual
+  }
 
   // A long run's wall can stand so few parts behind its fence that rounding spoils the rate.
   rounded_fence(frames, seat, pace, 2 * usual_parts)
 }
 
 fn rounded_fence(frames: FrameCount, seat: Seat, pace: Pace, parts: Int) -> Fence {
+  proved require parts == usual_parts or parts == 2 * usual_parts
+  claim never panics
+  claim result.frames == frames and result.seat == seat
+  claim 3900 * millimeter <= result.picture_width() <= 14_200 * millimeter
+  claim if frames <= 8 and parts == usual_parts { 4 * meter <= result.picture_width() }
+  claim if frames <= 8 or parts != usual_parts { result.is_built_for(pace) }
+
   // Pickets are spaced at 1.5% of the seat's distance, so all pictures look about the same size.
   grain = seat * 15 / 1000 / parts / frames
   gap = grain * parts
@@ -56,6 +71,10 @@ fn rounded_fence(frames: FrameCount, seat: Seat, pace: Pace, parts: Int) -> Fenc
   // By similar triangles, the rider passes gap * (seat + setback) / setback in each frame.
   stride = pace * meter / 3600 / film_rate
   depth = rounded_quotient(gap * parts, stride - gap)
+  if frames <= 8 or parts != usual_parts {
+    proof rounding_keeps_the_rate(gap, parts, pace, stride, depth)
+  }
+
   prove seat == seat / parts * parts
   Fence { frames, seat, gap, strip: grain * (parts + depth), setback: seat / parts * depth }
 }
@@ -166,15 +185,16 @@ pub proof fn film_keeps_pace(fence: Fence, eye: Eye, later: Eye, point: Int) {
 }
 
 // Rounding matters most to the shallowest fence, which has the narrowest gap and the fastest pace.
-proof fn rounding_keeps_the_rate(gap: Int, pace: Pace, stride: Int, depth: Int) {
-  require 9250 <= gap <= 50_000 and stride == pace * meter / 3600 / film_rate
-  require depth == (gap * usual_parts + (stride - gap) / 2) / (stride - gap)
+proof fn rounding_keeps_the_rate(gap: Int, parts: Int, pace: Pace, stride: Int, depth: Int) {
+  require (parts == 250 and 9250 <= gap) or (parts == 500 and 5000 <= gap)
+  require gap <= 50_000 and stride == pace * meter / 3600 / film_rate
+  require depth == (gap * parts + (stride - gap) / 2) / (stride - gap)
 
-  spec scale = 3600 * gap * (usual_parts + depth)
+  spec scale = 3600 * gap * (parts + depth)
   claim 81 * scale <= 10 * pace * meter * depth <= 98 * scale
 
-  spec error = depth * (stride - gap) - gap * usual_parts
-  if depth <= 5 { prove error <= 0 } else { prove 11 * error <= gap * usual_parts }
+  spec error = depth * (stride - gap) - gap * parts
+  if depth <= 5 { prove error <= 0 } else { prove 11 * error <= gap * parts }
 }
 
 proof fn quotient_shifts(amount: Int, times: Int, divisor: Int) {

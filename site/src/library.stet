@@ -106,6 +106,24 @@ pub fn Library.save(edit self, id: Int, take sketch: Sketch) {
   @save_the_rest()
 }
 
+pub fn Library.set_there_and_back(edit self, id: Int, is_ticked: Bool) {
+  // No drawing is added, lost or changed. Only this loop's tick is, if it's still on the shelf.
+  claim @shelf.loops.size == old @shelf.loops.size
+  claim every place, was in old @shelf.loops {
+    spec now = @shelf.loops[place].sketch
+    @shelf.loops[place].id == was.id
+      and now.cels == was.sketch.cels
+      and (now.name, now.seat, now.pace) == (was.sketch.name, was.sketch.seat, was.sketch.pace)
+      and now.is_there_and_back
+        == if was.id == id { is_ticked } else { was.sketch.is_there_and_back }
+  }
+
+  if not @shelf.has(id) { return }
+  var sketch = copy @shelf.nearest(id).sketch
+  sketch.is_there_and_back = is_ticked
+  @save(id, sketch)
+}
+
 pub fn Library.remove(edit self, id: Int) {
   claim every entry in old @shelf.loops { entry.id == id or @shelf.loops.has(entry) }
 

@@ -59,7 +59,7 @@ pub proof fn each_loop_has_its_wall(shelf: Shelf, place: Int, wall: Int) {
   claim is_its_wall == (wall.floor_mod(6 + shelf.loops.size) == 6 + place)
   claim if is_its_wall {
     screen_on(wall, shelf) == own_screen(entry.sketch)
-      and frames_on(wall, shelf) == own_frames(entry.sketch)
+      and identical(frames_on(wall, shelf), own_frames(entry.sketch))
   }
 }
 
@@ -80,7 +80,19 @@ pub fn own_screen(own: Sketch) -> Screen {
   Screen(own.run().size, own.seat, own.pace)
 }
 
-pub fn own_frames(own: Sketch) -> List<Picture> { own.run().map(at => own.cels[at].picture()) }
+pub fn own_frames(own: Sketch) -> List<Picture> {
+  // Her wall has her drawings in order, and if it's ticked, then those between the ends in reverse.
+  spec count = own.cels.size
+  claim result.size == own_screen(own).fence.frames
+  claim every at in 0..count { identical(result[at], own.cels[at].picture()) }
+  claim if own.is_there_and_back {
+    every back in 1..count - 1 {
+      identical(result[count - 1 + back], own.cels[count - 1 - back].picture())
+    }
+  }
+
+  own.run().map(at => own.cels[at].picture())
+}
 
 pub fn film_screen(film: Film) -> Screen {
   claim never panics

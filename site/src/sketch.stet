@@ -108,6 +108,18 @@ pub fn Sketch.is_blank(self) -> Bool { @cels.all(cel => cel.strokes.is_empty()) 
 
 // Which of her frames the wall plays, in order, before it starts over.
 pub fn Sketch.run(self) -> List<Int> {
+  // It begins with all that she drew, in her order, and unless it's ticked that's the whole run.
+  claim result.size == if @is_there_and_back { 2 * @cels.size - 2 } else { @cels.size }
+  claim every at in 0..@cels.size { result[at] == at }
+  claim every at in result { 0 <= at < @cels.size }
+
+  // Ticked, it never jerks or lingers. Each frame is next to the one before, even as it starts
+  // over.
+  claim if @is_there_and_back {
+    result[result.size - 1] == 1
+      and every step in 1..result.size { (result[step] - result[step - 1]).abs() == 1 }
+  }
+
   count = @cels.size
   length = if @is_there_and_back { 2 * count - 2 } else { count }
   List.filled_by(length, step => if step < count { step } else { length - step })
