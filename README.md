@@ -27,7 +27,8 @@ It's written in Stet, whose pages are experimental, and has only been tried in C
 
 A fence's *seat* is the distance from which its picture resolves, and its *pace* is the speed that it's
 built for. The proofs are mostly about the geometry and the bicycle, and none reaches the canvas.
-Where the tests read *every wall*, that's the six films and a drawn loop of each length, in Chromium.
+Where the tests read *every wall*, that's the six films, a drawn loop of each length, and runs of 10, 12
+and 14 frames there and back, in Chromium.
 
 **Every strip belongs to exactly one frame, and frames repeat in order along the wall.**
 - Proved: each strip has one of the loop's frames, neighbors have consecutive frames, and the order repeats.
@@ -35,8 +36,8 @@ Where the tests read *every wall*, that's the six films and a drawn loop of each
   film's drawings run forward, so that the horse's hooves push back and the dolphins leap nose first.
 
 **Each fence is sized so that its picture resolves from somewhere on the lane.**
-- Proved: a fence can be built for each film and for any loop that can be saved, even between the
-  sliders' steps. Its wall fits its plot, and has at least 40 m of fence to watch from. At its seat and
+- Proved: a fence can be built for each film and for any loop that can be saved, ticked or not, even
+  between the sliders' steps. Its wall fits its plot, and has at least 40 m of fence to watch from. At its seat and
   pace, 8.1 to 9.8 frames go by in a second.
 - Proved, for all those fences: the seat is on the lane, and is the one that was asked for. From there a
   gap is exactly one strip wide, a picket covers the other frames' strips, and the middle of every gap
@@ -58,7 +59,8 @@ Where the tests read *every wall*, that's the six films and a drawn loop of each
 - Only tested, from the start of each fence: that on every wall, the canvas has gaps of the right width
   that show what a traced ray meets; and that the picture looks the same, with no bands, on a phone held
   either way and on a coarse canvas. That frames follow in order as you ride is read from the horse and
-  from one drawn loop. These tests read the canvas's own pixels, before the browser scales them.
+  from a few drawn loops. These tests read the canvas's own pixels, before the browser scales them, and
+  use a larger window to read single strips and gaps of a run that's longer than eight frames.
 
 **All animation comes from perspective, so stopping the bicycle freezes it.**
 - Proved: with the brake on or the speed set to 0, the bicycle loses at least 8 km/h in each second until
@@ -80,7 +82,8 @@ Where the tests read *every wall*, that's the six films and a drawn loop of each
   loop's text is spoiled.
 
 **A loop that you save to a file opens as exactly the same loop, in any visitor's browser.**
-- Proved: the text that's written for any loop reads back as that loop, with its name, frames, seat and pace.
+- Proved: the text that's written for any loop reads back as that loop, with its name, frames, seat, pace
+  and tick.
 - Only tested: the download, choosing the file, and that other files are refused.
 
 **Whatever is on your shelf, each loop has exactly one wall on each lap, and plays there from its own seat.**
@@ -88,6 +91,18 @@ Where the tests read *every wall*, that's the six films and a drawn loop of each
   given the loop's frames, and a fence for its seat and pace, to which the proofs above apply.
 - Only tested: that you ride past the walls in that order, that the canvas paints each in its place,
   and that adding or removing a loop leaves you where you were.
+
+**Ticking or unticking There and back never adds, loses or changes a drawing.**
+- Proved: saving a tick changes that loop's tick, and nothing else on the shelf, even if the storage is full.
+- Only tested: that the checkbox ticks the chosen loop; that it keeps a stroke that's under way, and what
+  another tab has just drawn; that the tick outlasts a reload; and that Undo, Redo and Start afresh leave it alone.
+
+**A ticked loop plays there and back, and one that isn't ticked plays as it always has.**
+- Proved: an unticked loop's wall is given just its frames, in order, and a fence for that many with the
+  usual rounding. That this rounding gives the sizes that it always did is only tested.
+- Proved: a ticked loop's wall is given its frames in order, then those between the ends in reverse, and
+  a fence for that whole run. Each frame is next to the one that played before it, even as it starts over.
+- Only tested: that the canvas plays that run, the sizes in the studio's sentence, and which frame shows faintly.
 
 It's also proved that a loop always has three to eight frames, and that redrawing, adding, deleting
 or moving a frame leaves the others as they were, in order. So is that Start afresh only wipes after a yes,
