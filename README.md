@@ -26,9 +26,15 @@ It's written in Stet, whose pages are experimental, and has only been tried in C
 ## The rules
 
 A fence's *seat* is the distance from which its picture resolves, and its *pace* is the speed that it's
-built for. The proofs are mostly about the geometry and the bicycle, and none reaches the canvas.
-Where the tests read *every wall*, that's the six films, a drawn loop of each length, and runs of 10, 12
-and 14 frames there and back, in Chromium.
+built for. The *usher* gives the advice under the view, and the *gauge* beside it shows the frame in each gap.
+A loop is *ticked* when There and back is on, and its *run* is the frames that its wall plays before starting over.
+
+The proofs stop short in two places, for all the rules below:
+- **None reaches the canvas.** What's painted is only tested, in Chromium. There, *every wall* means the
+  six films, a drawn loop of each length, and runs of 10, 12 and 14 frames.
+- **Those about your loops cover the shelf that one tab holds.** What another tab or your next visit finds is
+  only tested, with two tabs, a crash and a spoiled save. It has a known bug: after a failed save, a tab's
+  next change to that loop, even a tick, erases what other tabs have drawn on it since (see REVIEWS.md).
 
 **Every strip belongs to exactly one frame, and frames repeat in order along the wall.**
 - Proved: each strip has one of the loop's frames, neighbors have consecutive frames, and the order repeats.
@@ -42,10 +48,10 @@ and 14 frames there and back, in Chromium.
 - Proved, for all those fences: the seat is on the lane, and is the one that was asked for. From there a
   gap is exactly one strip wide, a picket covers the other frames' strips, and the middle of every gap
   shows the same frame, wherever along the wall you are.
-- Proved: from any distance, the strip that's picked for a gap holds the frame that a line of sight
-  through its middle meets, and one is picked whenever that line meets the wall's pictures.
-- Only tested: that the canvas paints that strip alone, as the gauge says, even on the brink of a cut
-  and at a wall's end.
+- Proved: from any distance, a gap that looks onto the wall's pictures is given one strip to show. That
+  strip has the frame that a line of sight through the gap's middle meets.
+- Only tested: working out where that line meets the wall; and that the canvas paints that strip alone,
+  as the gauge says, even just as the frame changes and at a wall's end.
 - Proved: a short move forward shows the same frame in a gap, or the next one once a strip has passed.
   Strips pass a gap in proportion to the ground that you cover. A film that races can still seem to run
   backward on a screen that can't keep up with it.
@@ -73,13 +79,12 @@ and 14 frames there and back, in Chromium.
   GPU, edges are smoothed a little differently from then on.
 
 **Nothing that you do to one loop changes another, and a loop only leaves your shelf after your yes.**
-- Proved: the shelf is never empty. Saving or removing a loop leaves the others on it as they were, even
-  if the storage is full. A new loop's id is no other's and puts it last, and none is given with six loops.
-- Proved, for the whole page: a loop is only taken off the shelf after a yes, or once it's found to be
-  gone from the storage, as when you've said yes in another tab.
-- Only tested: that the question names the loop that goes, and that each control, stroke and Undo acts
-  on its own loop. So is what's read back from the storage, with two tabs, after a crash, or when one
-  loop's text is spoiled.
+- Proved: the shelf is never empty. Saving or removing a loop leaves the others on it as they were.
+  The place that's found for a new loop is at the end, and a shelf of six has none.
+- Proved, for the whole page: a loop is only removed after a yes, or once it's found to be gone from the
+  browser's storage. That happens when you say yes in another tab, and also when the site's data is cleared.
+- Only tested: telling that a loop has gone; that the question names the loop that goes; and that each
+  control, stroke and Undo acts on its own loop.
 
 **A loop that you save to a file opens as exactly the same loop, in any visitor's browser.**
 - Proved: the text that's written for any loop reads back as that loop, with its name, frames, seat, pace
@@ -89,29 +94,34 @@ and 14 frames there and back, in Chromium.
 **Whatever is on your shelf, each loop has exactly one wall on each lap, and plays there from its own seat.**
 - Proved: on every lap a loop has just one wall, in the shelf's order after the six films. That wall is
   given the loop's frames, and a fence for its seat and pace, to which the proofs above apply.
-- Only tested: that you ride past the walls in that order, that the canvas paints each in its place,
-  and that adding or removing a loop leaves you where you were.
+- Only tested: that you ride past the walls in that order; that the canvas paints each in its place, with
+  your latest strokes; and that adding or removing a loop leaves you where you were.
 
 **Ticking or unticking There and back never adds, loses or changes a drawing.**
-- Proved: saving a tick changes that loop's tick, and nothing else on the shelf, even if the storage is full.
-- Only tested: that the checkbox ticks the chosen loop; that it keeps a stroke that's under way, and what
-  another tab has just drawn; that the tick outlasts a reload; and that Undo, Redo and Start afresh leave it alone.
+- Proved: saving a tick changes that loop's tick, and nothing else on this tab's shelf.
+- Only tested: that the checkbox ticks the chosen loop; that it keeps a stroke that's under way in this tab;
+  that it keeps what another tab has just saved, apart from the bug above; and that a reload, Undo, Redo
+  and Start afresh leave the tick alone.
 
 **A ticked loop plays there and back, and one that isn't ticked plays as it always has.**
-- Proved: an unticked loop's wall is given just its frames, in order, and a fence for that many with the
-  usual rounding. That this rounding gives the sizes that it always did is only tested.
+- Proved: an unticked loop's wall is given just its frames, in order, and a fence for that many.
+  That the fence has the sizes that it always had is only tested.
 - Proved: a ticked loop's wall is given its frames in order, then those between the ends in reverse, and
   a fence for that whole run. Each frame is next to the one that played before it, even as it starts over.
 - Only tested: that the canvas plays that run, the sizes in the studio's sentence, and which frame shows faintly.
 
-It's also proved that a loop always has three to eight frames, and that redrawing, adding, deleting
-or moving a frame leaves the others as they were, in order. So is that Start afresh only wipes after a yes,
-or after finding the loop blank. Telling that it's blank is only tested, as are which frame a control acts
-on, the other controls, the names, the layout, the tickets, drawing, erasing, Undo and saving.
+**Editing one frame leaves the others alone, and Start afresh asks before it wipes a drawing.**
+- Proved: a loop always has three to eight frames. Redrawing, adding, deleting or moving a frame leaves
+  the others as they were, in order.
+- Proved: Start afresh only wipes after a yes, or after finding the loop blank.
+- Only tested: telling that a loop is blank, and which frame a control acts on.
 
-Checked at run time: a saved loop's name, frame count, seat and pace, as it's read. One that's out of range
-counts as unreadable. Only building a fence is proved never to panic. The other proofs are
-about calls that return.
+Drawing, erasing, Undo, the other controls, the names, the layout and the tickets are only tested.
+A saved loop's name, frame count, seat and pace are checked each time that it's read, and if one is out
+of range, the loop counts as unreadable.
+
+Only building a fence is proved never to stop with an error. The other proofs say what's true when the
+code runs to its end.
 
 ## Choices
 
