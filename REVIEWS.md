@@ -23,7 +23,7 @@ I didn't try another browser, a real phone, or a restart of the graphics.
      B's frames now have 1, 4, 3 and 3 strokes, all saved.
   4. Seconds later, in A, which still shows 2, 0, 0 and 0 strokes, tick There and back.
 - Right answer: B's ten strokes are kept. README.md says that a tick "never adds, loses or changes a
-  drawing", and that what's saved is kept.
+  drawing".
 - What it did: both tabs have 2, 0, 0 and 0 strokes, and so does a reload. Nothing warns her, and A's
   notice goes away. B's Undo is disabled, and A's doesn't bring them back. Moving Seen from, or typing
   in Name, at step 4 erases them too.
@@ -33,8 +33,8 @@ I didn't try another browser, a real phone, or a restart of the graphics.
 - Right answer: README.md says that on a phone held sideways, Stop, the sliders, the advice and Show me
   are all in sight.
 - What it did: the title's buttons take two rows, the bottom of the window cuts through Stop and the
-  sliders, and the advice and Show me are below it. The seven sizes that I tried from 640 by 360 to
-  932 by 430 are fine.
+  sliders, and the advice and Show me are below it. The eight wider phones that I tried, from 640 to
+  932 pixels, are fine.
 
 **3. A drag that's under way rides on behind the studio.**
 - Input: hold the mouse or a finger on the view, press Enter on Draw a loop, and move 60 pixels right.
