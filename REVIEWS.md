@@ -1,5 +1,52 @@
 # Reviews
 
+## 2027-01-08, a second look, at 3ab02ae
+
+The code is as it was for the review below, so its bugs still stand. I drove the released site in headless
+Chromium, where that review hadn't looked, and tried:
+- double clicks and double taps on both questions and their answers, at nine window sizes;
+- a restart of the graphics while drawing, opening a file, closing the studio and riding, with ticked loops;
+- the screen's own pixels, for bands, at 11 sizes and densities, with runs of 4 and 14 and a coarse canvas;
+- a browser killed 0 to 1 second after a stroke, with removals just before, and reopened in one tab or three;
+- blocked storage, a spoiled loop, two windows that each punch a ticket, high contrast, and larger text;
+- moving frames by key, mouse and finger, with Escape, Delete or Redo in the middle; Ctrl+Z in Name and in
+  a question; an input method; and the time to draw, erase and ride with a loop of 120,000 points.
+
+I didn't try another browser, a real phone or a screen reader.
+
+### Bugs, worst first
+
+**1. A double click on Remove it draws on another loop, or erases from it.**
+- Input: on a first visit at 1280 by 800, press Draw a loop, New loop and Remove loop. Double-click the left
+  half of Remove it, with 150 ms between the clicks. A double tap at 390 by 800 does the same.
+- Right answer: Loop 2 goes, and Your loop is as it was. README.md says "Nothing that you do to one loop
+  changes another".
+- What it did: the second click put a black dot on frame 1 of Your loop, and saved it. With Eraser chosen, and
+  a stroke of Your loop under the button, it erased that whole stroke and saved that. Undo takes it back, but
+  only until a reload. A double click on Keep it or Wipe them leaves a dot on the chosen loop too.
+
+**2. In high contrast, the paints have no colors.**
+- Input: open the studio with forced colors on, as Windows' contrast themes have them. I emulated
+  `forced-colors: active`, both dark and light.
+- Right answer: she can tell the seven paints apart, since the pad still draws in their colors.
+- What it did: every paint but the chosen one is the same empty ring, with no name in sight.
+
+**3. A far wall is painted in front of a nearer fence.**
+- Input: at 1366 by 650, have a loop of four frames for 5.0 m and 11.5 km/h, and next on the shelf one of three
+  frames for 10.0 m and 4.0 km/h. Ride past the first at its seat, until about 7 m of its wall are left.
+- Right answer: the second loop's wall stands 6.8 m behind the fences, so the first loop's fence and wall hide it.
+- What it did: at the right edge of the view, the second wall's bricks and bare stripes cover the pickets and
+  the picture, under "That's it. Enjoy the show!" It's slight: a few dozen pixels, for about a second.
+
+### For the owner to decide
+
+- **Should Save to file save the ball for a loop that can't be read?** With one word spoiled in the saved text
+  of loop A, it downloads A.json, which holds the bouncing ball. Remove loop then erases the only copy of her
+  strokes, though README.md says that the unreadable text stays in storage. The studio does say that the
+  loop couldn't be read, but she could take that file for a backup.
+- **Should Undo stop at 100 steps?** Delete a frame, which doesn't ask, and draw 101 dots. Undo then can't bring
+  the frame back. Neither README.md nor the page gives that limit.
+
 ## 2027-01-08, at 46ceb91
 
 I drove the released site in headless Chromium, with real pointer and key events, and tried:
