@@ -1,8 +1,9 @@
 #!/usr/bin/env python3
 """Whatever she's doing as the browser's graphics restart, the view and every wall come back."""
+import itertools
 import time
 
-from support.gpu import expect_view, expect_walls, is_nearly, open_lane, picture_of
+from support.gpu import expect_view, expect_walls, is_nearly, is_same, open_lane, picture_of
 from support.gpu import resize, restart_graphics, stand_at
 
 with open_lane("--disable-gpu-process-crash-limit") as browser:
@@ -13,7 +14,7 @@ with open_lane("--disable-gpu-process-crash-limit") as browser:
     browser.draw_dot()
     browser.click("Close")
     walls = [picture_of(browser, wall) for wall in range(8)]
-    assert len(set(map(bytes, [with_ball, *walls]))) == 9
+    assert not any(is_same(*pair) for pair in itertools.combinations([with_ball, *walls], 2))
 
     # She's standing, and touches nothing.
     restart_graphics(browser)

@@ -37,11 +37,21 @@ def restart_graphics(browser):
     browser.expect_count("#lane[data-lost]", 1)
 
 
-def expect_view(browser, wanted, is_alike=lambda seen, wanted: seen == wanted):
+def is_same(seen, wanted):
+    """Chromium rounds an edge's color differently, by 1 in 255, if it's painted twice in a frame."""
+    return all(abs(a - b) <= 1 for a, b in zip(seen, wanted, strict=True))
+
+
+def expect_view(browser, wanted, is_alike=is_same):
     deadline = time.monotonic() + 60
     while not is_alike(seen := browser.picture("#lane"), wanted):
-        wrong = sum(a != b for a, b in zip(seen, wanted)) / len(wanted)
-        assert time.monotonic() < deadline, f"{wrong:.1%} of the view isn't as it was"
+        assert time.monotonic() < deadline, describe_change(seen, wanted)
+
+
+def describe_change(seen, wanted):
+    changes = [abs(a - b) for a, b in zip(seen, wanted) if a != b]
+    share = len(changes) / len(wanted)
+    return f"{share:.2%} of the view isn't as it was, by up to {max(changes)} in 255"
 
 
 def stand_at(browser, wall):
