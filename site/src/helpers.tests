@@ -52,6 +52,17 @@ pub fn come_back(tab: BrowserTab) {
   tab.click("Draw a loop")
 }
 
+pub fn saved_file(tab: BrowserTab) -> Text {
+  tab.click("Save to file")
+  (tab.downloads().last() else panic("nothing was downloaded")).text()
+}
+
+pub fn draw_dot(tab: BrowserTab) {
+  tab.point_at(css("#pad"), 20, 20)
+  tab.pointer_down()
+  tab.pointer_up()
+}
+
 const green_dot = `{"strokes":[{"paint":"green","brush":"thin","spots":[{"x":9,"y":9}]}]}`
 
 // This is how a loop was saved before there was a shelf.

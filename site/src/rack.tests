@@ -1,7 +1,7 @@
 import test_tabs { BrowserTab, TabStorageArea, css, role }
 import ./helpers {
   choose_loop, chosen_loop, come_back, draw_across, frames_and_strokes, her_wall, open_lane,
-  open_studio, shelf_names, store_loop, strokes_on_pad, three_green_dots,
+  open_studio, saved_file, shelf_names, store_loop, strokes_on_pad, three_green_dots,
 }
 import ./sketch { Sketch }
 
@@ -252,11 +252,6 @@ test "a tab that has missed a removal neither brings that loop back nor edits an
 fn open_file(tab: BrowserTab, contents: [u8]) {
   tab.add_file("gift.json", "application/json", contents)
   tab.type(css("input[type=file]"), "gift.json")
-}
-
-fn saved_file(tab: BrowserTab) -> Text {
-  tab.click("Save to file")
-  (tab.downloads().last() else panic("nothing was downloaded")).text()
 }
 
 test "a file opens as the same loop in another browser, each time as a new one" {
