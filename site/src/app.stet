@@ -24,6 +24,10 @@ claim before Shelf.remove(_, id) {
   dialog.confirm returned true or Library.is_removed_elsewhere(id: id) returned true
 }
 
+// Apart from the tickets, all that's saved goes through the one function that looks before it
+// writes.
+claim never uses Storage.set except [Library.write, tickets.punch_ticket]
+
 var listener = shortcuts.Listener()
 var shows_help = false
 

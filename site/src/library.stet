@@ -19,11 +19,18 @@ fn stored_ids() -> List<Int> {
 }
 
 // Only :unsent outlasts a crash. A loop that an older page left in :local is still read.
-fn stored_text(id: Int) -> Text? {
+fn saved_text(id: Int) -> Text? {
   text = Storage.get(:unsent, key_of(id))
   if id != first_id { return text }
   if text == removal_mark { return none }
-  text else Storage.get(:local, first_key) else json.encode(Sketch())
+  if text is none { Storage.get(:local, first_key) } else { text }
+}
+
+// Until it's saved or removed, the first loop is the ball.
+fn stored_text(id: Int) -> Text? {
+  text = saved_text(id)
+  is_new = text is none and id == first_id and Storage.get(:unsent, first_key) is none
+  if is_new { json.encode(Sketch()) } else { text }
 }
 
 data Label is Json { name: Name }
@@ -147,6 +154,11 @@ fn Library.write(edit self, id: Int) {
   claim before Storage.set(_, key, text) {
     (key == key_of(id) or key == "{key_of(id)}.unread")
       and (text is not none or not old @shelf.has(id))
+  }
+
+  // It writes over nothing but the text that this tab last read or wrote.
+  claim before Storage.set(_, _, _) {
+    last saved_text(id) returned found and (found is none or found == old @texts.get(id))
   }
 
   @unsaved.add(id)

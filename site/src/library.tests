@@ -1,5 +1,6 @@
 // Each Library here is a tab. They share one storage.
 import page
+import ./sketch { Cel, Spot, Stroke }
 
 with Storage = page.FakeStorage.new()
 
@@ -97,4 +98,49 @@ test "two tabs that work on their own loops lose nothing, however late they hear
   }
 
   expect Library.open().shelf.loops == wanted
+}
+
+type Move = draw | tick | catch_up | reload
+
+fn Library.dots(self, id: Int) -> List<Stroke> { @shelf.nearest(id).sketch.cels[0].strokes }
+
+fn Library.add_dot(edit self, id: Int, x: Int) {
+  dot = Stroke { paint: :ink, brush: :thin, spots: [Spot { x: i16(x), y: 0 }] }
+  var sketch = copy @shelf.nearest(id).sketch
+  sketch.redraw(0, Cel { strokes: @dots(id) + [dot] })
+  @save(id, sketch)
+}
+
+// Each move says which tab makes it, on which loop, and whether the storage is full just then.
+// Nobody erases, so a stroke can only go missing by being written over.
+test "two tabs that work on the same loops lose no saved stroke, however their saves fail" (
+  moves: List<(Bool, Bool, Bool, Move)>,
+) {
+  var storage = page.FakeStorage.new(), tabs = List<Library>()
+  with Storage = edit storage { tabs = [three_loops(), Library.open()] }
+  for turn, (is_second, is_first_loop, is_full, move) in moves {
+    edit tab = tabs[if is_second { 1 } else { 0 }]
+    id = if is_first_loop { first_id } else { 9 }
+    storage.is_full = is_full
+    with Storage = edit storage {
+      before = Library.open()
+      could_save = not is_full and tab.unsaved.is_empty() and tab.shelf == before.shelf
+      match move {
+        :draw => tab.add_dot(id, turn)
+        :tick => tab.set_there_and_back(id, not tab.shelf.nearest(id).sketch.is_there_and_back)
+        :catch_up => _ = tab.catch_up()
+        :reload => tab = Library.open()
+      }
+
+      after = Library.open()
+      for any_id in before.shelf.ids() {
+        expect before.dots(any_id).all(dot => after.dots(any_id).has(dot))
+      }
+
+      // What she has just changed is saved if it can be, and otherwise it's known not to be.
+      if move is :draw | :tick and tab.shelf.nearest(id) != after.shelf.nearest(id) {
+        expect not could_save and tab.unsaved.has(id)
+      }
+    }
+  }
 }
