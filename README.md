@@ -32,9 +32,8 @@ A loop is *ticked* when There and back is on, and its *run* is the frames that i
 The proofs stop short in two places, for all the rules below:
 - **None reaches the canvas.** What's painted is only tested, in Chromium. There, *every wall* means the
   six films, a drawn loop of each length, and runs of 10, 12 and 14 frames.
-- **Those about your loops cover the shelf that one tab holds.** What another tab or your next visit finds is
-  only tested, with two tabs, a crash and a spoiled save. It has a known bug: after a failed save, a tab's
-  next change to that loop, even a tick, erases what other tabs have drawn on it since (see REVIEWS.md).
+- **Those about your loops cover one tab:** the shelf that it holds, and what it checks before it saves.
+  What another tab or your next visit finds is only tested, with two tabs, a crash and a spoiled save.
 
 **Every strip belongs to exactly one frame, and frames repeat in order along the wall.**
 - Proved: each strip has one of the loop's frames, neighbors have consecutive frames, and the order repeats.
@@ -86,6 +85,17 @@ The proofs stop short in two places, for all the rules below:
 - Only tested: telling that a loop has gone; that the question names the loop that goes; and that each
   control, stroke and Undo acts on its own loop.
 
+**No tab overwrites saved strokes that it hasn't shown you.**
+- Proved: a tab looks in the storage before it writes a loop, and only writes if it finds no loop there, or the
+  very text that it last read or wrote. The compiler checks that only the tickets are saved in any other way.
+- Only tested: the look itself; that the tab shows what it has read; that a save which is safe does get
+  made; and the notices.
+- Remove it is the exception. It removes a loop that this tab couldn't save, whatever another has drawn on it.
+- A browser has no lock on its storage, so two tabs that save within a few milliseconds can miss each other.
+  If both change one loop, one tab's change is lost, with no notice or Undo. If one removes a loop as the other
+  changes it, either the change goes with the loop or the loop comes back. If each punches a ticket, one
+  punch can be lost. Changes to different loops are all kept.
+
 **A loop that you save to a file opens as exactly the same loop, in any visitor's browser.**
 - Proved: the text that's written for any loop reads back as that loop, with its name, frames, seat, pace
   and tick.
@@ -100,8 +110,8 @@ The proofs stop short in two places, for all the rules below:
 **Ticking or unticking There and back never adds, loses or changes a drawing.**
 - Proved: saving a tick changes that loop's tick, and nothing else on this tab's shelf.
 - Only tested: that the checkbox ticks the chosen loop; that it keeps a stroke that's under way in this tab;
-  that it keeps what another tab has just saved, apart from the bug above; and that a reload, Undo, Redo
-  and Start afresh leave the tick alone.
+  that it keeps what another tab has just saved; and that a reload, Undo, Redo and Start afresh leave the
+  tick alone.
 
 **A ticked loop plays there and back, and one that isn't ticked plays as it always has.**
 - Proved: an unticked loop's wall is given just its frames, in order, and a fence for that many.
@@ -136,6 +146,9 @@ code runs to its end.
 - A ticket takes a second and a half of watching. Nothing goes on in a hidden tab.
 - A stroke is saved when it ends or the page closes, and what's saved outlasts a browser that's killed.
   If it can't be saved, a notice says so, and it's tried again at the next change to any loop.
+- If another tab changes that loop first, the two versions are never merged. This tab keeps its own, with
+  its Undo, for you to edit and Save to file, but doesn't save it again, even if the other change is undone.
+  The notice says so for each such loop, by the name that it has in this tab. A reload brings the saved version.
 - Start afresh asks first, since Undo is forgotten at a reload. A loop with nothing drawn is wiped
   without asking. Delete doesn't ask, and nor does Redo of a wipe that you've agreed to. The question is
   withdrawn if another tab changes the loop.
@@ -143,7 +156,9 @@ code runs to its end.
   the last. Your only loop can't be removed.
 - The studio opens on the loop whose wall you're at, or else the one that it last showed, or else the first.
 - Each loop has its own Undo and Redo, which leave its name, seat, pace and tick alone. Another tab's change
-  to a loop ends the Undo, the stroke and the question of that loop only.
+  to a loop ends the Undo, the stroke and the question of that loop only, unless this tab has a version that it
+  couldn't save. A tab that has missed the change, as a frozen one can, takes it in at your next edit. That edit
+  is dropped if it's to the frames, and a name, seat, pace or tick is given to the newer version.
 - There and back plays four frames as 1, 2, 3, 4, 3, 2. The wall has the strips, tints, fence and gauge of
   that whole run, which can be 14 frames long. The pad and the row keep the frames that you drew, on
   their usual tints, and frame 1 shows frame 2 faintly.

@@ -69,9 +69,17 @@ task warn_of_unsaved_loops {
     if notice.code == code { notice.choose(:dismiss) }
   }
 
-  if not @kept.unsaved.is_empty() {
-    message = "Your changes couldn't be saved on this device."
-    fail calls.CallError { kind: :uncertain, message, code }
+  var reasons = @shelf.loops.filter(entry => @kept.forked.has(entry.id)).map(entry => {
+    "Another tab has changed \"{entry.sketch.name}\", so your changes to it here can't be saved. "
+      + "Use Save to file to keep them, and then reload."
+  })
+
+  if @kept.unsaved.size > reasons.size {
+    reasons.push("Your changes couldn't be saved on this device.")
+  }
+
+  if not reasons.is_empty() {
+    fail calls.CallError { kind: :uncertain, message: reasons.join(" "), code }
   }
 }
 
@@ -187,9 +195,9 @@ fn save(next: Sketch) {
   keep(next)
 }
 
-// A tab that hasn't yet heard of a removal mustn't bring that loop back.
+// Another tab's change or removal ends this edit, even if this tab hasn't yet heard of it.
 fn keep(take version: Sketch) {
-  if @kept.is_removed_elsewhere(@chosen) { catch_up_soon() } else { @kept.save(@chosen, version) }
+  if @kept.is_behind_on(@chosen) { catch_up_soon() } else { @kept.save(@chosen, version) }
 }
 
 // This waits for the edit to end, since the rest of it would fall on the loop that's chosen next.
@@ -284,27 +292,30 @@ pub fn move_frame(from: Int, to: Int) {
 
 // The name, the tick, the seat and the pace are settings, which Undo leaves alone.
 pub fn rename(name: Name) {
-  if name == @drawing.name { return }
-  var version = copy @drawing
-  version.name = name
-  keep(version)
+  if name != @drawing.name { change_setting(it => it.name = name) }
 }
+
+pub fn set_seat(seat: Seat) { change_setting(it => it.seat = seat) }
+
+pub fn set_pace(pace: Pace) { change_setting(it => it.pace = pace) }
 
 pub fn set_there_and_back(is_ticked: Bool) {
-  // The whole loop is saved, so this mustn't start from one that another tab has since drawn on.
-  id = @chosen
-  catch_up()
-  @kept.set_there_and_back(id, is_ticked)
+  if catch_up_for_setting() { @kept.set_there_and_back(@chosen, is_ticked) }
 }
 
-pub fn order_fence(seat: Seat, pace: Pace) { save_with(@drawing, seat, pace) }
+fn change_setting(make_change: fn(edit Sketch)) {
+  if not catch_up_for_setting() { return }
+  var version = copy @drawing
+  make_change(edit version)
+  @kept.save(@chosen, version)
+}
 
-fn save_with(take version: Sketch, seat: Seat, pace: Pace) {
-  version.name = @drawing.name
-  version.is_there_and_back = @drawing.is_there_and_back
-  version.seat = seat
-  version.pace = pace
-  keep(version)
+// The whole loop is saved, so a setting starts from what another tab has since made of it. This
+// returns false if the loop has gone.
+fn catch_up_for_setting() -> Bool {
+  id = @chosen
+  if @kept.is_behind_on(id) { catch_up() }
+  @chosen == id
 }
 
 pub fn step_back() {
@@ -320,10 +331,14 @@ pub fn step_forward() {
 }
 
 // Turns to the first frame that differs, so that she can see what was undone.
-fn restore(version: Sketch) {
+fn restore(take version: Sketch) {
   for at, cel in reverse version.cels {
     if @drawing.cels.get(at) != cel { @chosen_frame = at }
   }
 
-  save_with(version, @drawing.seat, @drawing.pace)
+  version.name = @drawing.name
+  version.is_there_and_back = @drawing.is_there_and_back
+  version.seat = @drawing.seat
+  version.pace = @drawing.pace
+  keep(version)
 }

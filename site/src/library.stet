@@ -48,6 +48,8 @@ pub type Library {
   texts: Map<Int, Text> = Map(),  // These are what this tab last read or wrote.
   pub readonly unreadable: Set<Int> = Set(),
   pub readonly unsaved: Set<Int> = Set(),
+  // Another tab has changed these unsaved loops too, so this one will never save them.
+  pub readonly forked: Set<Int> = Set(),
 }
 
 pub fn Library.open() -> Library {
@@ -83,6 +85,7 @@ pub fn Library.catch_up(edit self) -> List<Int> {
 
 fn Library.read_again(edit self, id: Int) -> Bool {
   text = stored_text(id) else return false
+  if @unsaved.has(id) and @is_changed_elsewhere(id) { @forked.add(id) }
   if @texts.get(id) == text or @unsaved.has(id) { return false }
   was_known = @texts.has(id)
   @texts[id] = text
@@ -101,6 +104,15 @@ fn Library.read_again(edit self, id: Int) -> Bool {
 // A new loop that couldn't be saved isn't in storage either, but nobody has removed it.
 pub fn Library.is_removed_elsewhere(self, id: Int) -> Bool {
   (@texts.has(id) or not @unsaved.has(id)) and stored_text(id) is none
+}
+
+fn Library.is_changed_elsewhere(self, id: Int) -> Bool {
+  saved_text(id) is some(text) and @texts.get(id) != text
+}
+
+// Whether catching up would remove this loop, or read it again.
+pub fn Library.is_behind_on(self, id: Int) -> Bool {
+  @is_removed_elsewhere(id) or (not @unsaved.has(id) and @is_changed_elsewhere(id))
 }
 
 pub fn Library.save(edit self, id: Int, take sketch: Sketch) {
@@ -135,6 +147,12 @@ pub fn Library.remove(edit self, id: Int) {
   claim every entry in old @shelf.loops { entry.id == id or @shelf.loops.has(entry) }
 
   @shelf.remove(id)
+  if not @shelf.has(id) {
+    // The loop goes even if what's saved is another tab's version of it.
+    @forget_text(id)
+    if stored_text(id) is some(text) { @texts[id] = text }
+  }
+
   @write(id)
   @save_the_rest()
 }
@@ -162,6 +180,8 @@ fn Library.write(edit self, id: Int) {
   }
 
   @unsaved.add(id)
+  if @is_changed_elsewhere(id) { @forked.add(id) }
+  if @forked.has(id) { return }
   if @shelf.has(id) {
     if @unreadable.has(id) and not Storage.set(:unsent, "{key_of(id)}.unread", @texts[id]) {
       return
@@ -185,4 +205,5 @@ fn Library.write(edit self, id: Int) {
 fn Library.forget_text(edit self, id: Int) {
   _ = @texts.swap_remove(id)
   _ = @unreadable.swap_remove(id)
+  _ = @forked.swap_remove(id)
 }

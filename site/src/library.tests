@@ -100,6 +100,43 @@ test "two tabs that work on their own loops lose nothing, however late they hear
   expect Library.open().shelf.loops == wanted
 }
 
+test "once another tab has changed a loop that she couldn't save, only a removal replaces it" {
+  var storage = page.FakeStorage.new(), tab = Library {}
+  with Storage = edit storage { tab = three_loops() }
+  id = each(first_id, 9)
+  storage.is_full = true
+  with Storage = edit storage { tab.add_dot(id, 1) }
+  storage.is_full = false
+  with Storage = edit storage {
+    var other = Library.open()
+    for is_ticked in [true, false] {
+      other.set_there_and_back(id, is_ticked)
+      expect tab.catch_up() == [] and tab.forked == Set.of([id])
+    }
+
+    tab.add_dot(id, 2)
+    expect Library.open().shelf == other.shelf
+    tab.remove(id)
+    expect not Library.open().shelf.has(id) and tab.unsaved.is_empty() and tab.forked.is_empty()
+  }
+}
+
+test "clearing the site's data to make room isn't taken for another tab's change" {
+  var storage = page.FakeStorage.new(), tab = Library {}
+  with Storage = edit storage {
+    tab = three_loops()
+    tab.add_dot(first_id, 1)
+  }
+
+  storage.is_full = true
+  with Storage = edit storage { tab.add_dot(first_id, 2) }
+  with Storage = page.FakeStorage.new() {
+    expect tab.catch_up() == [9, 10]
+    tab.add_dot(first_id, 3)
+    expect Library.open().shelf == tab.shelf and tab.unsaved.is_empty()
+  }
+}
+
 type Move = draw | tick | catch_up | reload
 
 fn Library.dots(self, id: Int) -> List<Stroke> { @shelf.nearest(id).sketch.cels[0].strokes }

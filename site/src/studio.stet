@@ -115,7 +115,7 @@ view FenceOrder() {
       low={nearest}
       high={farthest}
       step={distance_step}
-      on.slide={easel.order_fence(value, @pace)}
+      on.slide={easel.set_seat(value)}
     />
     <Slider
       label="Ridden at"
@@ -124,7 +124,7 @@ view FenceOrder() {
       low={slowest_pace}
       high={fastest_pace}
       step={speed_step}
-      on.slide={easel.order_fence(@seat, value)}
+      on.slide={easel.set_pace(value)}
     />
     <p>
       "Your fence will have pickets " <b>{centimeters_text(@sized.picket())}</b>
