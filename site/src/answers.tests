@@ -1,4 +1,4 @@
-// A double click or tap on an answer, over the pad.
+// A double click or tap on an answer, over the pad. test/double_click.py tries every control.
 import test_tabs { BrowserTab, css, open_blank_tab, wait }
 import ./helpers { choose_loop, frames_and_strokes, shelf_names }
 
