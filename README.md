@@ -96,6 +96,10 @@ The proofs stop short in two places, for all the rules below:
   changes it, either the change goes with the loop or the loop comes back. If each punches a ticket, one
   punch can be lost. Changes to different loops are all kept.
 
+**Answering a question does only what the answer says.**
+- Only tested: that a double click or tap on an answer does just what a single one does, whichever of the
+  studio's controls lies under it; and that half a second after the answer, the pad draws there as usual.
+
 **A loop that you save to a file opens as exactly the same loop, in any visitor's browser.**
 - Proved: the text that's written for any loop reads back as that loop, with its name, frames, seat, pace
   and tick.
@@ -154,6 +158,8 @@ code runs to its end.
   withdrawn if another tab changes the loop.
 - Remove loop always asks, in the same way, and can't be undone. The next loop is then chosen, or else
   the last. Your only loop can't be removed.
+- For 0.45 seconds after you click or tap an answer, a press where that button was does nothing. Presses
+  elsewhere, and the keys, work at once.
 - The studio opens on the loop whose wall you're at, or else the one that it last showed, or else the first.
 - Each loop has its own Undo and Redo, which leave its name, seat, pace and tick alone. Another tab's change
   to a loop ends the Undo, the stroke and the question of that loop only, unless this tab has a version that it
@@ -198,11 +204,11 @@ The page is all in site/src.
 | The pictures | picture, program, films/ |
 | The canvas | stage, scene/ |
 | The state | ride, easel, library |
-| The views | app, handlebars, keys, usher, tickets, help, studio, rack, pad, reel, still |
+| The views | app, handlebars, keys, usher, tickets, help, studio, answers, rack, pad, reel, still |
 | What the tests expect of the canvas | vantage.tests, tracing.tests |
 
 The scripts in test/ do what a page test can't: kill the browser, restart its graphics, press
-buttons by script, show a scrollbar, and read the colors of text.
+buttons by script, move a question over each control, show a scrollbar, and read the colors of text.
 
 It uses Stet's look, icons, dialog, shortcuts, sortable, tabs, undo and uploads' file button. It leaves out toasts, which would
 cover the tickets that they'd announce, and tooltips, since the controls show what they are.

@@ -1,7 +1,6 @@
 #!/usr/bin/env python3
 """A double click or tap on an answer does just what a single one does, whatever lies under it."""
 import tempfile
-import time
 
 from support.chromium import Browser, serve_site
 
@@ -32,6 +31,13 @@ STATE = """({
   clicks: window.clicks,
 })"""
 
+# The page's timers wait for the script, so a slow machine can't turn a double click into two clicks.
+HOLD_TIMERS = """{
+  const [held, start] = [[], setTimeout]
+  window.setTimeout = (run, delay) => delay >= 100 ? -held.push(run) : start(run, delay)
+  window.letTimePass = () => held.splice(0).forEach(run => run())
+}"""
+
 
 def settle(browser):
     """Waits for the page to hear of each press, and for a question to finish appearing."""
@@ -40,17 +46,18 @@ def settle(browser):
     browser.expect_value("document.getAnimations().length", 0)
 
 
-# Each event is given its time, so that a slow machine doesn't turn a double click into two clicks.
-def click(browser, place, down, up, count):
-    for step, at in [("mousePressed", down), ("mouseReleased", up)]:
-        browser.call(
-            "Input.dispatchMouseEvent", type=step, button="left", clickCount=count, timestamp=at, **place
-        )
+def click(browser, place, count, is_down):
+    step = "mousePressed" if is_down else "mouseReleased"
+    browser.call("Input.dispatchMouseEvent", type=step, button="left", clickCount=count, **place)
 
 
-def tap(browser, place, down, up, _count):
-    browser.call("Input.dispatchTouchEvent", type="touchStart", touchPoints=[place], timestamp=down)
-    browser.call("Input.dispatchTouchEvent", type="touchEnd", touchPoints=[], timestamp=up)
+def tap(browser, place, count, is_down):
+    # A touch elsewhere keeps Chromium from counting this tap along with the last try's.
+    if count == 1 and is_down:
+        for step, points in [("touchStart", [{"x": 1, "y": 1}]), ("touchCancel", [])]:
+            browser.call("Input.dispatchTouchEvent", type=step, touchPoints=points)
+    step, points = ("touchStart", [place]) if is_down else ("touchEnd", [])
+    browser.call("Input.dispatchTouchEvent", type=step, touchPoints=points)
 
 
 def try_over(browser, press, question, answer, control):
@@ -59,18 +66,23 @@ def try_over(browser, press, question, answer, control):
     settle(browser)
     place = browser.evaluate(f"({MOVE_ANSWER_OVER})({answer!r}, {control})")
     settle(browser)
-    now = time.time()
-    press(browser, place, now - 0.02, now, 1)
+    for is_down in [True, False]:
+        press(browser, place, 1, is_down)
     browser.expect_count("dialog[open]", 1)
     settle(browser)
     single = browser.evaluate(STATE)
 
-    # The second press is a slow one and a little off the first, and it ends after the half second.
-    press(browser, {"x": place["x"] + 3, "y": place["y"] - 2}, now + 0.45, now + 0.55, 2)
+    # The second press is a little off the first, and is held until after the half second.
+    nearby = {"x": place["x"] + 3, "y": place["y"] - 2}
+    press(browser, nearby, 2, is_down=True)
+    settle(browser)
+    browser.evaluate("letTimePass()")
+    press(browser, nearby, 2, is_down=False)
     settle(browser)
     double = browser.evaluate(STATE)
     changed = [part for part in single if double[part] != single[part]]
-    assert not changed, f"a double {press.__name__} over {browser.evaluate(control + '.outerHTML')[:80]} changed {changed}"
+    under = browser.evaluate(f"{control}.outerHTML.slice(0, 80)")
+    assert not changed, f"a double {press.__name__} over {under} changed {changed}"
 
 
 address = serve_site()
@@ -89,6 +101,7 @@ for press, width, question, answer in [
             browser.click("New loop")
             browser.draw_dot()
             browser.evaluate("window.clicks = 0; document.querySelector('.studio').onclick = () => { clicks++ }")
+            browser.evaluate(HOLD_TIMERS)
             count = browser.evaluate(f"{CONTROLS}.length")
             assert count >= 40, count
             for index in range(count):

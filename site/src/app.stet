@@ -1,6 +1,7 @@
 import icons { Icon }
 import widgets/dialog
 import widgets/shortcuts
+import ./answers { Questions }
 import ./easel
 import ./handlebars { Handlebars }
 import ./help { Help }
@@ -52,7 +53,7 @@ view Page() {
     </div>
     if easel.is_open { <Studio/> }
     if @shows_help { <Help on.close={@shows_help = false}/> }
-    <dialog.ConfirmDialog/>
+    <Questions/>
   </main>
 }
 
