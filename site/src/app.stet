@@ -29,6 +29,11 @@ claim before Shelf.remove(_, id) {
 // writes.
 claim never uses Storage.set except [Library.write, tickets.punch_ticket]
 
+// No file is given out while the ball is shown for a loop that couldn't be read.
+claim before Files.download(_) {
+  not (easel.is_unreadable and easel.drawing.cels == Sketch().cels)
+}
+
 var listener = shortcuts.Listener()
 var shows_help = false
 

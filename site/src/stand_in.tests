@@ -1,7 +1,8 @@
 // The ball that stands in for a loop that can't be read must never pass for that loop.
-import test_tabs { BrowserTab }
+import json
+import test_tabs { BrowserTab, css }
 import ./helpers { choose_loop, come_back, draw_dot, open_studio, saved_file, three_green_dots }
-import ./sketch { from_file }
+import ./sketch { Sketch, from_file }
 
 with test_tabs
 
@@ -48,4 +49,49 @@ test "a page that still shows her own drawing can save that to a file" {
 
   expect tab.is_visible(confession) and enabled_controls(tab) == for_her_own
   expect from_file(saved_file(tab))?.cels.map(cel => cel.strokes.size) == [1, 1, 1]
+}
+
+type Way = reload | open_page | missed_news | new_loop | older_page | undone_dot
+
+// Leaves the ball on the pad, and returns the key of the unreadable text that it stands in for.
+fn show_ball(tab: BrowserTab, way: Way) -> Text {
+  key = if way == :new_loop { "sketch/1" } else { "sketch" }
+  if way == :older_page { tab.store(:local, "sketch", json.encode(Sketch())) }
+  tab.store(:unsent, key, "smudge", is_heard: way != :missed_news)
+  match way {
+    :reload | :older_page => come_back(tab)
+    :new_loop => tab.click(css("[role=tab]:nth-child(2)"))
+    :undone_dot => {
+      tab.set_storage_full(true)
+      draw_dot(tab)
+      tab.click("Undo")
+    }
+    :open_page | :missed_news => {}
+  }
+
+  key
+}
+
+test "however the ball comes to stand in, nothing but a change to its frames saves it anywhere" {
+  set_time_limit(120s)
+  way = Way.all[each(0..Way.all.size)]
+  tab = open_studio()
+  key = show_ball(tab, way)
+
+  // A tab that has missed the news only learns of it from the first control that she tries.
+  first = if way == :missed_news { each(0..for_her_own.size) } else { 0 }
+  for control in for_her_own[first..] {
+    if tab.is_disabled(control) { continue }
+    match control {
+      "Name" => tab.paste(control, "Rocket")
+      "Seen from" | "Ridden at" => tab.press_in(control, "right")
+      else => tab.click(control)
+    }
+  }
+
+  for button in ["Frame 2", "Eraser"] { tab.click(button) }
+  draw_dot(tab)
+  expect tab.downloads().is_empty() and tab.stored(:unsent, key) == "smudge"
+  expect tab.is_visible(confession) and enabled_controls(tab) == []
+  expect tab.value("Name") == "Your loop" and not tab.is_checked("There and back")
 }
