@@ -105,6 +105,11 @@ The proofs stop short in two places, for all the rules below:
   and tick.
 - Only tested: the download, choosing the file, and that other files are refused.
 
+**Save to file never gives you the ball in place of a loop that you drew.**
+- Proved, for the whole page: a file is only given out after a check has found that the ball isn't standing in.
+- Only tested: that check, and that it's made of the chosen loop; that the controls are disabled; and that no
+  name, seat, pace or tick saves the ball in the loop's place.
+
 **Whatever is on your shelf, each loop has exactly one wall on each lap, and plays there from its own seat.**
 - Proved: on every lap a loop has just one wall, in the shelf's order after the six films. That wall is
   given the loop's frames, and a fence for its seat and pace, to which the proofs above apply.
@@ -164,7 +169,7 @@ code runs to its end.
 - Each loop has its own Undo and Redo, which leave its name, seat, pace and tick alone. Another tab's change
   to a loop ends the Undo, the stroke and the question of that loop only, unless this tab has a version that it
   couldn't save. A tab that has missed the change, as a frozen one can, takes it in at your next edit. That edit
-  is dropped if it's to the frames, and a name, seat, pace or tick is given to the newer version.
+  is dropped if it's to the frames, while a name, seat, pace, tick or Save to file goes by the newer version.
 - There and back plays four frames as 1, 2, 3, 4, 3, 2. The wall has the strips, tints, fence and gauge of
   that whole run, which can be 14 frames long. The pad and the row keep the frames that you drew, on
   their usual tints, and frame 1 shows frame 2 faintly.
@@ -182,8 +187,11 @@ code runs to its end.
   it's your wall that goes. Then you're put where the next wall's fence begins.
 - While a saved loop can't be read, it keeps its place on the shelf, and the studio says so when it's
   chosen. It keeps its name if that can be read, and is otherwise "Your loop".
-  It shows the bouncing ball, or for the first loop one that an older page saved. The unreadable
-  text stays in the browser's storage, even once a loop is saved in its place.
+  It shows the bouncing ball, or for the first loop one that an older page saved. A page that's already open
+  keeps the last version that it could read. The unreadable text stays in the browser's storage, even once a
+  loop is saved in its place.
+- While such a loop shows the ball, Save to file, Name, There and back and the studio's sliders are disabled.
+  Changing its frames replaces the loop, and enables them again. They all work while it shows your own drawing.
 - The ride moves on by at most a tenth of a second at a time, so on a very slow device its seconds are longer.
 - A device that can't keep up gets a coarser canvas until the page is reloaded, even if the slowness passes.
 - When the browser's graphics restart, the view and the walls are painted again, and nothing else changes.

@@ -29,10 +29,8 @@ claim before Shelf.remove(_, id) {
 // writes.
 claim never uses Storage.set except [Library.write, tickets.punch_ticket]
 
-// No file is given out while the ball is shown for a loop that couldn't be read.
-claim before Files.download(_) {
-  not (easel.is_unreadable and easel.drawing.cels == Sketch().cels)
-}
+// A file is only given out once it's found that the ball isn't standing in for her loop.
+claim before Files.download(_) { Library.is_ball_standing_in returned false }
 
 var listener = shortcuts.Listener()
 var shows_help = false

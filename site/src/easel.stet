@@ -31,6 +31,7 @@ live other_tabs = storage.watch(first_key, on.outside_change: catch_up())
 pub live shelf = @kept.shelf
 pub live drawing = @shelf.nearest(@chosen).sketch
 pub live is_unreadable = @kept.unreadable.has(@chosen)
+pub live is_ball_standing_in = @kept.is_ball_standing_in(@chosen)
 pub live frame = min(@chosen_frame, @drawing.cels.size - 1)
 pub live on_pad = @gesture?.cel else @drawing.cels[@frame]
 pub live held_pointer = @gesture?.pointer
@@ -103,6 +104,7 @@ pub fn add_blank_loop() {
 
 pub fn save_to_file() {
   finish_gesture()
+  if not catch_up_on_chosen() { return }
   text = @drawing.file_text()
   Files.download(Files.from_bytes("{@drawing.name}.json", "application/json", text))
 }
@@ -300,22 +302,22 @@ pub fn set_seat(seat: Seat) { change_setting(it => it.seat = seat) }
 pub fn set_pace(pace: Pace) { change_setting(it => it.pace = pace) }
 
 pub fn set_there_and_back(is_ticked: Bool) {
-  if catch_up_for_setting() { @kept.set_there_and_back(@chosen, is_ticked) }
+  if catch_up_on_chosen() { @kept.set_there_and_back(@chosen, is_ticked) }
 }
 
 fn change_setting(make_change: fn(edit Sketch)) {
-  if not catch_up_for_setting() { return }
+  if not catch_up_on_chosen() { return }
   var version = copy @drawing
   make_change(edit version)
   @kept.save(@chosen, version)
 }
 
-// The whole loop is saved, so a setting starts from what another tab has since made of it. This
-// returns false if the loop has gone.
-fn catch_up_for_setting() -> Bool {
+// A setting or a file saves the whole loop, so it starts from what another tab has since made of
+// it. This returns false if the loop has gone, or if the ball stands in for it.
+fn catch_up_on_chosen() -> Bool {
   id = @chosen
   if @kept.is_behind_on(id) { catch_up() }
-  @chosen == id
+  @chosen == id and not @kept.is_ball_standing_in(id)
 }
 
 pub fn step_back() {

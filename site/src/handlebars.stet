@@ -46,6 +46,7 @@ pub view Slider(
   high: Int,
   step: Int,
   reading: Str? = none,
+  is_disabled: Bool = false,
   on.slide: Int,
 ) {
   <div class="slider">
@@ -59,6 +60,7 @@ pub view Slider(
       max={high}
       step={step}
       value={amount}
+      disabled={is_disabled}
       on.input={on.slide(value)}
       on.keydown={if event.key is "ArrowLeft" | "ArrowRight" { event.stop_propagation() }}
     />

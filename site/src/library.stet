@@ -101,6 +101,11 @@ fn Library.read_again(edit self, id: Int) -> Bool {
   false
 }
 
+// This goes by the frames, since the ball may also be the last loop that could be read.
+pub fn Library.is_ball_standing_in(self, id: Int) -> Bool {
+  @unreadable.has(id) and @shelf.nearest(id).sketch.cels == Sketch().cels
+}
+
 // A new loop that couldn't be saved isn't in storage either, but nobody has removed it.
 pub fn Library.is_removed_elsewhere(self, id: Int) -> Bool {
   (@texts.has(id) or not @unsaved.has(id)) and stored_text(id) is none

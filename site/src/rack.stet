@@ -22,7 +22,9 @@ pub view Rack() {
     </tabs.Tabs>
     <NameField key={easel.chosen}/>
     <div class="buttons">
-      <button on.click={easel.save_to_file()}><Icon name={icons.download}/>"Save to file"</button>
+      <button disabled={easel.is_ball_standing_in} on.click={easel.save_to_file()}>
+        <Icon name={icons.download}/>"Save to file"
+      </button>
       <button disabled={not easel.shelf.can_shrink()} on.click={easel.remove_loop()}>
         <Icon name={icons.trash_2}/>"Remove loop"
       </button>
@@ -74,6 +76,7 @@ view NameField() {
     <input
       autocomplete="off"
       data-never-store=""
+      disabled={easel.is_ball_standing_in}
       value={@typing?.text else easel.drawing.name}
       on.input={take_text(value)}
       on.keydown.enter={@typing = none}

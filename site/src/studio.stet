@@ -103,6 +103,7 @@ view FenceOrder() {
     <label>
       <input
         type="checkbox"
+        disabled={easel.is_ball_standing_in}
         checked={easel.drawing.is_there_and_back}
         on.change={easel.set_there_and_back(checked)}
       />
@@ -115,6 +116,7 @@ view FenceOrder() {
       low={nearest}
       high={farthest}
       step={distance_step}
+      is_disabled={easel.is_ball_standing_in}
       on.slide={easel.set_seat(value)}
     />
     <Slider
@@ -124,6 +126,7 @@ view FenceOrder() {
       low={slowest_pace}
       high={fastest_pace}
       step={speed_step}
+      is_disabled={easel.is_ball_standing_in}
       on.slide={easel.set_pace(value)}
     />
     <p>
