@@ -103,15 +103,20 @@ class Browser:
 
     def draw_dot(self):
         self.expect_count("dialog[open] #pad", 1)
-        pad = self.evaluate("document.querySelector('#pad').getBoundingClientRect().toJSON()")
+        pad = self.box("#pad")
 
         # From where graphics.py stands, this part of the first frame shows through the fence.
         place = {"x": pad["x"] + pad["width"] / 4, "y": pad["y"] + 50}
         for step in ["mousePressed", "mouseReleased"]:
             self.call("Input.dispatchMouseEvent", type=step, button="left", clickCount=1, **place)
 
+    def box(self, selector):
+        return self.evaluate(f"document.querySelector({selector!r}).getBoundingClientRect().toJSON()")
+
     def picture(self, selector):
         """What the screen shows of an element. Reading a canvas itself would take it off the GPU."""
-        box = self.evaluate(f"document.querySelector({selector!r}).getBoundingClientRect().toJSON()")
+        return self.picture_of(self.box(selector))
+
+    def picture_of(self, box):
         reply = self.call("Page.captureScreenshot", clip={**box, "scale": 1}, optimizeForSpeed=True)
         return channels_of(base64.b64decode(reply["data"]))

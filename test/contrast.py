@@ -1,0 +1,48 @@
+#!/usr/bin/env python3
+"""With forced colors on, each paint shows its own color, and the chosen one alone is marked."""
+import tempfile
+
+from support.chromium import Browser, serve_site
+
+PAINTS = ["Black", "Red", "Orange", "Green", "Blue", "Plum", "White"]
+
+
+def force_colors(browser, theme):
+    features = [{"name": "forced-colors", "value": "active"}, {"name": "prefers-color-scheme", "value": theme}]
+    browser.call("Emulation.setEmulatedMedia", features=features)
+    browser.expect_value("matchMedia('(forced-colors: active)').matches", True)
+
+
+def look_at_paints(browser):
+    """What the screen shows in the middle of each paint, and in the four pixels above it."""
+    browser.expect_value("document.getAnimations().length", 0)
+    middles, rims = [], []
+    for paint in PAINTS:
+        box = browser.box(f".paints [aria-label={paint}]")
+        x = round(box["x"] + box["width"] / 2)
+        middles.append(browser.picture_of({"x": x, "y": round(box["y"]) + 15, "width": 1, "height": 1}))
+        rims.append(browser.picture_of({"x": x, "y": round(box["y"]) - 4, "width": 1, "height": 4}))
+    return middles, rims
+
+
+def stands_out(rim, ground):
+    return max(abs(a - b) for a, b in zip(rim, ground)) > 128
+
+
+with tempfile.TemporaryDirectory(ignore_cleanup_errors=True) as profile:
+    with Browser(profile, "--force-prefers-reduced-motion", "--window-size=1100,900") as browser:
+        browser.open(serve_site())
+        browser.click("Draw a loop")
+        browser.expect_count("dialog[open] .paints button", len(PAINTS))
+        usual, _ = look_at_paints(browser)
+        assert len(set(map(bytes, usual))) == len(PAINTS), usual
+        for theme, chosen in [("light", "Red"), ("light", "White"), ("dark", "Red"), ("dark", "Black")]:
+            force_colors(browser, theme)
+            browser.evaluate(f"document.querySelector('.paints [aria-label={chosen}]').click()")
+            browser.expect_count(f"[aria-label={chosen}][aria-pressed=true]", 1)
+            middles, rims = look_at_paints(browser)
+            wrong = [paint for paint, now, was in zip(PAINTS, middles, usual) if now != was]
+            assert not wrong, f"in a {theme} theme, these paints lose their colors: {wrong}"
+            ground = rims[PAINTS.index("Green")]
+            marked = [paint for paint, rim in zip(PAINTS, rims) if stands_out(rim, ground)]
+            assert marked == [chosen], (theme, chosen, marked)
