@@ -1,16 +1,38 @@
 #!/usr/bin/env python3
-"""With forced colors on, each paint shows its own color, and the chosen one alone is marked."""
+"""With forced colors on, the paints and pictures keep their colors, and the chosen paint is marked."""
 import tempfile
 
 from support.chromium import Browser, serve_site
 
 PAINTS = ["Black", "Red", "Orange", "Green", "Blue", "Plum", "White"]
 
+# A color that the page's code gives an element means something, unlike one from the style sheet.
+GIVEN_COLORS = """[...document.querySelectorAll('[style*=color], [style*=background], [fill], [stroke]')]
+  .flatMap(it => [...it.style, 'fill', 'stroke']
+    .filter(name => it.style[name] ? /color|background|fill|stroke/.test(name) : /^(#|rgb)/.test(it.getAttribute(name)))
+    .map(name => `${it.ariaLabel ?? it.tagName} has ${name} ${getComputedStyle(it)[name]}`))"""
+
 
 def force_colors(browser, theme):
+    """Turns forced colors on, or off if there's no theme."""
     features = [{"name": "forced-colors", "value": "active"}, {"name": "prefers-color-scheme", "value": theme}]
-    browser.call("Emulation.setEmulatedMedia", features=features)
-    browser.expect_value("matchMedia('(forced-colors: active)').matches", True)
+    browser.call("Emulation.setEmulatedMedia", features=features if theme else [])
+    browser.expect_value("matchMedia('(forced-colors: active)').matches", theme is not None)
+
+
+def given_colors(browser, theme):
+    force_colors(browser, theme)
+    browser.expect_value("document.getAnimations().length", 0)
+    return browser.evaluate(GIVEN_COLORS)
+
+
+def expect_given_colors_kept(browser):
+    usual = given_colors(browser, None)
+    assert len(usual) > 50, usual
+    for theme in ["light", "dark"]:
+        lost = [was for was, now in zip(usual, given_colors(browser, theme), strict=True) if now != was]
+        assert not lost, f"in a {theme} theme, it's no longer true that {lost}"
+    force_colors(browser, None)
 
 
 def look_at_paints(browser):
@@ -32,8 +54,15 @@ def stands_out(rim, ground):
 with tempfile.TemporaryDirectory(ignore_cleanup_errors=True) as profile:
     with Browser(profile, "--force-prefers-reduced-motion", "--window-size=1100,900") as browser:
         browser.open(serve_site())
+        browser.click("How it works")
+        browser.expect_count("dialog[open] .toy", 1)
+        expect_given_colors_kept(browser)
+        browser.press_escape()
+        browser.expect_count("dialog[open]", 0)
         browser.click("Draw a loop")
         browser.expect_count("dialog[open] .paints button", len(PAINTS))
+        expect_given_colors_kept(browser)
+
         usual, _ = look_at_paints(browser)
         assert len(set(map(bytes, usual))) == len(PAINTS), usual
         for theme, chosen in [("light", "Red"), ("light", "White"), ("dark", "Red"), ("dark", "Black")]:
