@@ -200,6 +200,7 @@ code runs to its end.
 - On a phone held sideways, the view, Stop, the sliders, the advice and Show me are all in sight, and the
   view has at least half of the window's height. The tickets may lie below. In the studio, the pad stays
   in sight while the shelf and the tools scroll beside it.
+- In high contrast, the paints keep their own colors, and the chosen one keeps its ring.
 - The page's scrollbar lies over its margin, so that a second row of tickets moves nothing.
 
 ## The code
@@ -216,7 +217,8 @@ The page is all in site/src.
 | What the tests expect of the canvas | vantage.tests, tracing.tests |
 
 The scripts in test/ do what a page test can't: kill the browser, restart its graphics, press
-buttons by script, move a question over each control, show a scrollbar, and read the colors of text.
+buttons by script, move a question over each control, show a scrollbar, force high contrast, and read the
+colors of text.
 
 It uses Stet's look, icons, dialog, shortcuts, sortable, tabs, undo and uploads' file button. It leaves out toasts, which would
 cover the tickets that they'd announce, and tooltips, since the controls show what they are.

@@ -162,6 +162,11 @@ dialog p:where(:not([role="alert"])) { color: var(--faded) }
 .buttons [aria-pressed="true"] { background: var(--cream); color: var(--night) }
 .paints [aria-pressed="true"], .thumbnail[aria-current="true"] { box-shadow: 0 0 0 2px var(--night), 0 0 0 4px var(--gold) }
 
+/* A paint is known by its color, so in high contrast only its edge follows the theme. */
+@media (forced-colors: active) {
+  .paints button { forced-color-adjust: none; border-color: CanvasText; outline-color: Highlight }
+}
+
 .fence-order { display: grid; gap: 0.5rem; padding-top: 0.7rem; border-top: 1px solid var(--edge) }
 .fence-order p { margin: 0 }
 .fence-order p b { color: var(--cream); white-space: nowrap }
