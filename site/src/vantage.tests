@@ -58,7 +58,7 @@ pub table sketch_for(wall: Wall) -> Sketch {
   else         => Sketch()
 }
 
-fn falling_bar(frames: Int, seat: Seat, pace: Pace) -> Sketch {
+pub fn falling_bar(frames: Int, seat: Seat, pace: Pace) -> Sketch {
   var sketch = Sketch()
   while sketch.cels.size > frames { sketch.remove(0) }
   while sketch.cels.size < frames { sketch.insert(0, Cel {}) }
@@ -190,7 +190,7 @@ pub fn Vantage.pixel(self, x: F64, y: F64) -> TestColor {
   @tab.color_at(css("#lane"), (x.floor() + 0.5) / @density, (y.floor() + 0.5) / @density)
 }
 
-fn Vantage.focal_length(self) -> F64 { min(0.98 * @height, 1.1 * @width) }
+pub fn Vantage.focal_length(self) -> F64 { min(0.98 * @height, 1.1 * @width) }
 
 fn Vantage.wall_depth(self) -> F64 { @distance + in_meters(@fence.setback) }
 
