@@ -92,3 +92,8 @@ test "the next loop's far wall only shows above this one and past its end, behin
   at.ride_to(64_500_000)
   expect_near_in_front(at, 3, at.width - 360)
 }
+
+test "nor does the last loop's far wall cover this one, in a window that's wide enough for both" {
+  set_time_limit(300s)
+  expect_near_in_front(stand_at_near_seat(20_000_000, (2400, 650)), 1, 0)
+}

@@ -31,6 +31,15 @@ pub fn paint_scene(
   claim never uses Random
   claim never uses Window
 
+  // A wall is never painted over anything nearer. Fences and signs stand in front of every wall.
+  claim before paint_wall(_, _, screen, _) {
+    not paint_fence called
+      and not paint_sign called
+      and every paint_wall(_, _, earlier, _) returned _ {
+        earlier.fence.setback >= screen.fence.setback
+      }
+  }
+
   paint_backdrop(pen, camera)
   here = plot_at(camera.eye.along)
   for plot in here - 1..=here + 1 {
