@@ -30,7 +30,7 @@ built for. The *usher* gives the advice under the view, and the *gauge* beside i
 A loop is *ticked* when There and back is on, and its *run* is the frames that its wall plays before starting over.
 
 The proofs stop short in two places, for all the rules below:
-- **None reaches the canvas.** What's painted is only tested, in Chromium. There, *every wall* means the
+- **None reaches the canvas's pixels.** What's painted is only tested, in Chromium. There, *every wall* means the
   six films, a drawn loop of each length, and runs of 10, 12 and 14 frames.
 - **Those about your loops cover one tab:** the shelf that it holds, and what it checks before it saves.
   What another tab or your next visit finds is only tested, with two tabs, a crash and a spoiled save.
@@ -76,6 +76,10 @@ The proofs stop short in two places, for all the rules below:
 - Only tested: that the canvas's pixels stay the same once you've stopped, in either way; and that the
   view and the walls, with one loop or two, come back after the browser's graphics restart. If the browser gives up on its
   GPU, edges are smoothed a little differently from then on.
+
+**A nearer fence or wall hides a farther one, whichever comes first on the lane.**
+- Proved: walls are painted from the farthest to the nearest, and none is painted after a fence or a sign.
+- Only tested: what the canvas then shows, with a far wall after a near one and before it, and the fences on and off.
 
 **Nothing that you do to one loop changes another, and a loop only leaves your shelf after your yes.**
 - Proved: the shelf is never empty. Saving or removing a loop leaves the others on it as they were.

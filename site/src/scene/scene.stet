@@ -42,13 +42,21 @@ pub fn paint_scene(
 
   paint_backdrop(pen, camera)
   here = plot_at(camera.eye.along)
-  for plot in here - 1..=here + 1 {
-    in_lap = (her_wall + plot - here).floor_mod(venues.size)
+  plots = [-1, 0, 1].map(step => (here + step, (her_wall + step).floor_mod(venues.size)))
+  far_to_near = plots.sorted_by(((_, in_lap)) => -venues[in_lap].screen.fence.setback)
+  for (plot, in_lap) in far_to_near {
+    venue = venues[in_lap]
+    wall = camera.flat(in_meters(venue.screen.fence.setback), origin: wall_start(plot))
+    paint_wall(pen, wall, venue.screen, venue.mural)
+  }
+
+  // A line of sight from a gap to its own wall stays in that plot, so no other wall hides its
+  // light.
+  for (plot, in_lap) in far_to_near {
     venue = venues[in_lap]
     wall = camera.flat(in_meters(venue.screen.fence.setback), origin: wall_start(plot))
     fence = camera.flat(0, origin: wall_start(plot))
     eye = from_wall(camera.eye, plot)
-    paint_wall(pen, wall, venue.screen, venue.mural)
     if has_fences
         and gather_light(scratch.light, fence, wall, venue.screen, venue.mural, eye)
           is some(light) {
