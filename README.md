@@ -155,7 +155,8 @@ code runs to its end.
   frame cuts hard to the next. The canvas paints the whole wall, each gap's strip, and then the pickets.
 - Pickets hide most of the light. So whatever comes through the gaps is smeared over them, like glare.
 - A bicycle only drifts while it rolls, and opening a dialog brakes it. The brake keeps your speed for
-  riding on, however you steer or slow down meanwhile.
+  riding on, however you steer or slow down meanwhile. A drag on the view that's under way as the studio
+  opens isn't ended, and rides on behind it.
 - A ticket takes a second and a half of watching. Nothing goes on in a hidden tab.
 - A stroke is saved when it ends or the page closes, and what's saved outlasts a browser that's killed.
   If it can't be saved, a notice says so, and it's tried again at the next change to any loop.
@@ -170,6 +171,7 @@ code runs to its end.
 - For 0.45 seconds after you click or tap an answer, a press where that button was does nothing. Presses
   elsewhere, and the keys, work at once.
 - The studio opens on the loop whose wall you're at, or else the one that it last showed, or else the first.
+- Undo goes back 100 steps.
 - Each loop has its own Undo and Redo, which leave its name, seat, pace and tick alone. Another tab's change
   to a loop ends the Undo, the stroke and the question of that loop only, unless this tab has a version that it
   couldn't save. A tab that has missed the change, as a frozen one can, takes it in at your next edit. That edit
@@ -203,7 +205,8 @@ code runs to its end.
 - While the fences are hidden, so is the gauge, and nothing else shifts.
 - On a phone held sideways, the view, Stop, the sliders, the advice and Show me are all in sight, and the
   view has at least half of the window's height. The tickets may lie below. In the studio, the pad stays
-  in sight while the shelf and the tools scroll beside it.
+  in sight while the shelf and the tools scroll beside it. This sideways layout needs a window that's at
+  least 640 pixels wide. In a narrower one, you may have to scroll to the controls.
 - In high contrast, the paints keep their own colors, and the chosen one keeps its ring.
 - The page's scrollbar lies over its margin, so that a second row of tickets moves nothing.
 

@@ -1,5 +1,7 @@
 # Reviews
 
+Each bug and question below has since been fixed, or is given as a limit or a choice in README.md.
+
 ## 2027-01-08, a second look, at 3ab02ae
 
 The code is as it was for the review below, so its bugs still stand. I drove the released site in headless
