@@ -1,20 +1,10 @@
 // A double click or tap on an answer, over the pad. test/double_click.py tries every control.
-import test_tabs { BrowserTab, css, open_blank_tab, wait }
-import ./helpers { choose_loop, frames_and_strokes, shelf_names }
+import test_tabs { BrowserTab, css, wait }
+import ./helpers { choose_loop, frames_and_strokes, open_standing, shelf_names }
 
 with test_tabs
 
 type Hand = mouse | finger
-
-fn first_visit(hand: Hand) -> BrowserTab {
-  tab = open_blank_tab()
-  tab.set_reduced_motion(true)
-  tab.resize(if hand == :mouse { 1280 } else { 390 }, 800)
-  tab.visit("/")
-  tab.set_frame_rate(10)
-  tab.click("Draw a loop")
-  tab
-}
 
 // A place in the window, in the left half of this answer.
 fn place_of(tab: BrowserTab, answer: Str) -> (F64, F64) {
@@ -48,8 +38,8 @@ fn press_twice(tab: BrowserTab, hand: Hand, answer: Str) -> (F64, F64) {
 test "a double click on an answer draws nothing, and half a second after it the pad draws" {
   set_time_limit(180s)
   hand = each(Hand.mouse, Hand.finger)
-  tab = first_visit(hand)
-  for button in ["New loop", "Remove loop"] { tab.click(button) }
+  tab = open_standing(width: if hand == :mouse { 1280 } else { 390 })
+  for button in ["Draw a loop", "New loop", "Remove loop"] { tab.click(button) }
   _ = press_twice(tab, hand, "Remove it")
   expect shelf_names(tab) == ["Your loop"] and frames_and_strokes(tab) == (6, 12)
   expect tab.is_disabled("Undo")
@@ -71,8 +61,8 @@ test "with Eraser chosen, a double click on an answer erases no stroke that lies
     ("Start afresh", "Keep them", (6, 13)),
     ("Start afresh", "Wipe them", (4, 0)),
   )
-  tab = first_visit(:mouse)
-  tab.click("New loop")
+  tab = open_standing()
+  for button in ["Draw a loop", "New loop"] { tab.click(button) }
   asked_of = if answer == "Remove it" { "Loop 2" } else { "Your loop" }
   choose_loop(tab, asked_of)
   tab.click(question)

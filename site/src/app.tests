@@ -1,10 +1,8 @@
 import test_tabs { BoundingBox, BrowserTab, css, wait }
-import ./helpers { open_lane, store_loop }
+import ./helpers { open_lane, readings, store_loop }
 import ./sketch { Cel, Sketch }
 
 with test_tabs
-
-fn readings(tab: BrowserTab) -> List<Text> { tab.texts(css(".handlebars b")) }
 
 test "the arrow keys pedal and steer, as far as the lane's edge" {
   tab = open_lane()

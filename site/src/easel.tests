@@ -1,8 +1,8 @@
 // These look for ways in which her work could be lost. test/crash.py kills a real browser.
-import test_tabs { BrowserTab, TabStorageArea, css, wait }
+import test_tabs { TabStorageArea, css, wait }
 import ./helpers {
-  come_back, draw_across, frames_and_strokes, open_lane, open_studio, strokes_on_pad,
-  three_green_dots,
+  come_back, draw_across, first_loop, frames_and_strokes, last_stroke, not_saved, notices_in,
+  open_lane, open_studio, store_text, stored_text, strokes_on_pad, three_green_dots,
 }
 
 with test_tabs
@@ -21,7 +21,7 @@ test "all that the page saves is in the one area of storage that outlasts a cras
 test "a loop and tickets that an older page saved are kept, and added to" {
   set_time_limit(120s)
   tab = open_lane()
-  tab.store(:local, "sketch", three_green_dots)
+  store_text(tab, first_loop, three_green_dots, area: :local)
   tab.store(:local, "tickets", `{"seen":["gull"]}`)
   tab.reload()
   wait(2s)
@@ -33,7 +33,7 @@ test "a loop and tickets that an older page saved are kept, and added to" {
   expect tab.count(css(".thumbnail")) == 3 and strokes_on_pad(tab) == 2
 
   // The older page would still find what it left.
-  expect tab.stored(:local, "sketch") == three_green_dots
+  expect stored_text(tab, first_loop, area: :local) == three_green_dots
 }
 
 test "a stroke that a reload interrupts is kept" {
@@ -44,7 +44,7 @@ test "a stroke that a reload interrupts is kept" {
   tab.reload()
   tab.pointer_up()
   tab.click("Draw a loop")
-  expect tab.attribute(css("#pad .current path:last-child"), "d") == "M20 20Q20 20 70 20L120 20"
+  expect last_stroke(tab) == "M20 20Q20 20 70 20L120 20"
 }
 
 type Interruption = reload | closed_tab | phone_call | escape | other_frame | new_frame | ride
@@ -57,7 +57,7 @@ test "however a stroke is interrupted, what she drew is there on her next visit"
   tab.resize(700, 800)
   tab.finger_down(css("#pad"), 20, 20)
   tab.finger_move(css("#pad"), 120, 20)
-  drawn = tab.attribute(css("#pad .current path:last-child"), "d")
+  drawn = last_stroke(tab)
   match Interruption.all[each(0..Interruption.all.size)] {
     :reload => tab.reload()
     :closed_tab => tab.close()
@@ -70,7 +70,7 @@ test "however a stroke is interrupted, what she drew is there on her next visit"
 
   later = open_studio()
   expect strokes_on_pad(later) == 3
-  expect later.attribute(css("#pad .current path:last-child"), "d") == drawn
+  expect last_stroke(later) == drawn
 }
 
 test "Start afresh asks first, and only Wipe them wipes her loop" {
@@ -84,8 +84,7 @@ test "Start afresh asks first, and only Wipe them wipes her loop" {
   for button in ["Start afresh", "Keep them"] { tab.click(button) }
   expect frames_and_strokes(tab) == (7, 12) and tab.attribute("Frame 2", "aria-current") == "true"
   tab.click("Start afresh")
-  tab.reload()
-  tab.click("Draw a loop")
+  come_back(tab)
   expect frames_and_strokes(tab) == (7, 12)
   for button in ["Start afresh", "Wipe them"] { tab.click(button) }
   expect frames_and_strokes(tab) == (4, 0)
@@ -116,7 +115,7 @@ test "the question is withdrawn if another tab changes the loop" {
   tab = open_studio()
   tab.click("Start afresh")
   expect tab.is_visible("Wipe all 6 frames?")
-  tab.store(:unsent, "sketch", three_green_dots)
+  store_text(tab, first_loop, three_green_dots)
   expect not tab.is_visible("Wipe them") and frames_and_strokes(tab) == (3, 3)
   tab.click("Start afresh")
   expect tab.is_visible("Wipe all 3 frames?")
@@ -134,12 +133,12 @@ test "the studio owns up to a loop that can't be read, until one is saved in its
   )
   tab = open_studio()
   expect not tab.is_visible(confession)
-  tab.store(area, "sketch", text)
+  store_text(tab, first_loop, text, area: area)
   come_back(tab)
   expect tab.is_visible(confession) and frames_and_strokes(tab) == (6, 12)
   for button in ["Frame 2", "Start afresh", "Keep them", "Ride past it"] { tab.click(button) }
   come_back(tab)
-  expect tab.is_visible(confession) and tab.stored(area, "sketch") == text
+  expect tab.is_visible(confession) and stored_text(tab, first_loop, area: area) == text
 
   // This stroke starts under the message.
   pad = tab.bounding_box(css("#pad"))
@@ -154,11 +153,11 @@ test "a save that fails doesn't take the place of a loop that can't be read" {
   set_time_limit(120s)
   area = each(TabStorageArea.unsent, TabStorageArea.local)
   tab = open_studio()
-  tab.store(area, "sketch", unreadable)
+  store_text(tab, first_loop, unreadable, area: area)
   come_back(tab)
   tab.set_storage_full(true)
   draw_across(tab, 80)
-  expect tab.is_visible(confession) and tab.stored(area, "sketch") == unreadable
+  expect tab.is_visible(confession) and stored_text(tab, first_loop, area: area) == unreadable
   tab.set_storage_full(false)
   draw_across(tab, 120)
   expect not tab.is_visible(confession)
@@ -171,8 +170,8 @@ test "a save that fails doesn't take the place of a loop that can't be read" {
 
 test "an older page's loop stands in for one that can't be read, and the studio still says so" {
   tab = open_studio()
-  tab.store(:local, "sketch", three_green_dots)
-  tab.store(:unsent, "sketch", unreadable)
+  store_text(tab, first_loop, three_green_dots, area: :local)
+  store_text(tab, first_loop, unreadable)
   expect tab.is_visible(confession)
   come_back(tab)
   expect tab.is_visible(confession) and frames_and_strokes(tab) == (3, 3)
@@ -183,11 +182,10 @@ test "a notice says that a save has failed, until it has been made" {
   tab.set_storage_full(true)
   for y in [80.0, 100.0] { draw_across(tab, y) }
   for button in ["Frame 2", "Close", "Draw a loop"] { tab.click(button) }
-  notice = css("[role=alert] span")
-  expect tab.texts(notice) == ["Your changes couldn't be saved on this device."]
+  expect notices_in(tab) == [not_saved]
   tab.set_storage_full(false)
   draw_across(tab, 120)
-  expect tab.count(notice) == 0
+  expect notices_in(tab) == []
   come_back(tab)
   expect frames_and_strokes(tab) == (6, 15)
 }

@@ -1,5 +1,5 @@
 import test_tabs { BrowserTab, css }
-import ./helpers { open_lane }
+import ./helpers { open_lane, readings }
 
 with test_tabs
 
@@ -25,11 +25,11 @@ test "an arrow that's held goes on a step at a time" {
     tab.key_up(key)
   }
 
-  expect tab.texts(css(".handlebars b")) == ["9.0 km/h", "8.9 m"]
+  expect readings(tab) == ["9.0 km/h", "8.9 m"]
 }
 
 test "slowing down while she's stopped keeps the speed for riding on" {
   tab = open_lane()
   for key in ["s", "left", "s"] { tab.press(key) }
-  expect tab.texts(css(".handlebars b")) == ["11.0 km/h", "8.5 m"]
+  expect readings(tab) == ["11.0 km/h", "8.5 m"]
 }

@@ -1,5 +1,7 @@
 import test_tabs { BrowserTab, css }
-import ./helpers { draw_across, open_lane, open_studio, strokes_on_pad }
+import ./helpers {
+  draw_across, first_loop, last_stroke, open_lane, open_studio, stored_text, strokes_on_pad,
+}
 
 with test_tabs
 
@@ -11,10 +13,6 @@ fn reach(tab: BrowserTab, target: Str) {
   }
 
   expect tab.is_focused(target)
-}
-
-fn last_stroke(tab: BrowserTab) -> Text? {
-  tab.attribute(css("#pad .current path:last-child"), "d")
 }
 
 test "she can draw with the keys alone" {
@@ -53,14 +51,14 @@ test "with any tool, the keys do what a pointer does on the same path" {
   }
 
   tab.pointer_up()
-  by_pointer = tab.stored(:unsent, "sketch")
+  by_pointer = stored_text(tab, first_loop)
   tab.click("Undo")
-  expect tab.stored(:unsent, "sketch") != by_pointer
+  expect stored_text(tab, first_loop) != by_pointer
   for key in "space shift+right shift+up shift+up left shift+left down space".words() {
     tab.press_in(css("#pad"), key)
   }
 
-  expect tab.stored(:unsent, "sketch") == by_pointer
+  expect stored_text(tab, first_loop) == by_pointer
 }
 
 test "the pen stays on the pad, and a Space that's held lowers it just once" {

@@ -1,7 +1,8 @@
-import test_tabs { BrowserTab, TabStorageArea, css, role }
+import test_tabs { TabStorageArea, css, role }
 import ./helpers {
-  choose_loop, chosen_loop, come_back, draw_across, frames_and_strokes, her_wall, open_lane,
-  open_studio, saved_file, shelf_names, store_loop, strokes_on_pad, three_green_dots,
+  choose_loop, chosen_loop, come_back, draw_across, fence_sizes, first_loop, frames_and_strokes,
+  not_saved, notices_in, open_file, open_lane, open_studio, remove_stored, saved_file, shelf_names,
+  store_loop, store_text, stored_text, strokes_on_pad, three_green_dots, tick,
 }
 import ./sketch { Sketch }
 
@@ -11,7 +12,7 @@ test "a loop from before the shelf becomes the first, and a new one leaves it as
   set_time_limit(120s)
   tab = open_lane()
   area = each(TabStorageArea.unsent, TabStorageArea.local)
-  tab.store(area, "sketch", three_green_dots)
+  store_text(tab, first_loop, three_green_dots, area: area)
   tab.store(area, "tickets", `{"seen":["gull"]}`)
   tab.reload()
   expect tab.count(css(".ticket")) == 7
@@ -19,9 +20,10 @@ test "a loop from before the shelf becomes the first, and a new one leaves it as
     == ["The Gull", "9.5 m · 8.0 km/h", "Your loop", "9.0 m · 9.0 km/h"]
   for button in ["Draw a loop", "New loop"] { tab.click(button) }
   expect chosen_loop(tab) == "Loop 2" and frames_and_strokes(tab) == (4, 0)
-  expect tab.texts(css(".fence-order p b")) == ["7.9 cm", "2.6 cm", "98.0 cm"]
+  expect fence_sizes(tab) == "7.9 cm, 2.6 cm, 98.0 cm"
   come_back(tab)
-  expect tab.count(css(".ticket")) == 8 and tab.stored(area, "sketch") == three_green_dots
+  expect tab.count(css(".ticket")) == 8
+    and stored_text(tab, first_loop, area: area) == three_green_dots
   expect chosen_loop(tab) == "Your loop" and frames_and_strokes(tab) == (3, 3)
   expect [1, 2].map(nth => tab.count(css("[role=tab]:nth-child({nth}) path"))) == [1, 0]
 }
@@ -83,14 +85,14 @@ test "another tab's work on another loop leaves her stroke, her Undo and her que
   store_loop(tab, 1, Sketch.blank("Rocket"))
   tab.pointer_up()
   tab.click("Start afresh")
-  store_loop(tab, 1, none)
+  remove_stored(tab, 1)
   for button in ["Keep them", "Undo"] { tab.click(button) }
   expect strokes_on_pad(tab) == 3 and tab.is_enabled("Undo")
 }
 
 test "the message about a loop that can't be read is for that loop alone" {
   tab = open_studio()
-  tab.store(:unsent, "sketch/1", "smudge")
+  store_text(tab, 1, "smudge")
   store_loop(tab, 2, Sketch.blank("Rocket"))
   come_back(tab)
   expect shelf_names(tab) == ["Your loop", "Your loop", "Rocket"]
@@ -109,7 +111,7 @@ test "a loop that couldn't be saved is saved along with the next change to any l
   tab.click("New loop")
   draw_across(tab, 80)
   choose_loop(tab, "Your loop")
-  expect tab.count(css("[role=alert] span")) == 1
+  expect notices_in(tab) == [not_saved]
   tab.set_storage_full(false)
   tab.click("Add frame")
   come_back(tab)
@@ -205,13 +207,18 @@ test "no loop goes if another tab changes it, removes it or leaves it her only o
   store_loop(tab, 1, Sketch.blank("Rocket"))
   choose_loop(tab, "Rocket")
   tab.click("Remove loop")
-  (key, text, left) = each(
-    ("sketch/1", some(three_green_dots), "Your loop, Your loop"),
-    ("sketch/1", none, "Your loop"),
-    ("sketch", some("removed"), "Rocket"),
+  (deed, left) = each(
+    ("change it", "Your loop, Your loop"),
+    ("remove it", "Your loop"),
+    ("remove the other", "Rocket"),
   )
   is_heard = each(true, false)
-  tab.store(:unsent, key, text, is_heard: is_heard)
+  match deed {
+    "change it" => store_text(tab, 1, three_green_dots, is_heard: is_heard)
+    "remove it" => remove_stored(tab, 1, is_heard: is_heard)
+    else => remove_stored(tab, first_loop, is_heard: is_heard)
+  }
+
   if not is_heard { tab.click("Remove it") }
   expect not tab.is_visible("Remove it") and shelf_names(tab).join(", ") == left
 }
@@ -243,21 +250,16 @@ test "a tab that has missed a removal neither brings that loop back nor edits an
   store_loop(tab, 1, Sketch.blank("Rocket"))
   choose_loop(tab, "Rocket")
   tab.finger_down(css("#pad"), 20, 20)
-  tab.store(:unsent, "sketch/1", none, is_heard: false)
+  remove_stored(tab, 1, is_heard: false)
   tab.press_in("Delete", "enter")
   expect shelf_names(tab) == ["Your loop"] and frames_and_strokes(tab) == (6, 12)
-  expect tab.stored(:unsent, "sketch/1") is none
-}
-
-fn open_file(tab: BrowserTab, contents: [u8]) {
-  tab.add_file("gift.json", "application/json", contents)
-  tab.type(css("input[type=file]"), "gift.json")
+  expect stored_text(tab, 1) is none
 }
 
 test "a file opens as the same loop in another browser, each time as a new one" {
   set_time_limit(180s)
   tab = open_studio()
-  for button in ["New loop", "Delete", "Blue", "There and back"] { tab.click(button) }
+  for button in ["New loop", "Delete", "Blue", tick] { tab.click(button) }
   draw_across(tab, 80)
   tab.type("Name", "Rocket")
   tab.type("Seen from", "5000000")
@@ -272,7 +274,7 @@ test "a file opens as the same loop in another browser, each time as a new one" 
     expect frames_and_strokes(friend) == (3, 1) and saved_file(friend) == rocket
     expect friend.attribute(css("#pad .current path"), "d") == "M20 80Q20 80 140 80L260 80"
     expect friend.texts(css(".fence-order .slider b")) == ["5.0 m", "14.0 km/h"]
-    expect friend.is_checked("There and back")
+    expect friend.is_checked(tick)
   }
 
   draw_across(friend, 120)
@@ -296,7 +298,7 @@ test "a file opens as the same loop in another browser, each time as a new one" 
 test "a file that's chosen as another tab fills the shelf isn't added" {
   tab = open_studio()
   ball = saved_file(tab)
-  for id in 1..=5 { tab.store(:unsent, "sketch/{id}", ball, is_heard: false) }
+  for id in 1..=5 { store_text(tab, id, ball, is_heard: false) }
   open_file(tab, ball)
   expect shelf_names(tab).size == 6 and tab.is_visible("Your shelf is full.")
 }

@@ -1,25 +1,18 @@
-import test_tabs { BrowserTab, css }
-import ./helpers { draw_across, open_studio }
+import test_tabs
+import ./helpers { draw_across, open_studio, strokes_by_frame }
 
 with test_tabs
-
-fn strokes_in_frames(tab: BrowserTab) -> List<Int> {
-  List.filled_by(
-    tab.count(css(".thumbnail")),
-    i => tab.count(css("[aria-label='Frame {i + 1}'] path")),
-  )
-}
 
 test "frames are added after the chosen one, up to eight, and deleted down to three" {
   set_time_limit(120s)
   tab = open_studio()
   draw_across(tab, 80)
   for button in ["Duplicate", "Add frame"] { tab.click(button) }
-  expect strokes_in_frames(tab) == [3, 3, 0, 2, 2, 2, 2, 2]
+  expect strokes_by_frame(tab) == [3, 3, 0, 2, 2, 2, 2, 2]
   expect tab.is_disabled("Duplicate") and tab.is_disabled("Add frame")
   tab.click("Frame 8")
   for _ in 0..5 { tab.click("Delete") }
-  expect strokes_in_frames(tab) == [3, 3, 0] and tab.is_disabled("Delete")
+  expect strokes_by_frame(tab) == [3, 3, 0] and tab.is_disabled("Delete")
 }
 
 test "a frame is dragged to a new place" {
@@ -27,7 +20,7 @@ test "a frame is dragged to a new place" {
   tab = open_studio()
   draw_across(tab, 80)
   tab.drag("Frame 1", "Frame 3")
-  expect strokes_in_frames(tab) == [2, 2, 3, 2, 2, 2]
+  expect strokes_by_frame(tab) == [2, 2, 3, 2, 2, 2]
   tab.click("Undo")
-  expect strokes_in_frames(tab) == [3, 2, 2, 2, 2, 2]
+  expect strokes_by_frame(tab) == [3, 2, 2, 2, 2, 2]
 }

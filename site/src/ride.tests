@@ -1,6 +1,7 @@
 import test_tabs { BrowserTab, TestColor, becomes_true, css, wait }
 import ./helpers {
-  chosen_loop, draw_across, her_wall, open_lane, open_studio, shelf_names, store_loop,
+  chosen_loop, draw_across, first_loop, her_wall, open_lane, open_studio, remove_stored,
+  shelf_names, store_loop,
 }
 import ./sketch { Sketch }
 
@@ -15,8 +16,8 @@ test "she meets each loop's wall once, in order, while another tab adds and remo
   tab.type("Speed", "20000")
   var met: List<Text> = [her_wall(tab)]
   for second in 0..60 {
-    if second == 5 { store_loop(tab, 1, none) }
-    if second == 20 { tab.store(:unsent, "sketch", "removed") }
+    if second == 5 { remove_stored(tab, 1) }
+    if second == 20 { remove_stored(tab, first_loop) }
     if second == 35 { store_loop(tab, 4, Sketch.blank("Moon")) }
     wait(1s)
     if met.last() != her_wall(tab) { met.push(her_wall(tab)) }

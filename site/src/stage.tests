@@ -1,7 +1,7 @@
 // These read the canvas back. The figures are worked out by hand for the first fence, whose gaps
 // are 21.25 mm, whose strips are 22.695 mm, and whose wall is 0.578 m behind it.
-import test_tabs { BrowserTab, TestColor, css, open_blank_tab, wait }
-import ./helpers { draw_across }
+import test_tabs { BrowserTab, TestColor, css, wait }
+import ./helpers { draw_across, open_standing }
 
 with test_tabs
 
@@ -17,15 +17,6 @@ const tints = [(186, 150), (186, 207), (198, 207), (210, 150), (210, 93), (198, 
 
 // This row of pixels passes above the jockey, where there's only the tint.
 const clear_row = 100.0
-
-fn open_standing() -> BrowserTab {
-  tab = open_blank_tab()
-  tab.set_reduced_motion(true)
-  tab.visit("/")
-  tab.set_frame_rate(10)
-  wait(200ms)
-  tab
-}
 
 fn screen_x(place: F64, depth: F64) -> F64 { 640 + (place - along) * focal_length / depth }
 

@@ -1,5 +1,8 @@
 import test_tabs { css, wait }
-import ./helpers { draw_across, open_studio, strokes_on_pad }
+import ./helpers {
+  come_back, draw_across, fence_sizes, first_loop, last_stroke, open_studio, readings, store_text,
+  strokes_on_pad,
+}
 
 with test_tabs
 
@@ -20,8 +23,7 @@ test "her loop is kept after a reload, and plays when she rides past it" {
   set_time_limit(120s)
   tab = open_studio()
   draw_across(tab, 100)
-  tab.reload()
-  tab.click("Draw a loop")
+  come_back(tab)
   expect strokes_on_pad(tab) == 3
   tab.click("Ride past it")
   wait(4s)
@@ -50,7 +52,7 @@ test "a stroke that Escape interrupts is kept, and doesn't go on afterward" {
   tab.pointer_up()
   tab.click("Draw a loop")
   tab.point_at(css("#pad"), 90, 90)
-  expect tab.attribute(css("#pad .current path:last-child"), "d") == "M20 20h0.1"
+  expect last_stroke(tab) == "M20 20h0.1"
 }
 
 test "a second finger doesn't join in a stroke" {
@@ -61,7 +63,7 @@ test "a second finger doesn't join in a stroke" {
   tab.finger_up(finger: 2)
   tab.finger_up()
   expect strokes_on_pad(tab) == 3
-  expect tab.attribute(css("#pad .current path:last-child"), "d") == "M20 20h0.1"
+  expect last_stroke(tab) == "M20 20h0.1"
 }
 
 test "two tabs draw on the same loop, and one can't undo the other's work" {
@@ -75,12 +77,11 @@ test "two tabs draw on the same loop, and one can't undo the other's work" {
 test "a saved loop that can't be read gives way to the bouncing ball" {
   tab = open_studio()
   for button in ["Start afresh", "Wipe them"] { tab.click(button) }
-  tab.store(:unsent, "sketch", `{"cels":[],"seat":1,"pace":0}`)
+  store_text(tab, first_loop, `{"cels":[],"seat":1,"pace":0}`)
 
   // An open page keeps the last loop that it could read.
   expect strokes_on_pad(tab) == 0
-  tab.reload()
-  tab.click("Draw a loop")
+  come_back(tab)
   expect strokes_on_pad(tab) == 2
 }
 
@@ -90,9 +91,9 @@ test "the fence is sized for the seat and the pace that she asks for, which Undo
   tab.type("Seen from", "8000000")
   tab.type("Ridden at", "12000")
   tab.press("ctrl+z")
-  expect tab.texts(css(".fence-order p b")) == ["10.0 cm", "2.0 cm", "44.8 cm"]
+  expect fence_sizes(tab) == "10.0 cm, 2.0 cm, 44.8 cm"
   tab.click("Ride past it")
-  expect tab.texts(css(".handlebars b")) == ["12.0 km/h", "8.0 m"]
+  expect readings(tab) == ["12.0 km/h", "8.0 m"]
 }
 
 test "Ctrl+Z undoes a stroke, even after the button that had the focus is disabled" {
@@ -110,9 +111,9 @@ test "a saved loop whose seat and pace are between the sliders' steps plays too"
   set_time_limit(120s)
   tab = open_studio()
   cel = `{"strokes":[{"paint":"red","brush":"thin","spots":[{"x":9,"y":9}]}]}`
-  tab.store(:unsent, "sketch", `{"seat":7951000,"pace":13923,"cels":` + "[{cel},{cel},{cel}]}")
+  store_text(tab, first_loop, `{"seat":7951000,"pace":13923,"cels":` + "[{cel},{cel},{cel}]}")
   tab.click("Ride past it")
   wait(2s)
-  expect tab.texts(css(".handlebars b")) == ["13.9 km/h", "8.0 m"]
+  expect readings(tab) == ["13.9 km/h", "8.0 m"]
   expect tab.is_visible("That's it. Enjoy the show!")
 }

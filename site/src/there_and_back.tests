@@ -2,17 +2,14 @@
 import test_tabs { BoundingBox, BrowserTab, css, wait }
 import ./fence { Fence }
 import ./helpers {
-  choose_loop, come_back, draw_across, frames_and_strokes, open_lane, open_studio, shelf_names,
-  store_loop, strokes_on_pad, three_green_dots,
+  choose_loop, come_back, draw_across, fence_sizes, first_loop, frames_and_strokes, open_lane,
+  open_studio, remove_stored, shelf_names, store_loop, store_text, strokes_on_pad, three_green_dots,
+  tick,
 }
 import ./sketch { Sketch }
 import ./vantage { Vantage }
 
 with test_tabs
-
-const tick = "There and back"
-
-fn fence_sizes(tab: BrowserTab) -> Text { tab.texts(css(".fence-order p b")).join(", ") }
 
 test "a tick gives a new loop the fence for six frames, and isn't a step to undo" {
   set_time_limit(120s)
@@ -30,7 +27,7 @@ test "a tick gives a new loop the fence for six frames, and isn't a step to undo
 test "a loop from before there was a tick can be ticked, and keeps its seat and pace" {
   set_time_limit(120s)
   tab = open_lane()
-  tab.store(:unsent, "sketch", three_green_dots)
+  store_text(tab, first_loop, three_green_dots)
   come_back(tab)
   expect not tab.is_checked(tick) and fence_sizes(tab) == "9.0 cm, 4.5 cm, 172.8 cm"
   tab.click(tick)
@@ -118,7 +115,7 @@ test "two tabs share a loop's tick, and each other's strokes" {
 
 test "a tick doesn't write over drawings that this tab hasn't yet heard of" {
   tab = open_studio()
-  tab.store(:unsent, "sketch", three_green_dots, is_heard: false)
+  store_text(tab, first_loop, three_green_dots, is_heard: false)
   tab.click(tick)
   come_back(tab)
   expect tab.is_checked(tick) and frames_and_strokes(tab) == (3, 3)
@@ -128,7 +125,7 @@ test "a tick for a loop that another tab has removed goes to no other" {
   tab = open_studio()
   store_loop(tab, 1, Sketch.blank("Rocket"))
   choose_loop(tab, "Rocket")
-  tab.store(:unsent, "sketch/1", none, is_heard: false)
+  remove_stored(tab, 1, is_heard: false)
   tab.click(tick)
   expect shelf_names(tab) == ["Your loop"] and not tab.is_checked(tick)
 }
@@ -210,7 +207,7 @@ test "four frames play there and back, freeze when she stops, and show a change 
 test "an old loop of three frames plays there and back" {
   set_time_limit(300s)
   tab = open_lane()
-  tab.store(:unsent, "sketch", three_green_dots)
+  store_text(tab, first_loop, three_green_dots)
   come_back(tab)
   draw_falling_line(tab, 3)
   tab.click(tick)

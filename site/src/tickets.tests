@@ -1,5 +1,5 @@
 import test_tabs { BrowserTab, css, wait }
-import ./helpers { open_lane }
+import ./helpers { her_wall, open_lane, readings }
 
 with test_tabs
 
@@ -13,7 +13,7 @@ test "a ticket is punched by watching its film, and is kept after a reload" {
   tab = open_lane()
   tab.click(css(".ticket:nth-child(2)"))
   wait(2s)
-  expect tab.texts(css(".ticket[aria-current=true] b")) == ["Screen 2"]
+  expect her_wall(tab) == "Screen 2"
   expect punched(tab).is_empty() and tab.is_visible("6 films to find")
   tab.type("Distance", "6000000")
   tab.type("Speed", "6000")
@@ -21,7 +21,7 @@ test "a ticket is punched by watching its film, and is kept after a reload" {
   tab.reload()
   expect punched(tab) == ["Pirouette", "6.0 m · 6.0 km/h"] and tab.is_visible("5 films to find")
   tab.click(css(".ticket:nth-child(2)"))
-  expect tab.texts(css(".handlebars b")) == ["6.0 km/h", "6.0 m"]
+  expect readings(tab) == ["6.0 km/h", "6.0 m"]
 }
 
 test "a glimpse doesn't count, and nor does a ride with the fences hidden" {
@@ -50,7 +50,7 @@ test "the lane comes round to the first wall again" {
   tab.click(css(".ticket:nth-child(6)"))
   tab.type("Speed", "20000")
   wait(27s)
-  expect tab.texts(css(".ticket[aria-current=true] b")) == ["Screen 1"]
+  expect her_wall(tab) == "Screen 1"
 }
 
 test "a film isn't watched in a hidden tab" {

@@ -1,25 +1,17 @@
 // One tab can't save its change to a loop, and another tab then changes that loop too.
 import test_tabs { BrowserTab, css }
 import ./helpers {
-  choose_loop, come_back, draw_across, draw_dot, frames_and_strokes, open_studio, saved_file,
-  shelf_names, three_green_dots,
+  added_ids, choose_loop, come_back, draw_across, draw_dot, first_loop, frames_and_strokes,
+  not_saved, notices_in, open_studio, saved_file, shelf_names, store_text, strokes_by_frame,
+  three_green_dots, tick,
 }
 import ./sketch { from_file }
 
 with test_tabs
 
-const tick = "There and back"
-const not_saved = "Your changes couldn't be saved on this device."
-
 fn changed_elsewhere(name: Str) -> Text {
   "Another tab has changed \"{name}\", so your changes to it here can't be saved. "
     + "Use Save to file to keep them, and then reload."
-}
-
-fn notices_in(tab: BrowserTab) -> List<Text> { tab.texts(css("[role=alert] span")) }
-
-fn strokes_by_frame(tab: BrowserTab) -> List<Int> {
-  [1, 2, 3, 4].map(frame => tab.count(css(".thumbnail[aria-label='Frame {frame}'] path")))
 }
 
 fn draw_with_no_room(tab: BrowserTab) {
@@ -106,14 +98,13 @@ test "each loop that can't be saved is owned up to, with its own reason" {
   set_time_limit(120s)
   tab = open_studio()
   for _ in 0..2 { tab.click("New loop") }
-  keys = tab.stored_keys(:unsent).filter(key => key.starts_with("sketch/"))
   tab.set_storage_full(true)
   for name in ["Your loop", "Loop 2", "Loop 3"] {
     choose_loop(tab, name)
     tab.press_in(tick, "space")
   }
 
-  for key in keys { tab.store(:unsent, key, three_green_dots) }
+  for id in added_ids(tab) { store_text(tab, id, three_green_dots) }
   expect notices_in(tab).join(" ")
     == [changed_elsewhere("Loop 2"), changed_elsewhere("Loop 3"), not_saved].join(" ")
 }
@@ -122,7 +113,7 @@ test "a tab that has missed a change takes it in, and never writes over it" {
   set_time_limit(120s)
   tab = open_studio()
   draw_dot(tab)
-  tab.store(:unsent, "sketch", three_green_dots, is_heard: false)
+  store_text(tab, first_loop, three_green_dots, is_heard: false)
   change = each("slide", "rename", "draw", "undo", "wipe")
   match change {
     "slide" => tab.type("Seen from", "8000000")

@@ -1,10 +1,10 @@
 // Puts the rider at a known place before any wall, and traces by hand what she should see there.
 // It takes a fence's sizes and the bicycle's motion from the rules, and shares none of the code
 // that paints the scene.
-import json
 import test_tabs { BrowserTab, TestColor, css, open_blank_tab, wait }
 import ./bicycle { Bicycle }
 import ./fence { Fence, Pace, Seat }
+import ./helpers { first_loop, store_loop }
 import ./lane { Film }
 import ./picture { Picture, tint_of }
 import ./program { film_frames, film_screen, own_screen }
@@ -30,12 +30,6 @@ pub type Wall =
   | run_of_12
   | run_of_14
   | black_lines
-
-// A drawn loop is the last on her shelf.
-fn Wall.ticket(self) -> Text {
-  film = Film.from_name(@name) else return css(".ticket:last-child")
-  css(".ticket:nth-child({Int(film) + 1})")
-}
 
 pub fn Wall.frames(self) -> List<Picture> {
   if Film.from_name(@name) is some(film) { return film_frames(film) }
@@ -90,13 +84,18 @@ fn black_lines() -> Sketch {
   sketch
 }
 
-// Opens the page, and stops the bicycle at this distance. The window is tiny, to make that quick.
 pub fn ride_out(wall: Wall, distance: Distance) -> BrowserTab {
+  ride_out_with(sketch_for(wall), distance)
+}
+
+// Opens the page with this as her first loop, and stops the bicycle at this distance. The window is
+// tiny, to make that quick.
+pub fn ride_out_with(sketch: Sketch, distance: Distance) -> BrowserTab {
   tab = open_blank_tab()
   tab.set_reduced_motion(true)
   tab.resize(120, 500)
   tab.visit("/")
-  tab.store(:unsent, "sketch", json.encode(sketch_for(wall)))
+  store_loop(tab, first_loop, sketch)
   tab.set_frame_rate(26)
   tab.type("Distance", "{distance}")
   tab.type("Speed", "20000")
@@ -134,10 +133,20 @@ pub data Vantage {
   density: F64,
 }
 
-// Takes a standing rider to the end of the wall's first picture, in a window of this size.
+// Takes a standing rider to the end of the wall's first picture, in a window of this size. A drawn
+// loop has to be the last on her shelf.
 pub fn stand_before(tab: BrowserTab, wall: Wall, window: (Int, Int)) -> Vantage {
+  film = Film.from_name(wall.name) else return stand_before_last_loop(tab, wall.fence(), window)
+  follow_ticket(tab, css(".ticket:nth-child({Int(film) + 1})"), wall.fence(), window)
+}
+
+pub fn stand_before_last_loop(tab: BrowserTab, fence: Fence, window: (Int, Int)) -> Vantage {
+  follow_ticket(tab, css(".ticket:last-child"), fence, window)
+}
+
+fn follow_ticket(tab: BrowserTab, ticket: Str, fence: Fence, window: (Int, Int)) -> Vantage {
   distance = in_meters(tab.value("Distance").to_int() else panic("the slider has no value"))
-  tab.click(wall.ticket())
+  tab.click(ticket)
 
   // A punched ticket sets her going, but no time has passed yet.
   if tab.is_visible("Stop") { tab.click("Stop") }
@@ -145,7 +154,6 @@ pub fn stand_before(tab: BrowserTab, wall: Wall, window: (Int, Int)) -> Vantage 
   wait(100ms)
   (width, height) = (canvas_size(tab, "width"), canvas_size(tab, "height"))
   density = width / tab.bounding_box(css("#lane")).width
-  fence = wall.fence()
   Vantage { tab, fence, along: fence.picture_width(), distance, width, height, density }
 }
 

@@ -3,7 +3,7 @@ import test_tabs { TestColor }
 import ../helpers { store_loop }
 import ../program { own_screen }
 import ../units { in_meters }
-import ../vantage { Vantage, falling_bar, ride_out, stand_before }
+import ../vantage { Vantage, falling_bar, ride_out_with, stand_before_last_loop }
 
 with test_tabs
 
@@ -13,13 +13,13 @@ const far_loop = falling_bar(3, 10_000_000, 4000)
 const near = own_screen(near_loop)
 const far = own_screen(far_loop)
 
-// The near loop is loop 2, so its neighbors are 1 and 3. A tiny window makes the long ride quick.
+// She stands at loop 2. Its neighbors, 1 and 3, are copies of it until a test puts the far loop in
+// the place of one. A tiny window makes the long ride quick.
 fn stand_at_near_seat(along: Int, window: (Int, Int)) -> Vantage {
-  tab = ride_out(:loop_of_3, near.fence.seat)
+  tab = ride_out_with(near_loop, near.fence.seat)
   for id in [1, 2] { store_loop(tab, id, near_loop) }
-  start = stand_before(tab, :loop_of_3, window)
+  var at = stand_before_last_loop(tab, near.fence, window)
   store_loop(tab, 3, near_loop)
-  var at = Vantage { ..start, fence: near.fence, along: near.fence.picture_width() }
   tab.resize(120, 500)
   at.ride_to(along)
   tab.resize(window.0, window.1)

@@ -1,6 +1,6 @@
 // These read every wall back from the canvas, and compare it with what's traced by hand.
 import test_tabs { TestColor, css, wait }
-import ../helpers { store_loop }
+import ../helpers { remove_stored, store_loop }
 import ../picture { Picture }
 import ../tracing { traced_color }
 import ../vantage {
@@ -73,7 +73,7 @@ test "the last wall of a full shelf has its own loop, and keeps it when an earli
   at = stand_before(tab, :loop_of_7, laptop)
   expect frames_in_sight(at) == 1
   expect_picture(at, Wall.loop_of_7.frames())
-  store_loop(tab, 2, none)
+  remove_stored(tab, 2)
   expect tab.count(css(".ticket")) == 11
   expect_picture(at, Wall.loop_of_7.frames())
 }
