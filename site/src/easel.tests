@@ -121,62 +121,6 @@ test "the question is withdrawn if another tab changes the loop" {
   expect tab.is_visible("Wipe all 3 frames?")
 }
 
-const unreadable = `{"cels":[],"seat":1,"pace":0}`
-const confession = "Your saved loop couldn't be read."
-
-test "the studio owns up to a loop that can't be read, until one is saved in its place" {
-  set_time_limit(120s)
-  (area, text) = each(
-    (TabStorageArea.unsent, unreadable),
-    (TabStorageArea.unsent, "smudge"),
-    (TabStorageArea.local, unreadable),
-  )
-  tab = open_studio()
-  expect not tab.is_visible(confession)
-  store_text(tab, first_loop, text, area: area)
-  come_back(tab)
-  expect tab.is_visible(confession) and frames_and_strokes(tab) == (6, 12)
-  for button in ["Frame 2", "Start afresh", "Keep them", "Ride past it"] { tab.click(button) }
-  come_back(tab)
-  expect tab.is_visible(confession) and stored_text(tab, first_loop, area: area) == text
-
-  // This stroke starts under the message.
-  pad = tab.bounding_box(css("#pad"))
-  draw_across(tab, 10)
-  expect not tab.is_visible(confession) and tab.bounding_box(css("#pad")) == pad
-  come_back(tab)
-  expect not tab.is_visible(confession) and frames_and_strokes(tab) == (6, 13)
-  expect tab.stored_keys(area).any(key => tab.stored(area, key) == text)
-}
-
-test "a save that fails doesn't take the place of a loop that can't be read" {
-  set_time_limit(120s)
-  area = each(TabStorageArea.unsent, TabStorageArea.local)
-  tab = open_studio()
-  store_text(tab, first_loop, unreadable, area: area)
-  come_back(tab)
-  tab.set_storage_full(true)
-  draw_across(tab, 80)
-  expect tab.is_visible(confession) and stored_text(tab, first_loop, area: area) == unreadable
-  tab.set_storage_full(false)
-  draw_across(tab, 120)
-  expect not tab.is_visible(confession)
-
-  // Her saved loop can now be read, whatever becomes of later saves.
-  tab.set_storage_full(true)
-  draw_across(tab, 100)
-  expect not tab.is_visible(confession)
-}
-
-test "an older page's loop stands in for one that can't be read, and the studio still says so" {
-  tab = open_studio()
-  store_text(tab, first_loop, three_green_dots, area: :local)
-  store_text(tab, first_loop, unreadable)
-  expect tab.is_visible(confession)
-  come_back(tab)
-  expect tab.is_visible(confession) and frames_and_strokes(tab) == (3, 3)
-}
-
 test "a notice says that a save has failed, until it has been made" {
   tab = open_studio()
   tab.set_storage_full(true)

@@ -90,20 +90,6 @@ test "another tab's work on another loop leaves her stroke, her Undo and her que
   expect strokes_on_pad(tab) == 3 and tab.is_enabled("Undo")
 }
 
-test "the message about a loop that can't be read is for that loop alone" {
-  tab = open_studio()
-  store_text(tab, 1, "smudge")
-  store_loop(tab, 2, Sketch.blank("Rocket"))
-  come_back(tab)
-  expect shelf_names(tab) == ["Your loop", "Your loop", "Rocket"]
-  seen = [1, 2, 3].map(nth => {
-    tab.click(css("[role=tab]:nth-child({nth})"))
-    (tab.is_visible("Your saved loop couldn't be read."), frames_and_strokes(tab))
-  })
-
-  expect seen == [(false, (6, 12)), (true, (6, 12)), (false, (4, 0))]
-}
-
 test "a loop that couldn't be saved is saved along with the next change to any loop" {
   set_time_limit(120s)
   tab = open_studio()

@@ -74,17 +74,6 @@ test "two tabs draw on the same loop, and one can't undo the other's work" {
   expect strokes_on_pad(first) == 4 and first.is_disabled("Undo")
 }
 
-test "a saved loop that can't be read gives way to the bouncing ball" {
-  tab = open_studio()
-  for button in ["Start afresh", "Wipe them"] { tab.click(button) }
-  store_text(tab, first_loop, `{"cels":[],"seat":1,"pace":0}`)
-
-  // An open page keeps the last loop that it could read.
-  expect strokes_on_pad(tab) == 0
-  come_back(tab)
-  expect strokes_on_pad(tab) == 2
-}
-
 test "the fence is sized for the seat and the pace that she asks for, which Undo leaves alone" {
   tab = open_studio()
   for button in ["Start afresh", "Wipe them"] { tab.click(button) }

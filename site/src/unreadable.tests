@@ -1,15 +1,97 @@
-// The ball that stands in for a loop that can't be read must never pass for that loop.
+// A saved loop that can't be read is owned up to, and its text is kept. The ball that stands in for
+// it must never pass for that loop.
 import json
-import test_tabs { BrowserTab, css }
+import test_tabs { BrowserTab, TabStorageArea, css }
 import ./helpers {
-  added_ids, choose_loop, come_back, draw_dot, first_loop, open_studio, saved_file, store_text,
-  stored_text, three_green_dots, tick,
+  added_ids, choose_loop, come_back, draw_across, draw_dot, first_loop, frames_and_strokes,
+  open_studio, saved_file, shelf_names, store_loop, store_text, stored_text, strokes_on_pad,
+  three_green_dots, tick,
 }
 import ./sketch { Sketch, from_file }
 
 with test_tabs
 
+const unreadable = `{"cels":[],"seat":1,"pace":0}`
 const confession = "Your saved loop couldn't be read."
+
+test "a saved loop that can't be read gives way to the bouncing ball" {
+  tab = open_studio()
+  for button in ["Start afresh", "Wipe them"] { tab.click(button) }
+  store_text(tab, first_loop, unreadable)
+
+  // An open page keeps the last loop that it could read.
+  expect strokes_on_pad(tab) == 0
+  come_back(tab)
+  expect strokes_on_pad(tab) == 2
+}
+
+test "the studio owns up to a loop that can't be read, until one is saved in its place" {
+  set_time_limit(120s)
+  (area, text) = each(
+    (TabStorageArea.unsent, unreadable),
+    (TabStorageArea.unsent, "smudge"),
+    (TabStorageArea.local, unreadable),
+  )
+  tab = open_studio()
+  expect not tab.is_visible(confession)
+  store_text(tab, first_loop, text, area: area)
+  come_back(tab)
+  expect tab.is_visible(confession) and frames_and_strokes(tab) == (6, 12)
+  for button in ["Frame 2", "Start afresh", "Keep them", "Ride past it"] { tab.click(button) }
+  come_back(tab)
+  expect tab.is_visible(confession) and stored_text(tab, first_loop, area: area) == text
+
+  // This stroke starts under the message.
+  pad = tab.bounding_box(css("#pad"))
+  draw_across(tab, 10)
+  expect not tab.is_visible(confession) and tab.bounding_box(css("#pad")) == pad
+  come_back(tab)
+  expect not tab.is_visible(confession) and frames_and_strokes(tab) == (6, 13)
+  expect tab.stored_keys(area).any(key => tab.stored(area, key) == text)
+}
+
+test "the message about a loop that can't be read is for that loop alone" {
+  tab = open_studio()
+  store_text(tab, 1, "smudge")
+  store_loop(tab, 2, Sketch.blank("Rocket"))
+  come_back(tab)
+  expect shelf_names(tab) == ["Your loop", "Your loop", "Rocket"]
+  seen = [1, 2, 3].map(nth => {
+    tab.click(css("[role=tab]:nth-child({nth})"))
+    (tab.is_visible(confession), frames_and_strokes(tab))
+  })
+
+  expect seen == [(false, (6, 12)), (true, (6, 12)), (false, (4, 0))]
+}
+
+test "a save that fails doesn't take the place of a loop that can't be read" {
+  set_time_limit(120s)
+  area = each(TabStorageArea.unsent, TabStorageArea.local)
+  tab = open_studio()
+  store_text(tab, first_loop, unreadable, area: area)
+  come_back(tab)
+  tab.set_storage_full(true)
+  draw_across(tab, 80)
+  expect tab.is_visible(confession) and stored_text(tab, first_loop, area: area) == unreadable
+  tab.set_storage_full(false)
+  draw_across(tab, 120)
+  expect not tab.is_visible(confession)
+
+  // Her saved loop can now be read, whatever becomes of later saves.
+  tab.set_storage_full(true)
+  draw_across(tab, 100)
+  expect not tab.is_visible(confession)
+}
+
+test "an older page's loop stands in for one that can't be read, and the studio still says so" {
+  tab = open_studio()
+  store_text(tab, first_loop, three_green_dots, area: :local)
+  store_text(tab, first_loop, unreadable)
+  expect tab.is_visible(confession)
+  come_back(tab)
+  expect tab.is_visible(confession) and frames_and_strokes(tab) == (3, 3)
+}
+
 const for_her_own: List<Text> = ["Save to file", "Name", tick, "Seen from", "Ridden at"]
 
 fn enabled_controls(tab: BrowserTab) -> List<Text> {
