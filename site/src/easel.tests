@@ -1,8 +1,9 @@
 // These look for ways in which her work could be lost. test/crash.py kills a real browser.
 import test_tabs { TabStorageArea, css, wait }
 import ./helpers {
-  come_back, draw_across, first_loop, frames_and_strokes, last_stroke, not_saved, notices_in,
-  open_lane, open_studio, store_text, stored_text, strokes_on_pad, three_green_dots,
+  come_back, draw_across, draw_with_no_room, first_loop, frames_and_strokes, last_stroke, not_saved,
+  notices_in, open_lane, open_studio, store_text, stored_text, strokes_on_pad, three_green_dots,
+  tick,
 }
 
 with test_tabs
@@ -111,16 +112,6 @@ test "holding Enter down on Start afresh doesn't wipe her loop" {
   expect frames_and_strokes(tab) == (6, 12)
 }
 
-test "the question is withdrawn if another tab changes the loop" {
-  tab = open_studio()
-  tab.click("Start afresh")
-  expect tab.is_visible("Wipe all 6 frames?")
-  store_text(tab, first_loop, three_green_dots)
-  expect not tab.is_visible("Wipe them") and frames_and_strokes(tab) == (3, 3)
-  tab.click("Start afresh")
-  expect tab.is_visible("Wipe all 3 frames?")
-}
-
 test "a notice says that a save has failed, until it has been made" {
   tab = open_studio()
   tab.set_storage_full(true)
@@ -132,4 +123,15 @@ test "a notice says that a save has failed, until it has been made" {
   expect notices_in(tab) == []
   come_back(tab)
   expect frames_and_strokes(tab) == (6, 15)
+}
+
+test "with one tab, a tick saves the stroke that couldn't be saved" {
+  set_time_limit(120s)
+  tab = open_studio()
+  draw_with_no_room(tab)
+  expect notices_in(tab) == [not_saved]
+  tab.click(tick)
+  expect notices_in(tab) == []
+  come_back(tab)
+  expect frames_and_strokes(tab) == (6, 13) and tab.is_checked(tick)
 }

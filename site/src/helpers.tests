@@ -58,6 +58,12 @@ pub fn draw_across(tab: BrowserTab, y: F64) {
   tab.pointer_up()
 }
 
+pub fn draw_with_no_room(tab: BrowserTab) {
+  tab.set_storage_full(true)
+  draw_across(tab, 120)
+  tab.set_storage_full(false)
+}
+
 pub fn strokes_on_pad(tab: BrowserTab) -> Int { tab.count(css("#pad .current path")) }
 
 pub fn last_stroke(tab: BrowserTab) -> Text? {

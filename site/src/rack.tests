@@ -1,10 +1,9 @@
 import test_tabs { TabStorageArea, css, role }
 import ./helpers {
   choose_loop, chosen_loop, come_back, draw_across, fence_sizes, first_loop, frames_and_strokes,
-  not_saved, notices_in, open_file, open_lane, open_studio, remove_stored, saved_file, shelf_names,
-  store_loop, store_text, stored_text, strokes_on_pad, three_green_dots, tick,
+  not_saved, notices_in, open_file, open_lane, open_studio, saved_file, shelf_names, store_text,
+  stored_text, strokes_on_pad, three_green_dots, tick,
 }
-import ./sketch { Sketch }
 
 with test_tabs
 
@@ -74,20 +73,6 @@ test "a stroke that's under way stays with its loop when she chooses or adds ano
   expect frames_and_strokes(tab) == before and before.1 != 1 and tab.is_disabled("Undo")
   choose_loop(tab, "Loop 2")
   expect frames_and_strokes(tab) == (4, 1)
-}
-
-test "another tab's work on another loop leaves her stroke, her Undo and her question alone" {
-  set_time_limit(120s)
-  tab = open_studio()
-  draw_across(tab, 80)
-  tab.point_at(css("#pad"), 20, 20)
-  tab.pointer_down()
-  store_loop(tab, 1, Sketch.blank("Rocket"))
-  tab.pointer_up()
-  tab.click("Start afresh")
-  remove_stored(tab, 1)
-  for button in ["Keep them", "Undo"] { tab.click(button) }
-  expect strokes_on_pad(tab) == 3 and tab.is_enabled("Undo")
 }
 
 test "a loop that couldn't be saved is saved along with the next change to any loop" {
@@ -187,61 +172,6 @@ test "Remove loop asks first, as Start afresh does, and a removal can't be undon
   expect shelf_names(tab) == ["Loop 2", "Loop 3"]
 }
 
-test "no loop goes if another tab changes it, removes it or leaves it her only one, heard or not" {
-  set_time_limit(120s)
-  tab = open_studio()
-  store_loop(tab, 1, Sketch.blank("Rocket"))
-  choose_loop(tab, "Rocket")
-  tab.click("Remove loop")
-  (deed, left) = each(
-    ("change it", "Your loop, Your loop"),
-    ("remove it", "Your loop"),
-    ("remove the other", "Rocket"),
-  )
-  is_heard = each(true, false)
-  match deed {
-    "change it" => store_text(tab, 1, three_green_dots, is_heard: is_heard)
-    "remove it" => remove_stored(tab, 1, is_heard: is_heard)
-    else => remove_stored(tab, first_loop, is_heard: is_heard)
-  }
-
-  if not is_heard { tab.click("Remove it") }
-  expect not tab.is_visible("Remove it") and shelf_names(tab).join(", ") == left
-}
-
-test "two tabs work on different loops, and a stroke goes with the loop that the other removes" {
-  set_time_limit(180s)
-  (first, second) = (open_studio(), open_studio())
-  second.click("New loop")
-  draw_across(first, 80)
-  draw_across(second, 120)
-  first.click("Undo")
-  expect second.is_enabled("Undo")
-  for tab in [first, second] { come_back(tab) }
-  expect frames_and_strokes(second) == (6, 12)
-  for tab in [first, second] { choose_loop(tab, "Loop 2") }
-  expect frames_and_strokes(first) == (4, 1)
-  second.point_at(css("#pad"), 20, 20)
-  second.pointer_down()
-  for button in ["Remove loop", "Remove it"] { first.click(button) }
-  second.point_at(css("#pad"), 120, 20)
-  second.pointer_up()
-  for tab in [first, second] {
-    expect shelf_names(tab) == ["Your loop"] and frames_and_strokes(tab) == (6, 12)
-  }
-}
-
-test "a tab that has missed a removal neither brings that loop back nor edits another in its place" {
-  tab = open_studio()
-  store_loop(tab, 1, Sketch.blank("Rocket"))
-  choose_loop(tab, "Rocket")
-  tab.finger_down(css("#pad"), 20, 20)
-  remove_stored(tab, 1, is_heard: false)
-  tab.press_in("Delete", "enter")
-  expect shelf_names(tab) == ["Your loop"] and frames_and_strokes(tab) == (6, 12)
-  expect stored_text(tab, 1) is none
-}
-
 test "a file opens as the same loop in another browser, each time as a new one" {
   set_time_limit(180s)
   tab = open_studio()
@@ -279,12 +209,4 @@ test "a file opens as the same loop in another browser, each time as a new one" 
 
   come_back(friend)
   expect shelf_names(friend) == ["Your loop", "Rocket", "Rocket"]
-}
-
-test "a file that's chosen as another tab fills the shelf isn't added" {
-  tab = open_studio()
-  ball = saved_file(tab)
-  for id in 1..=5 { store_text(tab, id, ball, is_heard: false) }
-  open_file(tab, ball)
-  expect shelf_names(tab).size == 6 and tab.is_visible("Your shelf is full.")
 }

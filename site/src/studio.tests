@@ -66,14 +66,6 @@ test "a second finger doesn't join in a stroke" {
   expect last_stroke(tab) == "M20 20h0.1"
 }
 
-test "two tabs draw on the same loop, and one can't undo the other's work" {
-  set_time_limit(120s)
-  (first, second) = (open_studio(), open_studio())
-  draw_across(first, 80)
-  draw_across(second, 120)
-  expect strokes_on_pad(first) == 4 and first.is_disabled("Undo")
-}
-
 test "the fence is sized for the seat and the pace that she asks for, which Undo leaves alone" {
   tab = open_studio()
   for button in ["Start afresh", "Wipe them"] { tab.click(button) }

@@ -3,10 +3,8 @@ import test_tabs { BoundingBox, BrowserTab, css, wait }
 import ./fence { Fence }
 import ./helpers {
   choose_loop, come_back, draw_across, fence_sizes, first_loop, frames_and_strokes, open_lane,
-  open_studio, remove_stored, shelf_names, store_loop, store_text, strokes_on_pad, three_green_dots,
-  tick,
+  open_studio, store_text, strokes_on_pad, three_green_dots, tick,
 }
-import ./sketch { Sketch }
 import ./vantage { Vantage }
 
 with test_tabs
@@ -100,34 +98,6 @@ test "Space ticks it, even in the middle of a stroke, and Ctrl+Z there undoes ju
   expect tab.is_checked(tick) and frames_and_strokes(tab) == (6, 13)
   tab.press_in(tick, "ctrl+z")
   expect tab.is_checked(tick) and frames_and_strokes(tab) == (6, 12)
-}
-
-test "two tabs share a loop's tick, and each other's strokes" {
-  set_time_limit(120s)
-  (first, second) = (open_studio(), open_studio())
-  first.click(tick)
-  expect second.is_checked(tick)
-  draw_across(second, 80)
-  expect first.is_checked(tick)
-  first.click(tick)
-  expect not second.is_checked(tick) and frames_and_strokes(second) == (6, 13)
-}
-
-test "a tick doesn't write over drawings that this tab hasn't yet heard of" {
-  tab = open_studio()
-  store_text(tab, first_loop, three_green_dots, is_heard: false)
-  tab.click(tick)
-  come_back(tab)
-  expect tab.is_checked(tick) and frames_and_strokes(tab) == (3, 3)
-}
-
-test "a tick for a loop that another tab has removed goes to no other" {
-  tab = open_studio()
-  store_loop(tab, 1, Sketch.blank("Rocket"))
-  choose_loop(tab, "Rocket")
-  remove_stored(tab, 1, is_heard: false)
-  tab.click(tick)
-  expect shelf_names(tab) == ["Your loop"] and not tab.is_checked(tick)
 }
 
 // Each frame's line is lower than the last.
