@@ -32,18 +32,6 @@ test "her loop is kept after a reload, and plays when she rides past it" {
     == ["Your loop", "7.0 m · 7.0 km/h"]
 }
 
-test "erasing and starting afresh can be undone, and Undo turns to the frame that changed" {
-  tab = open_studio()
-  for button in ["Frame 3", "Eraser"] { tab.click(button) }
-  draw_across(tab, 100)
-  expect strokes_on_pad(tab) == 1
-  for button in ["Start afresh", "Wipe them", "Undo", "Undo"] { tab.click(button) }
-  expect tab.attribute("Frame 3", "aria-current") == "true"
-  expect strokes_on_pad(tab) == 2 and tab.is_disabled("Undo")
-  tab.click("Redo")
-  expect strokes_on_pad(tab) == 1
-}
-
 test "a stroke that Escape interrupts is kept, and doesn't go on afterward" {
   tab = open_studio()
   tab.point_at(css("#pad"), 20, 20)
@@ -75,17 +63,6 @@ test "the fence is sized for the seat and the pace that she asks for, which Undo
   expect fence_sizes(tab) == "10.0 cm, 2.0 cm, 44.8 cm"
   tab.click("Ride past it")
   expect readings(tab) == ["12.0 km/h", "8.0 m"]
-}
-
-test "Ctrl+Z undoes a stroke, even after the button that had the focus is disabled" {
-  tab = open_studio()
-  for button in ["Start afresh", "Wipe them", "Delete"] { tab.click(button) }
-  expect tab.is_disabled("Delete")
-  draw_across(tab, 50)
-  tab.press("ctrl+z")
-  expect strokes_on_pad(tab) == 0
-  tab.press("ctrl+shift+z")
-  expect strokes_on_pad(tab) == 1
 }
 
 test "a saved loop whose seat and pace are between the sliders' steps plays too" {

@@ -1,9 +1,9 @@
 // These look for ways in which her work could be lost. test/crash.py kills a real browser.
 import test_tabs { TabStorageArea, css, wait }
 import ./helpers {
-  come_back, draw_across, draw_with_no_room, first_loop, frames_and_strokes, last_stroke, not_saved,
-  notices_in, open_lane, open_studio, store_text, stored_text, strokes_on_pad, three_green_dots,
-  tick,
+  choose_loop, chosen_loop, come_back, draw_across, draw_with_no_room, fence_sizes, first_loop,
+  frames_and_strokes, last_stroke, not_saved, notices_in, open_lane, open_studio, store_text,
+  stored_text, strokes_on_pad, three_green_dots, tick,
 }
 
 with test_tabs
@@ -35,6 +35,26 @@ test "a loop and tickets that an older page saved are kept, and added to" {
 
   // The older page would still find what it left.
   expect stored_text(tab, first_loop, area: :local) == three_green_dots
+}
+
+test "a loop from before the shelf becomes the first, and a new one leaves it as it was" {
+  set_time_limit(120s)
+  tab = open_lane()
+  area = each(TabStorageArea.unsent, TabStorageArea.local)
+  store_text(tab, first_loop, three_green_dots, area: area)
+  tab.store(area, "tickets", `{"seen":["gull"]}`)
+  tab.reload()
+  expect tab.count(css(".ticket")) == 7
+  expect tab.texts(css(".ticket.seen :is(b, small)"))
+    == ["The Gull", "9.5 m · 8.0 km/h", "Your loop", "9.0 m · 9.0 km/h"]
+  for button in ["Draw a loop", "New loop"] { tab.click(button) }
+  expect chosen_loop(tab) == "Loop 2" and frames_and_strokes(tab) == (4, 0)
+  expect fence_sizes(tab) == "7.9 cm, 2.6 cm, 98.0 cm"
+  come_back(tab)
+  expect tab.count(css(".ticket")) == 8
+    and stored_text(tab, first_loop, area: area) == three_green_dots
+  expect chosen_loop(tab) == "Your loop" and frames_and_strokes(tab) == (3, 3)
+  expect [1, 2].map(nth => tab.count(css("[role=tab]:nth-child({nth}) path"))) == [1, 0]
 }
 
 test "a stroke that a reload interrupts is kept" {
@@ -74,44 +94,6 @@ test "however a stroke is interrupted, what she drew is there on her next visit"
   expect last_stroke(later) == drawn
 }
 
-test "Start afresh asks first, and only Wipe them wipes her loop" {
-  set_time_limit(120s)
-  tab = open_studio()
-  for button in ["Add frame", "Start afresh"] { tab.click(button) }
-  expect tab.is_visible("Wipe all 7 frames?") and tab.is_focused("Keep them")
-  tab.press("escape")
-  expect not tab.is_visible("Wipe all 7 frames?") and frames_and_strokes(tab) == (7, 12)
-  expect tab.is_focused("Start afresh")
-  for button in ["Start afresh", "Keep them"] { tab.click(button) }
-  expect frames_and_strokes(tab) == (7, 12) and tab.attribute("Frame 2", "aria-current") == "true"
-  tab.click("Start afresh")
-  come_back(tab)
-  expect frames_and_strokes(tab) == (7, 12)
-  for button in ["Start afresh", "Wipe them"] { tab.click(button) }
-  expect frames_and_strokes(tab) == (4, 0)
-  tab.click("Start afresh")
-  expect not tab.is_visible("Wipe them")
-  tab.click("Undo")
-  expect frames_and_strokes(tab) == (7, 12)
-}
-
-test "a loop with nothing drawn is wiped without asking, but a stroke that's under way counts" {
-  tab = open_studio()
-  for button in ["Start afresh", "Wipe them", "Add frame", "Start afresh"] { tab.click(button) }
-  expect frames_and_strokes(tab) == (4, 0)
-  tab.finger_down(css("#pad"), 20, 20)
-  tab.press_in("Start afresh", "enter")
-  expect tab.is_visible("Wipe all 4 frames?") and frames_and_strokes(tab) == (4, 1)
-}
-
-test "holding Enter down on Start afresh doesn't wipe her loop" {
-  tab = open_studio()
-  tab.focus("Start afresh")
-  tab.key_down("enter")
-  for _ in 0..5 { tab.key_repeat("enter") }
-  expect frames_and_strokes(tab) == (6, 12)
-}
-
 test "a notice says that a save has failed, until it has been made" {
   tab = open_studio()
   tab.set_storage_full(true)
@@ -134,4 +116,19 @@ test "with one tab, a tick saves the stroke that couldn't be saved" {
   expect notices_in(tab) == []
   come_back(tab)
   expect frames_and_strokes(tab) == (6, 13) and tab.is_checked(tick)
+}
+
+test "a loop that couldn't be saved is saved along with the next change to any loop" {
+  set_time_limit(120s)
+  tab = open_studio()
+  tab.set_storage_full(true)
+  tab.click("New loop")
+  draw_across(tab, 80)
+  choose_loop(tab, "Your loop")
+  expect notices_in(tab) == [not_saved]
+  tab.set_storage_full(false)
+  tab.click("Add frame")
+  come_back(tab)
+  choose_loop(tab, "Loop 2")
+  expect frames_and_strokes(tab) == (4, 1)
 }
