@@ -1,6 +1,9 @@
 // Undo and Redo.
 import test_tabs { css }
-import ./helpers { choose_loop, draw_across, frames_and_strokes, open_studio, strokes_on_pad }
+import ./helpers {
+  choose_loop, draw_across, draw_dot, frames_and_strokes, open_standing, open_studio,
+  strokes_by_frame, strokes_on_pad,
+}
 
 with test_tabs
 
@@ -44,4 +47,15 @@ test "each loop has its own Undo and Redo, which outlast choosing another" {
   choose_loop(tab, "Your loop")
   tab.click("Redo")
   expect frames_and_strokes(tab) == (6, 13)
+}
+
+test "Undo goes back a hundred steps and no more, and Redo brings them all back" {
+  set_time_limit(600s)
+  tab = open_standing()
+  for button in ["Draw a loop", "Delete"] { tab.click(button) }
+  for _ in 0..101 { draw_dot(tab) }
+  for _ in 0..100 { tab.click("Undo") }
+  expect tab.is_disabled("Undo") and strokes_by_frame(tab) == [3, 2, 2, 2, 2]
+  for _ in 0..100 { tab.click("Redo") }
+  expect tab.is_disabled("Redo") and strokes_by_frame(tab) == [103, 2, 2, 2, 2]
 }

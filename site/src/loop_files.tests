@@ -1,10 +1,12 @@
 import test_tabs { css }
 import ./helpers {
-  choose_loop, come_back, draw_across, frames_and_strokes, open_file, open_studio, saved_file,
-  shelf_names, tick,
+  choose_loop, come_back, draw_across, draw_dot, frames_and_strokes, open_file, open_studio,
+  saved_file, shelf_names, strokes_on_pad, tick,
 }
 
 with test_tabs
+
+const refusal = "That file isn't a loop."
 
 test "a file opens as the same loop in another browser, each time as a new one" {
   set_time_limit(180s)
@@ -36,11 +38,22 @@ test "a file opens as the same loop in another browser, each time as a new one" 
   for contents in [List<u8>(), photograph, rocket.bytes[..rocket.size / 2], nine_frames.bytes] {
     choose_loop(friend, "Your loop")
     friend.click(css("[role=tab]:nth-child(2)"))
-    expect not friend.is_visible("That file isn't a loop.")
+    expect not friend.is_visible(refusal)
     open_file(friend, contents)
-    expect friend.is_visible("That file isn't a loop.") and saved_file(friend) == rocket
+    expect friend.is_visible(refusal) and saved_file(friend) == rocket
   }
 
   come_back(friend)
   expect shelf_names(friend) == ["Your loop", "Rocket", "Rocket"]
+}
+
+test "the message about a file that isn't a loop outlasts a stroke, but not the studio" {
+  set_time_limit(120s)
+  tab = open_studio()
+  open_file(tab, "smudge")
+  expect tab.is_visible(refusal)
+  draw_dot(tab)
+  expect tab.is_visible(refusal) and strokes_on_pad(tab) == 3
+  for button in ["Close", "Draw a loop"] { tab.click(button) }
+  expect not tab.is_visible(refusal)
 }

@@ -1,6 +1,6 @@
 import test_tabs { BrowserTab, TestColor, becomes_true, css, wait }
 import ./helpers {
-  chosen_loop, draw_across, first_loop, her_wall, open_lane, open_studio, remove_stored,
+  chosen_loop, draw_across, first_loop, her_wall, open_lane, open_studio, readings, remove_stored,
   shelf_names, store_loop,
 }
 import ./sketch { Sketch }
@@ -47,6 +47,14 @@ test "Ride past it goes to the chosen loop's wall, which plays, and then The Gal
   expect tab.is_visible("That's it. Enjoy the show!")
   expect becomes_true(20s, () => her_wall(tab) != "Rocket") and her_wall(tab) == "Screen 1"
   expect tab.is_visible("6 films to find")
+}
+
+test "Ride past it brings the fences back, and heads for the loop's seat and pace" {
+  set_time_limit(120s)
+  tab = open_lane()
+  for button in ["Hide fences", "Draw a loop", "Ride past it"] { tab.click(button) }
+  expect tab.is_visible("Hide fences") and tab.is_visible(css(".gauge rect"))
+  expect her_wall(tab) == "Your loop" and readings(tab) == ["7.0 km/h", "7.0 m"]
 }
 
 // Pixels from all over the view, of a window that's 700 by 500.

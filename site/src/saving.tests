@@ -1,9 +1,9 @@
 // These look for ways in which her work could be lost. test/crash.py kills a real browser.
 import test_tabs { TabStorageArea, css, wait }
 import ./helpers {
-  choose_loop, chosen_loop, come_back, draw_across, draw_with_no_room, fence_sizes, first_loop,
-  frames_and_strokes, last_stroke, not_saved, notices_in, open_lane, open_studio, store_text,
-  stored_text, strokes_on_pad, three_green_dots, tick,
+  choose_loop, chosen_loop, come_back, draw_across, draw_dot, draw_with_no_room, fence_sizes,
+  first_loop, frames_and_strokes, last_stroke, not_saved, notices_in, open_lane, open_studio,
+  shelf_names, store_text, stored_text, strokes_by_frame, strokes_on_pad, three_green_dots, tick,
 }
 
 with test_tabs
@@ -131,4 +131,19 @@ test "a loop that couldn't be saved is saved along with the next change to any l
   come_back(tab)
   choose_loop(tab, "Loop 2")
   expect frames_and_strokes(tab) == (4, 1)
+}
+
+test "a loop that was never saved can be removed while the storage is full, and its notice goes" {
+  set_time_limit(120s)
+  tab = open_studio()
+  tab.set_storage_full(true)
+  tab.click("New loop")
+  draw_across(tab, 80)
+  expect notices_in(tab) == [not_saved]
+  for button in ["Remove loop", "Remove it"] { tab.click(button) }
+  expect notices_in(tab) == []
+  tab.set_storage_full(false)
+  draw_dot(tab)
+  come_back(tab)
+  expect shelf_names(tab) == ["Your loop"] and strokes_by_frame(tab) == [3, 2, 2, 2, 2, 2]
 }

@@ -224,6 +224,23 @@ test "nor does any other change write over the other tab's, and her other loops 
   }
 }
 
+test "if the other tab then removes that loop, her version goes too, and doesn't come back" {
+  set_time_limit(240s)
+  first = open_studio()
+  first.click("New loop")
+  draw_across(first, 80)
+  draw_with_no_room(first)
+  second = open_studio()
+  choose_loop(second, "Loop 2")
+  draw_dot(second)
+  expect notices_in(first) == [changed_elsewhere("Loop 2")]
+  for button in ["Remove loop", "Remove it"] { second.click(button) }
+  expect shelf_names(first) == ["Your loop"] and notices_in(first) == []
+  draw_dot(first)
+  come_back(first)
+  expect shelf_names(first) == ["Your loop"] and strokes_by_frame(first) == [3, 2, 2, 2, 2, 2]
+}
+
 test "each loop that can't be saved is owned up to, with its own reason" {
   set_time_limit(120s)
   tab = open_studio()
