@@ -1,18 +1,15 @@
 #!/usr/bin/env python3
 """Her loops, a removal and her tickets outlast a browser that's killed a few seconds later."""
-import tempfile
 import time
 
-from support.chromium import Browser, serve_site
+from support.chromium import new_profile, open_site
 
 # Each loop's name, and the number of strokes in its first frame.
 SHELF = """[...document.querySelectorAll('[role=tab]')]
   .map(it => `${it.textContent}: ${it.querySelectorAll('path').length}`).join(', ')"""
 
-site = serve_site()
-with tempfile.TemporaryDirectory(ignore_cleanup_errors=True) as profile:
-    with Browser(profile) as browser:
-        browser.open(site)
+with new_profile() as profile:
+    with open_site(profile=profile, is_standing=False) as browser:
         browser.expect_count(".ticket.seen:first-child", 1)
         browser.click("Draw a loop")
         browser.draw_dot()
@@ -24,8 +21,7 @@ with tempfile.TemporaryDirectory(ignore_cleanup_errors=True) as profile:
         time.sleep(3)
 
     # This time she starts out standing, so the ticket can't be punched again.
-    with Browser(profile, "--force-prefers-reduced-motion") as browser:
-        browser.open(site)
+    with open_site(profile=profile) as browser:
         browser.click("Draw a loop")
         browser.expect_count("#pad .current path", 3)
         browser.expect_count(".ticket.seen:first-child", 1)
@@ -37,7 +33,6 @@ with tempfile.TemporaryDirectory(ignore_cleanup_errors=True) as profile:
             browser.expect_count("dialog[open]", 1)
         time.sleep(3)
 
-    with Browser(profile, "--force-prefers-reduced-motion") as browser:
-        browser.open(site)
+    with open_site(profile=profile) as browser:
         browser.click("Draw a loop")
         browser.expect_value(SHELF, "Loop 3: 1")

@@ -1,8 +1,6 @@
 #!/usr/bin/env python3
 """A double click or tap on an answer does just what a single one does, whatever lies under it."""
-import tempfile
-
-from support.chromium import Browser, serve_site
+from support.chromium import open_site
 
 # Some window's size would put each of these under an answer. Here the question is moved instead.
 CONTROLS = "document.querySelectorAll('.studio :is(button, input:not([hidden]), label, h2, #pad)')"
@@ -85,24 +83,19 @@ def try_over(browser, press, question, answer, control):
     assert not changed, f"a double {press.__name__} over {under} changed {changed}"
 
 
-address = serve_site()
 for press, width, question, answer in [
     (click, 1280, "Remove loop", "Keep it"),
     (tap, 390, "Start afresh", "Keep them"),
 ]:
-    with tempfile.TemporaryDirectory(ignore_cleanup_errors=True) as profile:
-        with Browser(profile, "--force-prefers-reduced-motion") as browser:
-            browser.open(address)
-            browser.call("Emulation.setTouchEmulationEnabled", enabled=press is tap)
-            browser.call(
-                "Emulation.setDeviceMetricsOverride", width=width, height=800, deviceScaleFactor=1, mobile=False
-            )
-            browser.click("Draw a loop")
-            browser.click("New loop")
-            browser.draw_dot()
-            browser.evaluate("window.clicks = 0; document.querySelector('.studio').onclick = () => { clicks++ }")
-            browser.evaluate(HOLD_TIMERS)
-            count = browser.evaluate(f"{CONTROLS}.length")
-            assert count >= 40, count
-            for index in range(count):
-                try_over(browser, press, question, answer, f"{CONTROLS}[{index}]")
+    with open_site() as browser:
+        browser.call("Emulation.setTouchEmulationEnabled", enabled=press is tap)
+        browser.resize(width, 800)
+        browser.click("Draw a loop")
+        browser.click("New loop")
+        browser.draw_dot()
+        browser.evaluate("window.clicks = 0; document.querySelector('.studio').onclick = () => { clicks++ }")
+        browser.evaluate(HOLD_TIMERS)
+        count = browser.evaluate(f"{CONTROLS}.length")
+        assert count >= 40, count
+        for index in range(count):
+            try_over(browser, press, question, answer, f"{CONTROLS}[{index}]")

@@ -1,5 +1,6 @@
 """Drives the built site in a real Chromium, for the few things that a page test can't do."""
 import base64
+import contextlib
 import functools
 import http.server
 import json
@@ -7,10 +8,26 @@ import os
 import shutil
 import signal
 import subprocess
+import tempfile
 import threading
 import time
 
 from .png import channels_of
+
+
+@contextlib.contextmanager
+def open_site(*flags, profile=None, is_standing=True):
+    """Opens the site in a new browser. It's a first visit, unless the profile has been used before."""
+    if is_standing:
+        flags += ("--force-prefers-reduced-motion",)
+    with contextlib.nullcontext(profile) if profile else new_profile() as folder:
+        with Browser(folder, *flags) as browser:
+            browser.open(serve_site())
+            yield browser
+
+
+def new_profile():
+    return tempfile.TemporaryDirectory(ignore_cleanup_errors=True)
 
 
 class QuietHandler(http.server.SimpleHTTPRequestHandler):
@@ -18,8 +35,9 @@ class QuietHandler(http.server.SimpleHTTPRequestHandler):
         pass
 
 
+@functools.cache
 def serve_site():
-    """Serves the site until the script ends, and returns its address."""
+    """Serves the site until the script ends. The address stays the same, as the storage goes by it."""
     handler = functools.partial(QuietHandler, directory=os.environ["SITE"])
     server = http.server.ThreadingHTTPServer(("127.0.0.1", 0), handler)
     threading.Thread(target=server.serve_forever, daemon=True).start()
@@ -78,6 +96,9 @@ class Browser:
         self.call("Page.navigate", url=address)
         self.expect_count("#lane", 1)
 
+    def resize(self, width, height):
+        self.call("Emulation.setDeviceMetricsOverride", width=width, height=height, deviceScaleFactor=1, mobile=False)
+
     def evaluate(self, script):
         reply = self.call("Runtime.evaluate", expression=script, returnByValue=True)
         assert "exceptionDetails" not in reply, reply
@@ -105,7 +126,7 @@ class Browser:
         self.expect_count("dialog[open] #pad", 1)
         pad = self.box("#pad")
 
-        # From where graphics.py stands, this part of the first frame shows through the fence.
+        # From where gpu.stand_at puts her, this part of the first frame shows through the fence.
         place = {"x": pad["x"] + pad["width"] / 4, "y": pad["y"] + 50}
         for step in ["mousePressed", "mouseReleased"]:
             self.call("Input.dispatchMouseEvent", type=step, button="left", clickCount=1, **place)

@@ -1,28 +1,24 @@
 """Opens the page on a GPU, restarts that, and looks at the view."""
 import contextlib
-import tempfile
 import time
 
-from .chromium import Browser, serve_site
+from .chromium import open_site
 
 # These put every canvas on a GPU, which is drawn in software.
 ON_GPU = "--use-gl=angle --use-angle=swiftshader --ignore-gpu-blocklist --enable-gpu-rasterization"
 
 
 @contextlib.contextmanager
-def open_lane(*flags):
+def open_on_gpu(*flags):
     # A scrollbar would lie over the view's edge, and its thumb changes with the number of tickets.
-    flags = ["--force-prefers-reduced-motion", "--hide-scrollbars", *flags]
-    with tempfile.TemporaryDirectory(ignore_cleanup_errors=True) as profile:
-        with Browser(profile, *ON_GPU.split(), *flags) as browser:
-            browser.open(serve_site())
-            resize(browser, 360)
-            yield browser
+    with open_site(*ON_GPU.split(), "--hide-scrollbars", *flags) as browser:
+        resize(browser, 360)
+        yield browser
 
 
 def resize(browser, width):
-    window = {"width": width, "height": 740, "deviceScaleFactor": 1, "mobile": False}
-    browser.call("Emulation.setDeviceMetricsOverride", **window)
+    """Returns once the canvas has followed the window."""
+    browser.resize(width, 740)
     browser.expect_count(f"#lane[width='{3 * width}']", 1)
 
 

@@ -1,8 +1,6 @@
 #!/usr/bin/env python3
-"""If her drawing can't be saved, a notice says so. It can be read, as can every other text."""
-import tempfile
-
-from support.chromium import Browser, serve_site
+"""Every text has enough contrast to be read, including the notice that a full storage brings."""
+from support.chromium import open_site
 
 FILL_STORAGE = """
 for (let size = 1 << 22, key = 0; size >= 1; ) {
@@ -40,15 +38,13 @@ def expect_legible(browser):
     assert not faint, faint
 
 
-with tempfile.TemporaryDirectory(ignore_cleanup_errors=True) as profile:
-    with Browser(profile, "--force-prefers-reduced-motion") as browser:
-        browser.open(serve_site())
-        browser.evaluate(FILL_STORAGE)
-        browser.click("Draw a loop")
-        browser.draw_dot()
-        browser.expect_count("dialog [role=alert] span", 1)
-        expect_legible(browser)
-        browser.click("Close")
-        browser.click("How it works")
-        browser.expect_count("dialog.help", 1)
-        expect_legible(browser)
+with open_site() as browser:
+    browser.evaluate(FILL_STORAGE)
+    browser.click("Draw a loop")
+    browser.draw_dot()
+    browser.expect_count("dialog [role=alert] span", 1)
+    expect_legible(browser)
+    browser.click("Close")
+    browser.click("How it works")
+    browser.expect_count("dialog.help", 1)
+    expect_legible(browser)

@@ -2,10 +2,10 @@
 """The view and every wall come back however often the browser's graphics restart."""
 import time
 
-from support.gpu import expect_view, expect_walls, is_nearly, open_lane, picture_of
+from support.gpu import expect_view, expect_walls, is_nearly, open_on_gpu, picture_of
 from support.gpu import restart_graphics
 
-with open_lane() as browser:
+with open_on_gpu() as browser:
     walls = [picture_of(browser, wall) for wall in range(7)]
 
     # The first time, her tab is behind another.

@@ -3,10 +3,10 @@
 import itertools
 import time
 
-from support.gpu import expect_view, expect_walls, is_nearly, is_same, open_lane, picture_of
+from support.gpu import expect_view, expect_walls, is_nearly, is_same, open_on_gpu, picture_of
 from support.gpu import resize, restart_graphics, stand_at
 
-with open_lane("--disable-gpu-process-crash-limit") as browser:
+with open_on_gpu("--disable-gpu-process-crash-limit") as browser:
     with_ball = picture_of(browser, 6)
     browser.click("Draw a loop")
     browser.draw_dot()

@@ -1,8 +1,6 @@
 #!/usr/bin/env python3
 """With forced colors on, the paints and pictures keep their colors, and the chosen paint is marked."""
-import tempfile
-
-from support.chromium import Browser, serve_site
+from support.chromium import open_site
 
 PAINTS = ["Black", "Red", "Orange", "Green", "Blue", "Plum", "White"]
 
@@ -51,27 +49,26 @@ def stands_out(rim, ground):
     return max(abs(a - b) for a, b in zip(rim, ground)) > 128
 
 
-with tempfile.TemporaryDirectory(ignore_cleanup_errors=True) as profile:
-    with Browser(profile, "--force-prefers-reduced-motion", "--window-size=1100,900") as browser:
-        browser.open(serve_site())
-        browser.click("How it works")
-        browser.expect_count("dialog[open] .toy", 1)
-        expect_given_colors_kept(browser)
-        browser.press_escape()
-        browser.expect_count("dialog[open]", 0)
-        browser.click("Draw a loop")
-        browser.expect_count("dialog[open] .paints button", len(PAINTS))
-        expect_given_colors_kept(browser)
+with open_site() as browser:
+    browser.resize(1100, 900)
+    browser.click("How it works")
+    browser.expect_count("dialog[open] .toy", 1)
+    expect_given_colors_kept(browser)
+    browser.press_escape()
+    browser.expect_count("dialog[open]", 0)
+    browser.click("Draw a loop")
+    browser.expect_count("dialog[open] .paints button", len(PAINTS))
+    expect_given_colors_kept(browser)
 
-        usual, _ = look_at_paints(browser)
-        assert len(set(map(bytes, usual))) == len(PAINTS), usual
-        for theme, chosen in [("light", "Red"), ("light", "White"), ("dark", "Red"), ("dark", "Black")]:
-            force_colors(browser, theme)
-            browser.evaluate(f"document.querySelector('.paints [aria-label={chosen}]').click()")
-            browser.expect_count(f"[aria-label={chosen}][aria-pressed=true]", 1)
-            middles, rims = look_at_paints(browser)
-            wrong = [paint for paint, now, was in zip(PAINTS, middles, usual) if now != was]
-            assert not wrong, f"in a {theme} theme, these paints lose their colors: {wrong}"
-            ground = rims[PAINTS.index("Green")]
-            marked = [paint for paint, rim in zip(PAINTS, rims) if stands_out(rim, ground)]
-            assert marked == [chosen], (theme, chosen, marked)
+    usual, _ = look_at_paints(browser)
+    assert len(set(map(bytes, usual))) == len(PAINTS), usual
+    for theme, chosen in [("light", "Red"), ("light", "White"), ("dark", "Red"), ("dark", "Black")]:
+        force_colors(browser, theme)
+        browser.evaluate(f"document.querySelector('.paints [aria-label={chosen}]').click()")
+        browser.expect_count(f"[aria-label={chosen}][aria-pressed=true]", 1)
+        middles, rims = look_at_paints(browser)
+        wrong = [paint for paint, now, was in zip(PAINTS, middles, usual) if now != was]
+        assert not wrong, f"in a {theme} theme, these paints lose their colors: {wrong}"
+        ground = rims[PAINTS.index("Green")]
+        marked = [paint for paint, rim in zip(PAINTS, rims) if stands_out(rim, ground)]
+        assert marked == [chosen], (theme, chosen, marked)
