@@ -39,8 +39,7 @@ HOLD_TIMERS = """{
 
 def settle(browser):
     """Waits for the page to hear of each press, and for a question to finish appearing."""
-    frames = "new Promise(done => requestAnimationFrame(() => requestAnimationFrame(done)))"
-    browser.call("Runtime.evaluate", expression=frames, awaitPromise=True)
+    browser.wait_for_drawing()
     browser.expect_value("document.getAnimations().length", 0)
 
 

@@ -104,6 +104,11 @@ class Browser:
         assert "exceptionDetails" not in reply, reply
         return reply["result"].get("value")
 
+    def wait_for_drawing(self):
+        """Returns once the page has heard of what's been done so far, and has drawn it."""
+        frames = "new Promise(done => requestAnimationFrame(() => requestAnimationFrame(done)))"
+        self.call("Runtime.evaluate", expression=frames, awaitPromise=True)
+
     def expect_value(self, script, wanted):
         """Waits for a script to give this value."""
         deadline = time.monotonic() + 30
