@@ -7,9 +7,10 @@ import storage
 import extra/undo
 import widgets/dialog
 import ./fence { Pace, Seat }
-import ./library { Library, first_key }
+import ./library { Library }
 import ./picture { Paint }
 import ./sketch { Brush, Cel, Name, Sketch, Spot, Stroke, from_file }
+import ./slots
 
 // A press of the pointer that hasn't ended yet, and what it has made of the frame so far.
 data Gesture { pointer: Int, last: Spot, cel: Cel, is_erasing: Bool }
@@ -26,7 +27,7 @@ pub var paint = Paint.ink
 pub var brush = Brush.medium
 pub var is_erasing = false
 
-live other_tabs = storage.watch(first_key, on.outside_change: catch_up())
+live other_tabs = storage.watch(slots.base_key, on.outside_change: catch_up())
 
 pub live shelf = @kept.shelf
 pub live drawing = @shelf.nearest(@chosen).sketch

@@ -1,44 +1,15 @@
-// Keeps the shelf in the browser's storage. Each loop has a key of its own, and there's no list of
-// them. So two tabs never write over each other's loops, and one bad text can't cost her another.
+// Keeps this tab's shelf and the browser's storage in step, while other tabs change the storage
+// too.
 import json { Json }
-import ./shelf { Entry, Shelf, first_id }
+import ./shelf { Entry, Shelf }
 import ./sketch { Name, Sketch }
-
-// The first loop is kept where her only loop used to be.
-pub const first_key = "sketch"
-
-// With nothing under its key, the first loop would be a new visitor's ball again.
-const removal_mark = "removed"
-
-fn key_of(id: Int) -> Text {
-  if id == first_id { first_key } else { "{first_key}/{id}" }
-}
-
-fn stored_ids() -> List<Int> {
-  [first_id] + Storage.keys(:unsent).filter_map(key => key.strip_prefix("{first_key}/")?.to_int())
-}
-
-// Only :unsent outlasts a crash. A loop that an older page left in :local is still read.
-fn saved_text(id: Int) -> Text? {
-  text = Storage.get(:unsent, key_of(id))
-  if id != first_id { return text }
-  if text == removal_mark { return none }
-  if text is none { Storage.get(:local, first_key) } else { text }
-}
-
-// Until it's saved or removed, the first loop is the ball.
-fn stored_text(id: Int) -> Text? {
-  text = saved_text(id)
-  is_new = text is none and id == first_id and Storage.get(:unsent, first_key) is none
-  if is_new { json.encode(Sketch()) } else { text }
-}
+import ./slots { contents_of, slot_of }
 
 data Label is Json { name: Name }
 
 // What's shown for a loop that can't be read. It keeps its name, if that much can be made out.
 fn stand_in(id: Int, text: Str) -> Sketch {
-  older = if id == first_id { Storage.get(:local, first_key) } else { none }
-  var sketch = json.try_decode<Sketch>(older else "") else Sketch()
+  var sketch = json.try_decode<Sketch>(slot_of(id).older_text() else "") else Sketch()
   if json.try_decode<Label>(text) is some(label) { sketch.name = label.name }
   sketch
 }
@@ -62,7 +33,7 @@ pub fn Library.open() -> Library {
 // removed.
 pub fn Library.catch_up(edit self) -> List<Int> {
   var changed = List<Int>()
-  for id in stored_ids() {
+  for id in slots.ids() {
     if @read_again(id) { changed.push(id) }
   }
 
@@ -84,7 +55,7 @@ pub fn Library.catch_up(edit self) -> List<Int> {
 }
 
 fn Library.read_again(edit self, id: Int) -> Bool {
-  text = stored_text(id) else return false
+  text = contents_of(id).text() else return false
   if @unsaved.has(id) and @is_changed_elsewhere(id) { @forked.add(id) }
   if @texts.get(id) == text or @unsaved.has(id) { return false }
   was_known = @texts.has(id)
@@ -108,11 +79,11 @@ pub fn Library.is_ball_standing_in(self, id: Int) -> Bool {
 
 // A new loop that couldn't be saved isn't in storage either, but nobody has removed it.
 pub fn Library.is_removed_elsewhere(self, id: Int) -> Bool {
-  (@texts.has(id) or not @unsaved.has(id)) and stored_text(id) is none
+  (@texts.has(id) or not @unsaved.has(id)) and contents_of(id).text() is none
 }
 
 fn Library.is_changed_elsewhere(self, id: Int) -> Bool {
-  saved_text(id) is some(text) and @texts.get(id) != text
+  contents_of(id) is :saved(text) and @texts.get(id) != text
 }
 
 // Whether catching up would remove this loop, or read it again.
@@ -155,7 +126,7 @@ pub fn Library.remove(edit self, id: Int) {
   if not @shelf.has(id) {
     // The loop goes even if what's saved is another tab's version of it.
     @forget_text(id)
-    if stored_text(id) is some(text) { @texts[id] = text }
+    if contents_of(id).text() is some(text) { @texts[id] = text }
   }
 
   @write(id)
@@ -165,7 +136,7 @@ pub fn Library.remove(edit self, id: Int) {
 // There may be room for these by now. One that another tab has saved meanwhile is left alone.
 fn Library.save_the_rest(edit self) {
   for id in copy @unsaved {
-    if stored_text(id) == @texts.get(id) { @write(id) }
+    if contents_of(id).text() == @texts.get(id) { @write(id) }
   }
 }
 
@@ -175,31 +146,30 @@ fn Library.write(edit self, id: Int) {
 
   // It writes under no other loop's key, and never erases a loop that's on the shelf.
   claim before Storage.set(_, key, text) {
-    (key == key_of(id) or key == "{key_of(id)}.unread")
+    (key == slot_of(id).key or key == slot_of(id).backup_key())
       and (text is not none or not old @shelf.has(id))
   }
 
   // It writes over nothing but the text that this tab last read or wrote.
   claim before Storage.set(_, _, _) {
-    last saved_text(id) returned found and (found is none or found == old @texts.get(id))
+    last contents_of(id) returned found
+      and (found is not :saved(_) or found.text() == old @texts.get(id))
   }
 
   @unsaved.add(id)
   if @is_changed_elsewhere(id) { @forked.add(id) }
   if @forked.has(id) { return }
   if @shelf.has(id) {
-    if @unreadable.has(id) and not Storage.set(:unsent, "{key_of(id)}.unread", @texts[id]) {
+    if @unreadable.has(id) and not Storage.set(:unsent, slot_of(id).backup_key(), @texts[id]) {
       return
     }
 
     text = json.encode(@shelf.nearest(id).sketch)
-    if not Storage.set(:unsent, key_of(id), text) { return }
+    if not Storage.set(:unsent, slot_of(id).key, text) { return }
     @forget_text(id)
     @texts[id] = text
   } else {
-    if not Storage.set(:unsent, key_of(id), if id == first_id { removal_mark } else { none }) {
-      return
-    }
+    if not Storage.set(:unsent, slot_of(id).key, slot_of(id).removal_mark) { return }
 
     @forget_text(id)
   }

@@ -1,5 +1,6 @@
 // Each Library here is a tab. They share one storage.
 import page
+import ./shelf { first_id }
 import ./sketch { Cel, Spot, Stroke }
 
 with Storage = page.FakeStorage.new()
@@ -18,21 +19,21 @@ test "whatever becomes of one loop's text, it keeps its place, and the others ar
   place = each(0..3)
   id = before[place].id
   text = each("", "null", `{"name":"Rock`, `{"cels":[],"seat":1,"pace":0}`)
-  _ = Storage.set(:unsent, key_of(id), text)
+  _ = Storage.set(:unsent, slot_of(id).key, text)
   var tab = Library.open()
   expect tab.shelf.loops == before[..place] + [Entry { id, sketch: Sketch() }] + before[place + 1..]
   expect tab.unreadable == Set.of([id])
 
   // Work on another loop leaves that text alone, and work on this one keeps a copy.
   tab.save(11, Sketch())
-  expect Storage.get(:unsent, key_of(id)) == text
+  expect Storage.get(:unsent, slot_of(id).key) == text
   tab.save(id, Sketch.blank("Mended"))
-  expect Storage.get(:unsent, "{key_of(id)}.unread") == text
+  expect Storage.get(:unsent, "{slot_of(id).key}.unread") == text
   expect Library.open().shelf == tab.shelf and Library.open().unreadable.is_empty()
 }
 
 test "a loop that can't be read keeps a name that can" {
-  _ = Storage.set(:unsent, key_of(9), `{"name":"Rocket","cels":[]}`)
+  _ = Storage.set(:unsent, slot_of(9).key, `{"name":"Rocket","cels":[]}`)
   expect Library.open().names() == ["Your loop", "Rocket"]
 }
 
@@ -46,7 +47,7 @@ test "the first loop stays removed, even if an older page saved it" {
 test "if two tabs each remove one of her last two loops, she still has one" {
   var tab = three_loops()
   tab.remove(first_id)
-  for id in [9, 10] { _ = Storage.set(:unsent, key_of(id), none) }
+  for id in [9, 10] { _ = Storage.set(:unsent, slot_of(id).key, none) }
   if each(true, false) {
     _ = tab.catch_up()
     expect tab.names() == ["Comet"] and Library.open().shelf == tab.shelf
