@@ -25,9 +25,10 @@ claim before Shelf.remove(_, id) {
   dialog.confirm returned true or Library.is_removed_elsewhere(id: id) returned true
 }
 
-// Apart from the tickets, all that's saved goes through the one function that looks before it
-// writes.
-claim never uses Storage.set except [Library.write, tickets.punch_ticket]
+// Apart from the tickets, all that's saved goes through the function that looks before it writes,
+// or the one that erases a loop. That's only for a removal, or another try at one that failed.
+claim never uses Storage.set except [Library.write, Library.erase, tickets.punch_ticket]
+claim never uses Library.erase except [Library.remove, Library.retry]
 
 // A file is only given out once it's found that the ball isn't standing in for her loop.
 claim before Files.download(_) { Library.is_ball_standing_in returned false }

@@ -31,7 +31,7 @@ live other_tabs = storage.watch(slots.base_key, on.outside_change: catch_up())
 
 pub live shelf = @kept.shelf
 pub live drawing = @shelf.nearest(@chosen).sketch
-pub live is_unreadable = @kept.unreadable.has(@chosen)
+pub live is_unreadable = @kept.is_unreadable(@chosen)
 pub live is_ball_standing_in = @kept.is_ball_standing_in(@chosen)
 pub live frame = min(@chosen_frame, @drawing.cels.size - 1)
 pub live on_pad = @gesture?.cel else @drawing.cels[@frame]
@@ -71,12 +71,12 @@ task warn_of_unsaved_loops {
     if notice.code == code { notice.choose(:dismiss) }
   }
 
-  var reasons = @shelf.loops.filter(entry => @kept.forked.has(entry.id)).map(entry => {
-    "Another tab has changed \"{entry.sketch.name}\", so your changes to it here can't be saved. "
+  var reasons = @kept.forked_names().map(name => {
+    "Another tab has changed \"{name}\", so your changes to it here can't be saved. "
       + "Use Save to file to keep them, and then reload."
   })
 
-  if @kept.unsaved.size > reasons.size {
+  if @kept.has_failed_save() {
     reasons.push("Your changes couldn't be saved on this device.")
   }
 

@@ -7,6 +7,12 @@ with Storage = page.FakeStorage.new()
 
 fn Library.names(self) -> List<Text> { @shelf.loops.map(entry => entry.sketch.name) }
 
+fn Library.unreadable_ids(self) -> List<Int> { @records.keys().filter(id => @is_unreadable(id)) }
+
+fn Library.not_saved(self) -> List<(Int, Standing)> {
+  @records.map((id, record) => (id, record.standing)).filter(((_, standing)) => standing != :saved)
+}
+
 fn three_loops() -> Library {
   var tab = Library.open()
   tab.save(9, Sketch.blank("Rocket"))
@@ -22,14 +28,14 @@ test "whatever becomes of one loop's text, it keeps its place, and the others ar
   _ = Storage.set(:unsent, slot_of(id).key, text)
   var tab = Library.open()
   expect tab.shelf.loops == before[..place] + [Entry { id, sketch: Sketch() }] + before[place + 1..]
-  expect tab.unreadable == Set.of([id])
+  expect tab.unreadable_ids() == [id]
 
   // Work on another loop leaves that text alone, and work on this one keeps a copy.
   tab.save(11, Sketch())
   expect Storage.get(:unsent, slot_of(id).key) == text
   tab.save(id, Sketch.blank("Mended"))
   expect Storage.get(:unsent, "{slot_of(id).key}.unread") == text
-  expect Library.open().shelf == tab.shelf and Library.open().unreadable.is_empty()
+  expect Library.open().shelf == tab.shelf and Library.open().unreadable_ids() == []
 }
 
 test "a loop that can't be read keeps a name that can" {
@@ -112,13 +118,29 @@ test "once another tab has changed a loop that she couldn't save, only a removal
     var other = Library.open()
     for is_ticked in [true, false] {
       other.set_there_and_back(id, is_ticked)
-      expect tab.catch_up() == [] and tab.forked == Set.of([id])
+      expect tab.catch_up() == [] and tab.not_saved() == [(id, :forked)]
     }
 
     tab.add_dot(id, 2)
     expect Library.open().shelf == other.shelf
     tab.remove(id)
-    expect not Library.open().shelf.has(id) and tab.unsaved.is_empty() and tab.forked.is_empty()
+    expect not Library.open().shelf.has(id) and tab.not_saved() == []
+  }
+}
+
+test "a removal that the storage refuses is made later, unless the loop has changed since her yes" {
+  var storage = page.FakeStorage.new(), tab = Library {}
+  with Storage = edit storage { tab = three_loops() }
+  storage.is_full = true
+  with Storage = edit storage { tab.remove(first_id) }
+  expect tab.has_failed_save()
+  storage.is_full = false
+  is_changed = each(false, true)
+  with Storage = edit storage {
+    if is_changed { Library.open().add_dot(first_id, 1) }
+    expect tab.catch_up() == [] and tab.names() == ["Rocket", "Comet"]
+    expect Library.open().shelf.has(first_id) == is_changed
+    expect tab.has_failed_save() == is_changed and tab.forked_names() == []
   }
 }
 
@@ -134,7 +156,7 @@ test "clearing the site's data to make room isn't taken for another tab's change
   with Storage = page.FakeStorage.new() {
     expect tab.catch_up() == [9, 10]
     tab.add_dot(first_id, 3)
-    expect Library.open().shelf == tab.shelf and tab.unsaved.is_empty()
+    expect Library.open().shelf == tab.shelf and tab.not_saved() == []
   }
 }
 
@@ -162,7 +184,7 @@ test "two tabs that work on the same loops lose no saved stroke, however their s
     storage.is_full = is_full
     with Storage = edit storage {
       before = Library.open()
-      could_save = not is_full and tab.unsaved.is_empty() and tab.shelf == before.shelf
+      could_save = not is_full and tab.not_saved() == [] and tab.shelf == before.shelf
       match move {
         :draw => tab.add_dot(id, turn)
         :tick => tab.set_there_and_back(id, not tab.shelf.nearest(id).sketch.is_there_and_back)
@@ -177,7 +199,7 @@ test "two tabs that work on the same loops lose no saved stroke, however their s
 
       // What she has just changed is saved if it can be, and otherwise it's known not to be.
       if move is :draw | :tick and tab.shelf.nearest(id) != after.shelf.nearest(id) {
-        expect not could_save and tab.unsaved.has(id)
+        expect not could_save and tab.standing_of(id) != :saved
       }
     }
   }
