@@ -13,6 +13,7 @@ import ./sketch { Sketch }
 import ./stage { Stage }
 import ./studio { Studio, enter_studio }
 import ./tickets { Tally, Tickets }
+import ./unsaved_notice  // Nothing calls it, but its task starts with the page.
 import ./usher { Usher }
 
 // No control wipes a loop without her yes, unless there's nothing drawn in it.

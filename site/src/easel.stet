@@ -1,31 +1,26 @@
 // The state of the rider's loops, and of the one that she's drawing. Every finished change is saved
 // at once.
 import browser
-import calls
-import notices
 import storage
 import extra/undo
 import widgets/dialog
 import ./fence { Pace, Seat }
 import ./library { Library }
-import ./picture { Paint }
-import ./sketch { Brush, Cel, Name, Sketch, Spot, Stroke, from_file }
+import ./loop_files
+import ./sketch { Cel, Name, Sketch, Spot, Stroke }
 import ./slots
+import ./toolbox
 
 // A press of the pointer that hasn't ended yet, and what it has made of the frame so far.
 data Gesture { pointer: Int, last: Spot, cel: Cel, is_erasing: Bool }
 
-var kept = Library.open()
+pub var kept = Library.open()
 var histories = Map<Int, undo.History<Sketch>>()
 var gesture: Gesture? = none
 var chosen_frame = 0
 
 pub var chosen = @kept.shelf.loops[0].id
 pub var is_open = false
-pub var has_refused_file = false
-pub var paint = Paint.ink
-pub var brush = Brush.medium
-pub var is_erasing = false
 
 live other_tabs = storage.watch(slots.base_key, on.outside_change: catch_up())
 
@@ -39,7 +34,7 @@ pub live held_pointer = @gesture?.pointer
 pub live can_undo = @histories.get(@chosen)?.can_undo() == true
 pub live can_redo = @histories.get(@chosen)?.can_redo() == true
 
-fn catch_up() {
+pub fn catch_up() {
   for id in @kept.catch_up() { forget_edits(id) }
   if not @shelf.can_shrink() { remove_loop.stop() }
 }
@@ -58,31 +53,8 @@ fn turn_to(id: Int) {
   if id == @chosen { return }
   withdraw_question()
   @chosen = id
-  @has_refused_file = false
+  loop_files.forget_refusal()
   @chosen_frame = 0
-}
-
-// Stet shows a task's failure as a notice. One of this kind stays until it's dismissed.
-task warn_of_unsaved_loops {
-  restart on @kept
-
-  code = "unsaved_loop"
-  for notice in notices.all {
-    if notice.code == code { notice.choose(:dismiss) }
-  }
-
-  var reasons = @kept.forked_names().map(name => {
-    "Another tab has changed \"{name}\", so your changes to it here can't be saved. "
-      + "Use Save to file to keep them, and then reload."
-  })
-
-  if @kept.has_failed_save() {
-    reasons.push("Your changes couldn't be saved on this device.")
-  }
-
-  if not reasons.is_empty() {
-    fail calls.CallError { kind: :uncertain, message: reasons.join(" "), code }
-  }
 }
 
 pub fn open() { @is_open = true }
@@ -90,7 +62,7 @@ pub fn open() { @is_open = true }
 pub fn close() {
   finish_gesture()
   @is_open = false
-  @has_refused_file = false
+  loop_files.forget_refusal()
 }
 
 pub fn choose_loop(id: Int) {
@@ -103,27 +75,8 @@ pub fn add_blank_loop() {
   add_loop(Sketch.blank(@shelf.new_name()))
 }
 
-pub fn save_to_file() {
-  finish_gesture()
-  if not catch_up_on_chosen() { return }
-  text = @drawing.file_text()
-  Files.download(Files.from_bytes("{@drawing.name}.json", "application/json", text))
-}
-
-pub action open_file(file: File) {
-  queue if running
-
-  @has_refused_file = false
-  if from_file(await Files.read_text(file) else "") is some(sketch) {
-    catch_up()
-    add_loop(sketch)
-  } else {
-    @has_refused_file = true
-  }
-}
-
 // The time keeps a removed loop's id from coming back, and chance keeps two tabs' ids apart.
-fn add_loop(take sketch: Sketch) {
+pub fn add_loop(take sketch: Sketch) {
   finish_gesture()
   id = @shelf.new_id(Clock.now().ms() * 1000 + Random.below(1000)) else return
   @kept.save(id, sketch)
@@ -135,28 +88,16 @@ pub fn choose_frame(at: Int) {
   @chosen_frame = at
 }
 
-pub fn choose_paint(choice: Paint) {
-  @paint = choice
-  @is_erasing = false
-}
-
-pub fn choose_brush(choice: Brush) {
-  @brush = choice
-  @is_erasing = false
-}
-
-pub fn choose_eraser() { @is_erasing = true }
-
 pub fn press(pointer: Int, spot: Spot) {
   if @gesture is not none { return }
   var cel = @on_pad
-  if @is_erasing {
+  if toolbox.is_erasing {
     cel.erase(spot, spot)
   } else {
-    cel.strokes.push(Stroke { paint: @paint, brush: @brush, spots: [spot] })
+    cel.strokes.push(Stroke { paint: toolbox.paint, brush: toolbox.brush, spots: [spot] })
   }
 
-  @gesture = Gesture { pointer, last: spot, cel, is_erasing: @is_erasing }
+  @gesture = Gesture { pointer, last: spot, cel, is_erasing: toolbox.is_erasing }
 }
 
 pub fn drag(pointer: Int, spot: Spot) {
@@ -185,7 +126,7 @@ task save_on_leaving {
 }
 
 // Whatever else changes or chooses a loop calls this first, so a stroke stays where it began.
-fn finish_gesture() {
+pub fn finish_gesture() {
   held = @gesture.take() else return
   var next = copy @drawing
   next.redraw(@frame, held.cel)
@@ -235,7 +176,7 @@ pub action start_afresh() {
 
   change(it => it.wipe())
   @chosen_frame = 0
-  @is_erasing = false
+  toolbox.put_down_eraser()
 }
 
 pub action remove_loop() {
@@ -315,7 +256,7 @@ fn change_setting(make_change: fn(edit Sketch)) {
 
 // A setting or a file saves the whole loop, so it starts from what another tab has since made of
 // it. This returns false if the loop has gone, or if the ball stands in for it.
-fn catch_up_on_chosen() -> Bool {
+pub fn catch_up_on_chosen() -> Bool {
   id = @chosen
   if @kept.is_behind_on(id) { catch_up() }
   @chosen == id and not @kept.is_ball_standing_in(id)

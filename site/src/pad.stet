@@ -4,6 +4,7 @@ import ./easel
 import ./picture { Paint, picture_height, picture_width, tint_of }
 import ./sketch { Brush, Spot }
 import ./still { Ground, Marks }
+import ./toolbox
 
 // A stroke can run off the pad, and this is farther than any screen lets it go.
 const farthest_spot = 10_000
@@ -92,22 +93,22 @@ pub view Tools() {
     for paint in Paint.all {
       <button
         aria-label={paint.label}
-        aria-pressed={paint == easel.paint and not easel.is_erasing}
+        aria-pressed={paint == toolbox.paint and not toolbox.is_erasing}
         style.background-color={paint.color}
-        on.click={easel.choose_paint(paint)}
+        on.click={toolbox.choose_paint(paint)}
       ></button>
     }
   </div>
   <div class="buttons" role="group" aria-label="Brush">
     for brush in Brush.all {
       <button
-        aria-pressed={brush == easel.brush and not easel.is_erasing}
-        on.click={easel.choose_brush(brush)}
+        aria-pressed={brush == toolbox.brush and not toolbox.is_erasing}
+        on.click={toolbox.choose_brush(brush)}
       >
         {brush.label}
       </button>
     }
-    <button aria-pressed={easel.is_erasing} on.click={easel.choose_eraser()}>"Eraser"</button>
+    <button aria-pressed={toolbox.is_erasing} on.click={toolbox.choose_eraser()}>"Eraser"</button>
   </div>
   <div class="buttons">
     <button disabled={not easel.can_undo} on.click={easel.step_back()}>

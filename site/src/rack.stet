@@ -3,6 +3,7 @@ import icons { Icon }
 import uploads
 import widgets/tabs
 import ./easel
+import ./loop_files
 import ./picture { tint_of }
 import ./sketch { Name, name_from }
 import ./still { Still }
@@ -22,7 +23,7 @@ pub view Rack() {
     </tabs.Tabs>
     <NameField key={easel.chosen}/>
     <div class="buttons">
-      <button disabled={easel.is_ball_standing_in} on.click={easel.save_to_file()}>
+      <button disabled={easel.is_ball_standing_in} on.click={loop_files.save_to_file()}>
         <Icon name={icons.download}/>"Save to file"
       </button>
       <button disabled={not easel.shelf.can_shrink()} on.click={easel.remove_loop()}>
@@ -32,7 +33,7 @@ pub view Rack() {
     <p role="status">
       if @is_full {
         "Your shelf is full."
-      } else if easel.has_refused_file {
+      } else if loop_files.has_refused_file {
         "That file isn't a loop."
       }
     </p>
@@ -43,7 +44,7 @@ pub view Rack() {
       <uploads.FileButton
         disabled={@is_full}
         multiple={false}
-        on.files={for file in value { easel.open_file(file) }}
+        on.files={for file in value { loop_files.open_file(file) }}
       >
         <Icon name={icons.folder_open}/>"Open a file"
       </uploads.FileButton>

@@ -1,0 +1,26 @@
+// Saving a loop to a file, and opening one.
+import ./easel
+import ./sketch { from_file }
+
+pub var has_refused_file = false
+
+pub fn save_to_file() {
+  easel.finish_gesture()
+  if not easel.catch_up_on_chosen() { return }
+  text = easel.drawing.file_text()
+  Files.download(Files.from_bytes("{easel.drawing.name}.json", "application/json", text))
+}
+
+pub action open_file(file: File) {
+  queue if running
+
+  forget_refusal()
+  if from_file(await Files.read_text(file) else "") is some(sketch) {
+    easel.catch_up()
+    easel.add_loop(sketch)
+  } else {
+    @has_refused_file = true
+  }
+}
+
+pub fn forget_refusal() { @has_refused_file = false }
