@@ -1,8 +1,21 @@
-// A question goes at the first click on an answer. So the second click of a double click or tap
-// would fall on whatever lay under that button, and this keeps it from doing anything.
+// Shows a question, and keeps an answer to it from reaching the studio that lies under it.
 import browser
 import widgets/dialog
 import ./easel
+import ./questions
+
+// Left to the browser, Escape would close the studio too, unless a real click had opened each.
+task withdraw_on_escape {
+  run while questions.is_asking
+
+  document.on_keydown(
+    event => if event.key == "Escape" {
+      event.prevent_default()
+      questions.withdraw()
+    },
+    capture: true,
+  )
+}
 
 // A double click takes up to half a second from press to press, and an answer is given on release.
 const double_click_time = 450ms
@@ -53,6 +66,8 @@ fn hear_click(event: MouseEvent) {
   }
 }
 
+// A question goes at the first click on an answer. So the second click of a double click or tap
+// would fall on whatever lay under that button.
 task ignore_second_presses {
   run while easel.is_open
 

@@ -1,12 +1,11 @@
 // The state of the rider's loops, and of the one that she's drawing. Every finished change is saved
 // at once.
-import browser
 import storage
 import extra/undo
-import widgets/dialog
 import ./fence { Pace, Seat }
 import ./library { Library }
 import ./loop_files
+import ./questions
 import ./sketch { Cel, Name, Sketch, Spot, Stroke }
 import ./slots
 import ./toolbox
@@ -36,7 +35,7 @@ pub live can_redo = @histories.get(@chosen)?.can_redo() == true
 
 pub fn catch_up() {
   for id in @kept.catch_up() { forget_edits(id) }
-  if not @shelf.can_shrink() { remove_loop.stop() }
+  if not @shelf.can_shrink() { questions.withdraw_removal() }
 }
 
 // Undoing or finishing an edit from before another tab's change would erase that tab's work. So
@@ -45,13 +44,13 @@ fn forget_edits(id: Int) {
   _ = @histories.swap_remove(id)
   if id != @chosen { return }
   @gesture = none
-  withdraw_question()
+  questions.withdraw()
   turn_to(@shelf.nearest(id).id)
 }
 
 fn turn_to(id: Int) {
   if id == @chosen { return }
-  withdraw_question()
+  questions.withdraw()
   @chosen = id
   loop_files.forget_refusal()
   @chosen_frame = 0
@@ -81,6 +80,12 @@ pub fn add_loop(take sketch: Sketch) {
   id = @shelf.new_id(Clock.now().ms() * 1000 + Random.below(1000)) else return
   @kept.save(id, sketch)
   turn_to(id)
+}
+
+pub fn remove_chosen() {
+  id = @chosen
+  @kept.remove(id)
+  forget_edits(id)
 }
 
 pub fn choose_frame(at: Int) {
@@ -159,64 +164,6 @@ fn change(make_change: fn(edit Sketch)) {
   save(next)
 }
 
-// It asks first, since Undo doesn't outlast a reload.
-pub action start_afresh() {
-  skip if running
-
-  finish_gesture()
-  if not @drawing.is_blank() {
-    is_sure = await dialog.confirm(
-      "Wipe all {@drawing.cels.size} frames?",
-      accept: "Wipe them",
-      decline: "Keep them",
-      is_destructive: true,
-    )
-    if not is_sure { return }
-  }
-
-  change(it => it.wipe())
-  @chosen_frame = 0
-  toolbox.put_down_eraser()
-}
-
-pub action remove_loop() {
-  skip if running
-
-  finish_gesture()
-  (id, asked_about) = (@chosen, @drawing)
-  is_sure = await dialog.confirm(
-    "Remove \"{@drawing.name}\"?",
-    accept: "Remove it",
-    decline: "Keep it",
-    is_destructive: true,
-  )
-  if not is_sure { return }
-
-  // Her yes doesn't cover what another tab has done that this one hasn't heard of.
-  catch_up()
-  if @chosen != id or @drawing != asked_about or not @shelf.can_shrink() { return }
-  @kept.remove(id)
-  forget_edits(id)
-}
-
-fn withdraw_question() {
-  start_afresh.stop()
-  remove_loop.stop()
-}
-
-// Left to the browser, Escape would close the studio too, unless a real click had opened each.
-task withdraw_question_on_escape {
-  run while start_afresh.running or remove_loop.running
-
-  document.on_keydown(
-    event => if event.key == "Escape" {
-      event.prevent_default()
-      withdraw_question()
-    },
-    capture: true,
-  )
-}
-
 // Puts a frame after the chosen one, and turns to it.
 pub fn add_frame(take cel: Cel) {
   after = @frame + 1
@@ -232,6 +179,11 @@ pub fn delete_frame() {
 pub fn move_frame(from: Int, to: Int) {
   change(it => it.move(from, to))
   @chosen_frame = to
+}
+
+pub fn wipe_frames() {
+  change(it => it.wipe())
+  @chosen_frame = 0
 }
 
 // The name, the tick, the seat and the pace are settings, which Undo leaves alone.

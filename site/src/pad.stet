@@ -2,6 +2,7 @@
 import icons { Icon }
 import ./easel
 import ./picture { Paint, picture_height, picture_width, tint_of }
+import ./questions
 import ./sketch { Brush, Spot }
 import ./still { Ground, Marks }
 import ./toolbox
@@ -117,6 +118,6 @@ pub view Tools() {
     <button disabled={not easel.can_redo} on.click={easel.step_forward()}>
       <Icon name={icons.redo_2}/>"Redo"
     </button>
-    <button on.click={easel.start_afresh()}>"Start afresh"</button>
+    <button on.click={questions.start_afresh()}>"Start afresh"</button>
   </div>
 }

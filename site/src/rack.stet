@@ -5,6 +5,7 @@ import widgets/tabs
 import ./easel
 import ./loop_files
 import ./picture { tint_of }
+import ./questions
 import ./sketch { Name, name_from }
 import ./still { Still }
 
@@ -26,7 +27,7 @@ pub view Rack() {
       <button disabled={easel.is_ball_standing_in} on.click={loop_files.save_to_file()}>
         <Icon name={icons.download}/>"Save to file"
       </button>
-      <button disabled={not easel.shelf.can_shrink()} on.click={easel.remove_loop()}>
+      <button disabled={not easel.shelf.can_shrink()} on.click={questions.remove_loop()}>
         <Icon name={icons.trash_2}/>"Remove loop"
       </button>
     </div>
