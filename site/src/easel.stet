@@ -2,11 +2,10 @@
 // at once.
 import storage
 import extra/undo
-import ./fence { Pace, Seat }
 import ./library { Library }
 import ./loop_files
 import ./questions
-import ./sketch { Cel, Name, Sketch, Spot, Stroke }
+import ./sketch { Cel, Setting, Sketch, Spot, Stroke }
 import ./slots
 import ./toolbox
 
@@ -186,32 +185,16 @@ pub fn wipe_frames() {
   @chosen_frame = 0
 }
 
-// The name, the tick, the seat and the pace are settings, which Undo leaves alone.
-pub fn rename(name: Name) {
-  if name != @drawing.name { change_setting(it => it.name = name) }
+// A setting isn't a step to undo. If another tab has changed the loop, it's made on that version.
+pub fn change_setting(setting: Setting) {
+  if catch_up_on_chosen() and not @is_ball_standing_in { @kept.change_setting(@chosen, setting) }
 }
 
-pub fn set_seat(seat: Seat) { change_setting(it => it.seat = seat) }
-
-pub fn set_pace(pace: Pace) { change_setting(it => it.pace = pace) }
-
-pub fn set_there_and_back(is_ticked: Bool) {
-  if catch_up_on_chosen() { @kept.set_there_and_back(@chosen, is_ticked) }
-}
-
-fn change_setting(make_change: fn(edit Sketch)) {
-  if not catch_up_on_chosen() { return }
-  var version = copy @drawing
-  make_change(edit version)
-  @kept.save(@chosen, version)
-}
-
-// A setting or a file saves the whole loop, so it starts from what another tab has since made of
-// it. This returns false if the loop has gone, or if the ball stands in for it.
+// Returns false if the loop has gone, and so another is now chosen.
 pub fn catch_up_on_chosen() -> Bool {
   id = @chosen
   if @kept.is_behind_on(id) { catch_up() }
-  @chosen == id and not @kept.is_ball_standing_in(id)
+  @chosen == id
 }
 
 pub fn step_back() {
@@ -232,9 +215,5 @@ fn restore(take version: Sketch) {
     if @drawing.cels.get(at) != cel { @chosen_frame = at }
   }
 
-  version.name = @drawing.name
-  version.is_there_and_back = @drawing.is_there_and_back
-  version.seat = @drawing.seat
-  version.pace = @drawing.pace
-  keep(version)
+  keep(@drawing.with_frames_of(version))
 }

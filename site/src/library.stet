@@ -2,7 +2,7 @@
 // too.
 import json { Json }
 import ./shelf { Entry, Shelf }
-import ./sketch { Name, Sketch }
+import ./sketch { Name, Setting, Sketch }
 import ./slots { Contents, contents_of, slot_of }
 
 data Label is Json { name: Name }
@@ -145,21 +145,25 @@ pub fn Library.save(edit self, id: Int, take sketch: Sketch) {
   @retry_all()
 }
 
-pub fn Library.set_there_and_back(edit self, id: Int, is_ticked: Bool) {
-  // No drawing is added, lost or changed. Only this loop's tick is, if it's still on the shelf.
+pub fn Library.change_setting(edit self, id: Int, setting: Setting) {
+  // No drawing is added, lost or changed. Only this one setting is, if its loop is still there.
   claim @shelf.loops.size == old @shelf.loops.size
-  claim every place, was in old @shelf.loops {
+  claim every place, entry in old @shelf.loops {
+    spec was = entry.sketch
     spec now = @shelf.loops[place].sketch
-    @shelf.loops[place].id == was.id
-      and now.cels == was.sketch.cels
-      and (now.name, now.seat, now.pace) == (was.sketch.name, was.sketch.seat, was.sketch.pace)
+    spec asked = if entry.id == id { some(setting) } else { none }
+    @shelf.loops[place].id == entry.id
+      and now.cels == was.cels
+      and now.name == (if asked is some(:name(name)) { name } else { was.name })
+      and now.seat == (if asked is some(:seat(seat)) { seat } else { was.seat })
+      and now.pace == (if asked is some(:pace(pace)) { pace } else { was.pace })
       and now.is_there_and_back
-        == if was.id == id { is_ticked } else { was.sketch.is_there_and_back }
+        == (if asked is some(:there_and_back(tick)) { tick } else { was.is_there_and_back })
   }
 
   if not @shelf.has(id) { return }
   var sketch = copy @shelf.nearest(id).sketch
-  sketch.is_there_and_back = is_ticked
+  sketch.set(setting)
   @save(id, sketch)
 }
 

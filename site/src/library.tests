@@ -117,7 +117,7 @@ test "once another tab has changed a loop that she couldn't save, only a removal
   with Storage = edit storage {
     var other = Library.open()
     for is_ticked in [true, false] {
-      other.set_there_and_back(id, is_ticked)
+      other.change_setting(id, :there_and_back(is_ticked))
       expect tab.catch_up() == [] and tab.not_saved() == [(id, :forked)]
     }
 
@@ -185,9 +185,10 @@ test "two tabs that work on the same loops lose no saved stroke, however their s
     with Storage = edit storage {
       before = Library.open()
       could_save = not is_full and tab.not_saved() == [] and tab.shelf == before.shelf
+      is_ticked = tab.shelf.nearest(id).sketch.is_there_and_back
       match move {
         :draw => tab.add_dot(id, turn)
-        :tick => tab.set_there_and_back(id, not tab.shelf.nearest(id).sketch.is_there_and_back)
+        :tick => tab.change_setting(id, :there_and_back(not is_ticked))
         :catch_up => _ = tab.catch_up()
         :reload => tab = Library.open()
       }

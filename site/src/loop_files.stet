@@ -6,7 +6,7 @@ pub var has_refused_file = false
 
 pub fn save_to_file() {
   easel.finish_gesture()
-  if not easel.catch_up_on_chosen() { return }
+  if not easel.catch_up_on_chosen() or easel.kept.is_ball_standing_in(easel.chosen) { return }
   text = easel.drawing.file_text()
   Files.download(Files.from_bytes("{easel.drawing.name}.json", "application/json", text))
 }

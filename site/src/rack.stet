@@ -70,7 +70,8 @@ view NameField() {
   fn take_text(text: Str) {
     old_name = @typing?.old_name else easel.drawing.name
     @typing = Typing { text, old_name }
-    easel.rename(name_from(text) else old_name)
+    name = name_from(text) else old_name
+    if name != easel.drawing.name { easel.change_setting(:name(name)) }
   }
 
   <label class="name">

@@ -125,6 +125,23 @@ pub fn Sketch.run(self) -> List<Int> {
   List.filled_by(length, step => if step < count { step } else { length - step })
 }
 
+// A change to anything but a loop's frames.
+pub type Setting = name(Name) | seat(Seat) | pace(Pace) | there_and_back(Bool)
+
+pub fn Sketch.set(edit self, setting: Setting) {
+  match setting {
+    :name(name) => @name = name
+    :seat(seat) => @seat = seat
+    :pace(pace) => @pace = pace
+    :there_and_back(is_ticked) => @is_there_and_back = is_ticked
+  }
+}
+
+// Undo and Redo go through this, and so leave every setting alone.
+pub fn Sketch.with_frames_of(self, take other: Sketch) -> Sketch {
+  Sketch { ..self, cels: other.cels }
+}
+
 pub fn Sketch.can_grow(self) -> Bool { @cels.size < most_frames }
 
 pub fn Sketch.can_shrink(self) -> Bool { @cels.size > fewest_frames }

@@ -105,7 +105,7 @@ view FenceOrder() {
         type="checkbox"
         disabled={easel.is_ball_standing_in}
         checked={easel.drawing.is_there_and_back}
-        on.change={easel.set_there_and_back(checked)}
+        on.change={easel.change_setting(:there_and_back(checked))}
       />
       "There and back"
     </label>
@@ -117,7 +117,7 @@ view FenceOrder() {
       high={farthest}
       step={distance_step}
       is_disabled={easel.is_ball_standing_in}
-      on.slide={easel.set_seat(value)}
+      on.slide={easel.change_setting(:seat(value))}
     />
     <Slider
       label="Ridden at"
@@ -127,7 +127,7 @@ view FenceOrder() {
       high={fastest_pace}
       step={speed_step}
       is_disabled={easel.is_ball_standing_in}
-      on.slide={easel.set_pace(value)}
+      on.slide={easel.change_setting(:pace(value))}
     />
     <p>
       "Your fence will have pickets " <b>{centimeters_text(@sized.picket())}</b>
