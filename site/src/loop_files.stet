@@ -1,11 +1,12 @@
 // Saving a loop to a file, and opening one.
 import ./easel
+import ./gesture
 import ./sketch { from_file }
 
 pub var has_refused_file = false
 
 pub fn save_to_file() {
-  easel.finish_gesture()
+  gesture.finish()
   if not easel.catch_up_on_chosen() or easel.kept.is_ball_standing_in(easel.chosen) { return }
   text = easel.drawing.file_text()
   Files.download(Files.from_bytes("{easel.drawing.name}.json", "application/json", text))

@@ -1,6 +1,8 @@
 // The pad that a frame is drawn on, and the tools for it.
 import icons { Icon }
 import ./easel
+import ./edits
+import ./gesture
 import ./picture { Paint, picture_height, picture_width, tint_of }
 import ./questions
 import ./sketch { Brush, Spot }
@@ -19,13 +21,13 @@ fn whole(units: F64) -> i16 {
   i16(units.round().to_int_clamped(-farthest_spot, farthest_spot))
 }
 
-// The keys move a pen, which the easel takes for one more pointer. No real one has this id.
+// The keys move a pen, which a gesture takes for one more pointer. No real one has this id.
 const pen_pointer = -1
 const short_step = 4.0
 const long_step = 20.0
 
 var pen = Spot { x: whole(picture_width / 2), y: whole(picture_height / 2) }
-live is_pen_down = easel.held_pointer == pen_pointer
+live is_pen_down = gesture.held_pointer == pen_pointer
 
 fn press_key(event: KeyEvent) {
   if event.ctrl or event.alt or event.meta { return }
@@ -48,19 +50,19 @@ fn move_pen(across: F64, down: F64) {
     y: whole((F64(@pen.y) + down).clamp(0, picture_height)),
   }
 
-  easel.drag(pen_pointer, @pen)
+  gesture.drag(pen_pointer, @pen)
 }
 
 fn lift_or_lower_pen() {
-  if @is_pen_down { lift_pen() } else { easel.press(pen_pointer, @pen) }
+  if @is_pen_down { lift_pen() } else { gesture.press(pen_pointer, @pen) }
 }
 
-fn lift_pen() { easel.release(pen_pointer) }
+fn lift_pen() { gesture.release(pen_pointer) }
 
 fn press_pointer(event: PointerEvent) {
   if event.button != 0 { return }
   lift_pen()
-  easel.press(event.id, spot_of(event))
+  gesture.press(event.id, spot_of(event))
 }
 
 pub view Pad() {
@@ -78,13 +80,13 @@ pub view Pad() {
     on.keydown={press_key(event)}
     on.blur={lift_pen()}
     on.pointerdown={press_pointer(event)}
-    on.pointermove={easel.drag(event.id, spot_of(event))}
-    on.pointerup={easel.release(event.id)}
-    on.pointercancel={easel.release(event.id)}
+    on.pointermove={gesture.drag(event.id, spot_of(event))}
+    on.pointerup={gesture.release(event.id)}
+    on.pointercancel={gesture.release(event.id)}
   >
     <Ground tint={tint_of(easel.frame, @count)}/>
     <g class="previous"><Marks marks={@previous.picture()}/></g>
-    <g class="current"><Marks marks={easel.on_pad.picture()}/></g>
+    <g class="current"><Marks marks={gesture.on_pad.picture()}/></g>
     <circle class="pen" class.down={@is_pen_down} cx={@pen.x} cy={@pen.y} r="3"/>
   </svg>
 }
@@ -112,10 +114,10 @@ pub view Tools() {
     <button aria-pressed={toolbox.is_erasing} on.click={toolbox.choose_eraser()}>"Eraser"</button>
   </div>
   <div class="buttons">
-    <button disabled={not easel.can_undo} on.click={easel.step_back()}>
+    <button disabled={not edits.can_undo} on.click={edits.step_back()}>
       <Icon name={icons.undo_2}/>"Undo"
     </button>
-    <button disabled={not easel.can_redo} on.click={easel.step_forward()}>
+    <button disabled={not edits.can_redo} on.click={edits.step_forward()}>
       <Icon name={icons.redo_2}/>"Redo"
     </button>
     <button on.click={questions.start_afresh()}>"Start afresh"</button>

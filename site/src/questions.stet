@@ -1,6 +1,8 @@
 // The two things that the studio asks about before it does them.
 import widgets/dialog
 import ./easel
+import ./edits
+import ./gesture
 import ./toolbox
 
 pub live is_asking = start_afresh.running or remove_loop.running
@@ -9,7 +11,7 @@ pub live is_asking = start_afresh.running or remove_loop.running
 pub action start_afresh() {
   skip if running
 
-  easel.finish_gesture()
+  gesture.finish()
   if not easel.drawing.is_blank() {
     is_sure = await dialog.confirm(
       "Wipe all {easel.drawing.cels.size} frames?",
@@ -20,14 +22,14 @@ pub action start_afresh() {
     if not is_sure { return }
   }
 
-  easel.wipe_frames()
+  edits.wipe_frames()
   toolbox.put_down_eraser()
 }
 
 pub action remove_loop() {
   skip if running
 
-  easel.finish_gesture()
+  gesture.finish()
   (id, asked_about) = (easel.chosen, easel.drawing)
   is_sure = await dialog.confirm(
     "Remove \"{easel.drawing.name}\"?",

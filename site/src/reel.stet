@@ -1,6 +1,8 @@
 // The row of frames under the pad.
 import extra/sortable { Sortable }
 import ./easel
+import ./edits
+import ./gesture
 import ./picture { tint_of }
 import ./sketch { Cel }
 import ./still { Still }
@@ -12,7 +14,7 @@ var ids = List.filled_by(most_frames, i => i)
 fn reorder(move: sortable.Move<Int>) {
   id = @ids.remove(move.from.index)
   @ids.insert(move.to.index, id)
-  easel.move_frame(move.from.index, move.to.index)
+  edits.move_frame(move.from.index, move.to.index)
 }
 
 pub view Reel() {
@@ -33,13 +35,13 @@ pub view Reel() {
 
 pub view FrameButtons() {
   <div class="buttons" role="group" aria-label="This frame">
-    <button disabled={not easel.drawing.can_grow()} on.click={easel.add_frame(Cel {})}>
+    <button disabled={not easel.drawing.can_grow()} on.click={edits.add_frame(Cel {})}>
       "Add frame"
     </button>
-    <button disabled={not easel.drawing.can_grow()} on.click={easel.add_frame(easel.on_pad)}>
+    <button disabled={not easel.drawing.can_grow()} on.click={edits.add_frame(gesture.on_pad)}>
       "Duplicate"
     </button>
-    <button disabled={not easel.drawing.can_shrink()} on.click={easel.delete_frame()}>
+    <button disabled={not easel.drawing.can_shrink()} on.click={edits.delete_frame()}>
       "Delete"
     </button>
   </div>

@@ -137,7 +137,6 @@ pub fn Sketch.set(edit self, setting: Setting) {
   }
 }
 
-// Undo and Redo go through this, and so leave every setting alone.
 pub fn Sketch.with_frames_of(self, take other: Sketch) -> Sketch {
   Sketch { ..self, cels: other.cels }
 }

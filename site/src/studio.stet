@@ -4,6 +4,7 @@ import widgets/dialog
 import widgets/shortcuts
 import widgets/tabs
 import ./easel
+import ./edits
 import ./fence { fastest_pace, slowest_pace }
 import ./handlebars { Slider }
 import ./pad { Pad, Tools }
@@ -29,8 +30,8 @@ var listener = shortcuts.Listener()
 fn press_key(event: KeyEvent) {
   step = @listener.press(event, commands()) else return
   match step {
-    :back => easel.step_back()
-    :forward => easel.step_forward()
+    :back => edits.step_back()
+    :forward => edits.step_forward()
   }
 }
 
