@@ -1,5 +1,6 @@
 // The canvas, which is painted again only when something that it shows has changed or been lost.
 import browser
+import ./drag
 import ./easel
 import ./lane { Film }
 import ./program { frames_on, screen_on, walls_in_lap }
@@ -8,7 +9,6 @@ import ./scene/camera { Camera }
 import ./scene/mural { blank_canvas, paint_mural }
 import ./scene/scene { Scratch, Venue, paint_scene }
 import ./shelf { Shelf }
-import ./units { distance_step, speed_step }
 
 // This much of the window's height is left for the title and the controls. In a short window,
 // the style sheet packs them closer, and the tickets lie below.
@@ -141,55 +141,15 @@ fn resize(canvas: HTMLCanvasElement, width: Int, height: Int) {
   if canvas.height != height { canvas.height = height }
 }
 
-// Where the pointer is, and what the controls are set to. The pointer is measured in the window,
-// since the view may scroll under it.
-data Stance { x: F64, y: F64, speed: Int, distance: Int }
-
-// A drag on the view, which is measured from `start`.
-data Grip { pointer: Int, start: Stance, latest: Stance }
-
-const pixels_per_speed_step = 12.0
-const pixels_per_distance_step = 5.0
-
-var grip: Grip? = none
-
-fn stance_at(x: F64, y: F64) -> Stance {
-  Stance { x, y, speed: ride.bicycle.target_speed(), distance: ride.bicycle.wanted_distance }
-}
-
-fn take_hold(event: PointerEvent) {
-  if event.button != 0 or @grip is not none { return }
-  start = stance_at(event.client_x, event.client_y)
-  @grip = Grip { pointer: event.id, start, latest: start }
-}
-
-fn drag(event: PointerEvent) {
-  held = @grip else return
-  if held.pointer != event.id { return }
-
-  // If she has used another control since, such as the brake, the drag starts again from there.
-  now = stance_at(held.latest.x, held.latest.y)
-  start = if now == held.latest { held.start } else { now }
-  across = ((event.client_x - start.x) / pixels_per_speed_step).round().to_int_clamped()
-  down = ((event.client_y - start.y) / pixels_per_distance_step).round().to_int_clamped()
-  ride.pedal(start.speed + across * speed_step)
-  ride.steer(start.distance + down * distance_step)
-  @grip = Grip { pointer: event.id, start, latest: stance_at(event.client_x, event.client_y) }
-}
-
-fn let_go(event: PointerEvent) {
-  if @grip?.pointer == event.id { @grip = none }
-}
-
 pub view Stage() {
   <canvas
     id="lane"
     role="img"
     aria-label="The view from the bicycle"
-    on.pointerdown={take_hold(event)}
-    on.pointermove={drag(event)}
-    on.pointerup={let_go(event)}
-    on.pointercancel={let_go(event)}
+    on.pointerdown={drag.take_hold(event)}
+    on.pointermove={drag.follow(event)}
+    on.pointerup={drag.let_go(event)}
+    on.pointercancel={drag.let_go(event)}
     on.mount={await keep_painted(element)}
   ></canvas>
 }
