@@ -90,11 +90,6 @@ view Strip(strip: Int) {
   frame = frame_of(strip, frames)
   tint = tint_of(frame, frames)
 
-  <rect
-    x={strip * strip_width}
-    width={strip_width - 1}
-    height={wall_y}
-    fill="rgb({tint.red} {tint.green} {tint.blue})"
-  />
+  <rect x={strip * strip_width} width={strip_width - 1} height={wall_y} fill="{tint}"/>
   <text x={strip * strip_width + strip_width / 2} y="15">"{frame + 1}"</text>
 }

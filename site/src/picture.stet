@@ -1,5 +1,6 @@
 // A picture is a list of marks, painted in order. The films and the rider's own drawings are all
 // made of these, and so the same code paints them on a wall or on the page.
+import colors { Color }
 import json { Json }
 import math { tau }
 
@@ -59,19 +60,19 @@ pub fn placed(figure: [Mark], origin: Point, degrees: F64 = 0.0) -> Picture {
 pub fn wave(phase: F64) -> F64 { (phase * tau).sin() }
 
 // Each frame is painted on its own tint, like a hand-colored film. Seen from the wrong distance,
-// the tints make bands, which widen as the rider nears the seat.
-pub data Tint { red: F64, green: F64, blue: F64 }
-
-// The tints are about equally bright, so that a film doesn't flash.
-pub fn tint_of(frame: Int, frames: Int) -> Tint {
+// the tints make bands, which widen as the rider nears the seat. They're about equally bright, so
+// that a film doesn't flash.
+pub fn tint_of(frame: Int, frames: Int) -> Color {
   phase = F64(frame) / F64(frames)
   (warmth, pallor) = (wave(phase + 0.25), wave(phase))
-  Tint {
-    red: (246 + 9 * warmth).round(),
-    green: (198 - 12 * warmth - 7 * pallor).round(),
-    blue: (150 + 66 * pallor).round(),
-  }
+  colors.rgb(
+    channel(246 + 9 * warmth),
+    channel(198 - 12 * warmth - 7 * pallor),
+    channel(150 + 66 * pallor),
+  )
 }
+
+fn channel(level: F64) -> u8 { u8(level.round().to_int_clamped(0, 255)) }
 
 // This is none for a mark that's filled.
 pub fn Mark.stroke_width(self) -> F64? {

@@ -1,19 +1,16 @@
 // Pictures on the page itself, drawn in SVG.
-import ./picture { Mark, Tint, picture_height, picture_width }
+import colors { Color }
+import ./picture { Mark, picture_height, picture_width }
 
-pub view Still(marks: [Mark], tint: Tint) {
+pub view Still(marks: [Mark], tint: Color) {
   <svg class="still" viewBox="0 0 {picture_width} {picture_height}" aria-hidden="true">
     <Ground tint={tint}/>
     <Marks marks={marks}/>
   </svg>
 }
 
-pub view Ground(tint: Tint) {
-  <rect
-    width={picture_width}
-    height={picture_height}
-    fill="rgb({tint.red} {tint.green} {tint.blue})"
-  />
+pub view Ground(tint: Color) {
+  <rect width={picture_width} height={picture_height} fill="{tint}"/>
 }
 
 pub view Marks(marks: [Mark]) {

@@ -28,14 +28,7 @@ view Gauge() {
   <figure class="gauge" class.unfenced={not ride.has_fences}>
     <svg viewBox="0 0 {columns} {@frames}" preserveAspectRatio="none" aria-hidden="true">
       for gap, frame in @seen key gap {
-        tint = tint_of(frame, @frames)
-        <rect
-          x={gap}
-          y={frame}
-          width="0.7"
-          height="1"
-          fill="rgb({tint.red} {tint.green} {tint.blue})"
-        />
+        <rect x={gap} y={frame} width="0.7" height="1" fill="{tint_of(frame, @frames)}"/>
       }
     </svg>
     <figcaption>"The frame in each gap." <br/> "Get them level."</figcaption>

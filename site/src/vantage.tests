@@ -274,7 +274,7 @@ pub fn Vantage.frame_at(self, strips: F64) -> Int {
 
 pub fn Vantage.tint(self, frame: Int) -> TestColor {
   tint = tint_of(frame, @fence.frames)
-  nearest_color(tint.red, tint.green, tint.blue)
+  TestColor { r: tint.red(), g: tint.green(), b: tint.blue() }
 }
 
 fn nearest_color(red: F64, green: F64, blue: F64) -> TestColor {

@@ -1,6 +1,7 @@
 // Cuts a film's frames into strips, and pastes them into one picture's worth of wall.
 import browser
-import ../picture { Mark, Picture, Tint, picture_height, picture_width, tint_of }
+import colors { Color }
+import ../picture { Mark, Picture, picture_height, picture_width, tint_of }
 import ../strips { FrameCount, columns, frame_of }
 
 const strip_pixels = 4
@@ -39,10 +40,10 @@ pub fn blank_canvas(width: Int, height: Int) -> CanvasRenderingContext2D {
   canvas.get_context("2d") else panic("this browser has no 2D canvas")
 }
 
-fn paint_sheet(marks: [Mark], tint: Tint, width: Int) -> HTMLCanvasElement {
+fn paint_sheet(marks: [Mark], tint: Color, width: Int) -> HTMLCanvasElement {
   pen = blank_canvas(width, mural_height)
   pen.scale(F64(width) / picture_width, F64(mural_height) / picture_height)
-  pen.fill_style = "rgb({tint.red} {tint.green} {tint.blue})"
+  pen.fill_style = "{tint}"
   pen.fill_rect(0, 0, picture_width, picture_height)
   pen.line_cap = :round
   pen.line_join = :round
