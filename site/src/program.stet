@@ -38,6 +38,16 @@ pub fn wall_of(show: Show, shelf: Shelf) -> Int {
   }
 }
 
+// The walls of the first lap whose loops are new, or aren't as they were before.
+pub fn changed_walls(before: Shelf, shelf: Shelf) -> List<Int> {
+  var walls = List<Int>()
+  for place, entry in shelf.loops {
+    if before.loops.get(place) != entry { walls.push(wall_of(:own(entry.id), shelf)) }
+  }
+
+  walls
+}
+
 pub fn screen_on(wall: Int, shelf: Shelf) -> Screen {
   claim never panics
 

@@ -11,6 +11,17 @@ test "her walls follow The Old Mill, and one that has gone gives way to the next
   expect [0, 10, 20, 30, 40, 50].map(id => wall_of(:own(id), shelf)) == [6, 7, 7, 8, 8, 0]
 }
 
+test "a loop's wall changes when it's edited or added, or when one before it goes" {
+  var before = Shelf()
+  for id in [20, 40] { before.put(id, Sketch()) }
+  var shelf = copy before
+  expect changed_walls(before, shelf) == []
+  for id in [20, 60] { shelf.put(id, Sketch.blank("Rocket")) }
+  expect changed_walls(before, shelf) == [7, 9]
+  shelf.remove(20)
+  expect changed_walls(before, shelf) == [7, 8]
+}
+
 test "each film has a distance and a speed of its own" {
   expect Set.of(Film.all.map(film => film_screen(film).fence.seat)).size == 6
   expect Set.of(Film.all.map(film => film_screen(film).pace)).size == 6

@@ -2,8 +2,7 @@
 import browser
 import ./drag
 import ./easel
-import ./lane { Film }
-import ./program { frames_on, screen_on, walls_in_lap }
+import ./program { changed_walls, frames_on, screen_on, walls_in_lap }
 import ./ride
 import ./scene/camera { Camera }
 import ./scene/mural { blank_canvas, paint_mural }
@@ -66,7 +65,7 @@ live showing = (@camera, ride.wall, ride.has_fences, @restarts)
 
 // When the browser's graphics restart, it gives back each canvas in its own time, and blank.
 var restarts = 0
-var unpainted_walls = Set<Int>()
+var lost_murals = Set<Int>()
 
 // Waiting for a frame lets one painting do for all the canvases that come back together.
 action note_restart() {
@@ -77,14 +76,48 @@ action note_restart() {
 }
 
 fn blank_mural(wall: Int) -> CanvasRenderingContext2D {
-  @unpainted_walls.add(wall)
   pen = blank_canvas(1, 1)
   pen.canvas.on_contextrestored(_ => {
-    @unpainted_walls.add(wall)
+    @lost_murals.add(wall)
     note_restart()
   })
 
   pen
+}
+
+// A venue for each wall of a lap, and the shelf as it was when they were painted.
+data Lap { shelf: Shelf, venues: List<Venue> = [] }
+
+// Her walls are painted when one comes or goes, or she leaves the studio. It isn't after every
+// stroke.
+fn is_out_of_date(lap: Lap) -> Bool {
+  if easel.is_open { lap.shelf.ids() != easel.shelf.ids() } else { lap.shelf != easel.shelf }
+}
+
+// Paints each wall that's new, or has changed, or has been lost.
+fn bring_up_to_date(edit lap: Lap) {
+  var changed = List<Int>()
+  if is_out_of_date(lap) {
+    changed = changed_walls(lap.shelf, easel.shelf)
+    lap.shelf = easel.shelf
+  }
+
+  walls = walls_in_lap(lap.shelf)
+  lap.venues.truncate(walls)
+  for wall in 0..walls {
+    if wall == lap.venues.size {
+      lap.venues.push(paint_venue(blank_mural(wall), wall, lap.shelf))
+    } else if changed.has(wall) or @lost_murals.has(wall) {
+      lap.venues[wall] = paint_venue(lap.venues[wall].mural, wall, lap.shelf)
+    }
+  }
+
+  @lost_murals.clear()
+}
+
+fn paint_venue(mural: CanvasRenderingContext2D, wall: Int, shelf: Shelf) -> Venue {
+  paint_mural(mural, frames_on(wall, shelf))
+  Venue { screen: screen_on(wall, shelf), mural }
 }
 
 fn keep_painted(canvas: HTMLCanvasElement) {
@@ -94,45 +127,16 @@ fn keep_painted(canvas: HTMLCanvasElement) {
     kept.canvas.on_contextrestored(_ => note_restart())
   }
 
-  var murals = List<CanvasRenderingContext2D>(), venues = List<Venue>()
-  var on_walls = easel.shelf
+  var lap = Lap { shelf: easel.shelf }
   loop {
-    if is_out_of_date(on_walls) {
-      for place, entry in easel.shelf.loops {
-        if on_walls.loops.get(place) != entry { @unpainted_walls.add(Film.all.size + place) }
-      }
-
-      on_walls = easel.shelf
-    }
-
-    walls = walls_in_lap(on_walls)
-    if venues.size != walls or not @unpainted_walls.is_empty() {
-      murals.truncate(walls)
-      while murals.size < walls { murals.push(blank_mural(murals.size)) }
-      venues = List.filled_by(walls, wall => Venue {
-        screen: screen_on(wall, on_walls),
-        mural: murals[wall].canvas,
-      })
-    }
-
-    for wall, mural in murals {
-      if @unpainted_walls.has(wall) { paint_mural(mural, frames_on(wall, on_walls)) }
-    }
-
-    @unpainted_walls.clear()
+    bring_up_to_date(edit lap)
     resize(canvas, @size.0, @size.1)
     resize(scratch.light.canvas, scratch.light.canvas.width, @size.1)
     resize(scratch.glare.canvas, @size.0, glare_rows)
     painted = @showing
-    paint_scene(pen, scratch, @camera, venues, ride.wall, ride.has_fences)
-    await until @showing != painted or is_out_of_date(on_walls)
+    paint_scene(pen, scratch, @camera, lap.venues, ride.wall, ride.has_fences)
+    await until @showing != painted or is_out_of_date(lap)
   }
-}
-
-// Her walls are painted when one comes or goes, or she leaves the studio. It isn't after every
-// stroke.
-fn is_out_of_date(on_walls: Shelf) -> Bool {
-  if easel.is_open { on_walls.ids() != easel.shelf.ids() } else { on_walls != easel.shelf }
 }
 
 // Setting a canvas's size is slow, even if it's the size that it has.

@@ -1,21 +1,48 @@
 // Paints all that the rider sees, from the back to the front.
 import browser
 import ../lane { Screen, from_wall, garden_length, plot_at, wall_start }
-import ../units { in_meters }
+import ../units { Eye, in_meters }
 import ./backdrop { paint_backdrop }
 import ./road { paint_road }
 import ./shadow { paint_shadow }
 import ./sign { paint_sign }
-import ./camera { Camera }
+import ./camera { Camera, Flat }
 import ./glare { paint_glare }
 import ./light { gather_light, paint_light }
 import ./screen { paint_fence, paint_wall }
 
 // There's one of these for each wall of a lap, in order.
-pub data Venue { screen: Screen, mural: HTMLCanvasElement }
+pub data Venue { screen: Screen, mural: CanvasRenderingContext2D }
 
 // Canvases to work in, which are kept only because making one is slow.
 pub data Scratch { light: CanvasRenderingContext2D, glare: CanvasRenderingContext2D }
+
+// What stands on one plot, as the camera sees it. The eye is measured from the start of its wall.
+data Plot {
+  screen: Screen,
+  mural: HTMLCanvasElement,
+  eye: Eye,
+  wall: Flat,
+  fence: Flat,
+  sign: Flat,
+  number_on_sign: Int,
+}
+
+// The plot that's this many steps along the lane from the camera's.
+fn plot_near(camera: Camera, venues: [Venue], her_wall: Int, step: Int) -> Plot {
+  along_lane = plot_at(camera.eye.along) + step
+  in_lap = (her_wall + step).floor_mod(venues.size)
+  (venue, start) = (venues[in_lap], wall_start(along_lane))
+  Plot {
+    screen: venue.screen,
+    mural: venue.mural.canvas,
+    eye: from_wall(camera.eye, along_lane),
+    wall: camera.flat(in_meters(venue.screen.fence.setback), origin: start),
+    fence: camera.flat(0, origin: start),
+    sign: camera.flat(0, origin: start - garden_length / 3),
+    number_on_sign: in_lap + 1,
+  }
+}
 
 // `her_wall` says which of the venues is on the camera's plot.
 pub fn paint_scene(
@@ -41,31 +68,21 @@ pub fn paint_scene(
   }
 
   paint_backdrop(pen, camera)
-  here = plot_at(camera.eye.along)
-  plots = [-1, 0, 1].map(step => (here + step, (her_wall + step).floor_mod(venues.size)))
-  far_to_near = plots.sorted_by(((_, in_lap)) => -venues[in_lap].screen.fence.setback)
-  for (plot, in_lap) in far_to_near {
-    venue = venues[in_lap]
-    wall = camera.flat(in_meters(venue.screen.fence.setback), origin: wall_start(plot))
-    paint_wall(pen, wall, venue.screen, venue.mural)
-  }
+  plots = [-1, 0, 1].map(step => plot_near(camera, venues, her_wall, step))
+  far_to_near = plots.sorted_by(plot => -plot.screen.fence.setback)
+  for plot in far_to_near { paint_wall(pen, plot.wall, plot.screen, plot.mural) }
 
   // A line of sight from a gap to its own wall stays in that plot, so no other wall hides its
   // light.
-  for (plot, in_lap) in far_to_near {
-    venue = venues[in_lap]
-    wall = camera.flat(in_meters(venue.screen.fence.setback), origin: wall_start(plot))
-    fence = camera.flat(0, origin: wall_start(plot))
-    eye = from_wall(camera.eye, plot)
-    if has_fences
-        and gather_light(scratch.light, fence, wall, venue.screen, venue.mural, eye)
-          is some(light) {
-      paint_light(pen, wall, venue.screen, light)
-      paint_fence(pen, fence, venue.screen)
-      paint_glare(pen, scratch.glare, fence, wall, venue.screen, light)
+  for plot in far_to_near {
+    Plot { screen, mural, wall, fence, eye, .. } = plot
+    if has_fences and gather_light(scratch.light, fence, wall, screen, mural, eye) is some(light) {
+      paint_light(pen, wall, screen, light)
+      paint_fence(pen, fence, screen)
+      paint_glare(pen, scratch.glare, fence, wall, screen, light)
     }
 
-    paint_sign(pen, camera.flat(0, origin: wall_start(plot) - garden_length / 3), in_lap + 1)
+    paint_sign(pen, plot.sign, plot.number_on_sign)
   }
 
   paint_road(pen, camera)
