@@ -1,8 +1,9 @@
 // The geometry of a fence and the wall behind it. Both are measured from where the wall starts.
 import ./strips {
-  FrameCount, columns, frame_after, frame_of, frames_are_in_order, frames_repeat, most_frames,
+  FrameCount, columns, fewest_frames, frame_after, frame_of, frames_are_in_order, frames_repeat,
+  longest_run, most_frames,
 }
-import ./units { Distance, Eye, Speed, km_per_hour, meter, millimeter }
+import ./units { Distance, Eye, Speed, farthest, km_per_hour, meter, millimeter, nearest }
 
 // A fence is built to show this many frames a second, at its film's own speed.
 pub const film_rate = 9
@@ -12,8 +13,29 @@ const slowest_rate = 81 * 360
 const fastest_rate = 98 * 360
 
 // A wall's setback is a whole number of these parts of the seat's distance. That keeps every other
-// length whole too.
+// length whole too. A long run's wall can stand so few of the usual parts behind its fence that
+// rounding spoils the rate, and then it gets the fine ones.
 const usual_parts = 250
+const fine_parts = 2 * usual_parts
+
+// Whether rounding to these parts is sure to keep the rate, at every seat and pace.
+fn always_keeps_rate(frames: FrameCount, parts: Int) -> Bool {
+  parts == fine_parts or frames <= most_frames
+}
+
+// The narrowest gaps are for the most frames at the nearest seat, and the widest is the reverse.
+const narrowest_usual_gap = grain_of(most_frames, nearest, usual_parts) * usual_parts
+const narrowest_fine_gap = grain_of(longest_run, nearest, fine_parts) * fine_parts
+const widest_gap = grain_of(fewest_frames, farthest, usual_parts) * usual_parts
+
+expect (narrowest_usual_gap, narrowest_fine_gap, widest_gap) == (9250, 5000, 50_000)
+
+// A strip is wider than its gap. So the narrowest picture has 56 columns of 14 strips that are each
+// over 5 mm, which comes to a little more than this.
+const narrowest_picture = 3900 * millimeter
+
+// Five pictures of this width just fill the 71 m that a plot has for its wall.
+const widest_picture = 14_200 * millimeter
 
 pub const slowest_pace = 4 * km_per_hour
 pub const fastest_pace = 14 * km_per_hour
@@ -40,38 +62,35 @@ pub fn Fence.new(frames: FrameCount, seat: Seat, pace: Pace) -> Fence {
   claim never panics
   claim result.frames == frames and result.seat == seat
   claim result.is_built_for(pace)
-  claim 3900 * millimeter <= result.picture_width() <= 14_200 * millimeter
+  claim narrowest_picture <= result.picture_width() <= widest_picture
 
-  // A film or an unticked loop always gets the usual rounding.
+  // A film or an unticked loop always gets the usual rounding. The 8 and the 250 are spelled out,
+  // so that this fails if a changed constant would resize those fences.
   claim if frames <= 8 {
     result == rounded_fence(frames, seat, pace, 250) and 4 * meter <= result.picture_width()
   }
 
   usual = rounded_fence(frames, seat, pace, usual_parts)
-  if frames <= most_frames or slowest_rate <= usual.frames_an_hour(pace, seat) < fastest_rate {
-    return usual
-  }
-
-  // A long run's wall can stand so few parts behind its fence that rounding spoils the rate.
-  rounded_fence(frames, seat, pace, 2 * usual_parts)
+  keeps_rate = always_keeps_rate(frames, usual_parts)
+    or slowest_rate <= usual.frames_an_hour(pace, seat) < fastest_rate
+  if keeps_rate { usual } else { rounded_fence(frames, seat, pace, fine_parts) }
 }
 
 fn rounded_fence(frames: FrameCount, seat: Seat, pace: Pace, parts: Int) -> Fence {
-  proved require parts == usual_parts or parts == 2 * usual_parts
+  proved require parts == usual_parts or parts == fine_parts
   claim never panics
   claim result.frames == frames and result.seat == seat
-  claim 3900 * millimeter <= result.picture_width() <= 14_200 * millimeter
-  claim if frames <= 8 and parts == usual_parts { 4 * meter <= result.picture_width() }
-  claim if frames <= 8 or parts != usual_parts { result.is_built_for(pace) }
+  claim narrowest_picture <= result.picture_width() <= widest_picture
+  claim if frames <= most_frames and parts == usual_parts { 4 * meter <= result.picture_width() }
+  claim if always_keeps_rate(frames, parts) { result.is_built_for(pace) }
 
-  // Pickets are spaced at 1.5% of the seat's distance, so all pictures look about the same size.
-  grain = seat * 15 / 1000 / parts / frames
+  grain = grain_of(frames, seat, parts)
   gap = grain * parts
 
   // By similar triangles, the rider passes gap * (seat + setback) / setback in each frame.
   stride = pace * meter / 3600 / film_rate
   depth = rounded_quotient(gap * parts, stride - gap)
-  if frames <= 8 or parts != usual_parts {
+  if always_keeps_rate(frames, parts) {
     proof rounding_keeps_the_rate(gap, parts, pace, stride, depth)
   }
 
@@ -79,7 +98,12 @@ fn rounded_fence(frames: FrameCount, seat: Seat, pace: Pace, parts: Int) -> Fenc
   Fence { frames, seat, gap, strip: grain * (parts + depth), setback: seat / parts * depth }
 }
 
-// From the seat and at this pace, between 8.1 and 9.8 frames go by in a second.
+// One part of a gap. Pickets are spaced at 1.5% of the seat's distance, so all pictures look about
+// the same size.
+fn grain_of(frames: FrameCount, seat: Seat, parts: Int) -> Int { seat * 15 / 1000 / parts / frames }
+
+// From the seat and at this pace, between 8.1 and 9.8 frames go by in a second. These are spelled
+// out too, so that a change to `slowest_rate` or `fastest_rate` can't loosen the rule.
 pub spec fn Fence.is_built_for(self, pace: Int) -> Bool {
   tenths = 10 * pace * meter * @setback
   scale = 3600 * @seat * @strip
@@ -186,13 +210,16 @@ pub proof fn film_keeps_pace(fence: Fence, eye: Eye, later: Eye, point: Int) {
 
 // Rounding matters most to the shallowest fence, which has the narrowest gap and the fastest pace.
 proof fn rounding_keeps_the_rate(gap: Int, parts: Int, pace: Pace, stride: Int, depth: Int) {
-  require (parts == 250 and 9250 <= gap) or (parts == 500 and 5000 <= gap)
-  require gap <= 50_000 and stride == pace * meter / 3600 / film_rate
+  require (parts == usual_parts and narrowest_usual_gap <= gap)
+    or (parts == fine_parts and narrowest_fine_gap <= gap)
+  require gap <= widest_gap and stride == pace * meter / 3600 / film_rate
   require depth == (gap * parts + (stride - gap) / 2) / (stride - gap)
 
   spec scale = 3600 * gap * (parts + depth)
   claim 81 * scale <= 10 * pace * meter * depth <= 98 * scale
 
+  // No exact depth is under 5.4 parts, so one of 5 has been rounded down. One of 6 or more was at
+  // least 5.5, so rounding up by half a part has added no more than an eleventh to it.
   spec error = depth * (stride - gap) - gap * parts
   if depth <= 5 { prove error <= 0 } else { prove 11 * error <= gap * parts }
 }
